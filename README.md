@@ -1,0 +1,3 @@
+# consensus
+
+Combines several rankings, which may be partial or tied, into one.
