@@ -19,6 +19,22 @@ pub fn Grid.new(take weights: List<Weight>, take rows: List<List<Halves?>>) -> G
   Grid { weights, rows }
 }
 
+pub fn Grid.total_weight(self) -> i128 {
+  var total: i128 = 0
+  for weight in @weights { total += weight }
+  total
+}
+
+// The weight of the lists that have a say about an item.
+pub fn Grid.heard_weight(self, row: Row) -> i128 {
+  var total: i128 = 0
+  for list, position in @rows[row] {
+    if position is not none { total += @weights[list] }
+  }
+
+  total
+}
+
 // The position that `size` tied items share, if there are `above` items above them.
 pub fn shared_position(above: Size, size: Size) -> Halves {
   require size > 0

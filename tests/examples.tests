@@ -1,0 +1,51 @@
+// Cases that were worked out by hand.
+
+import consensus { Fraction, LeftOut, Ranking }
+import ./letters { combined, order, ranking, rankings, scores, shares }
+
+test "points are weighted, and tied items share theirs" {
+  result = combined([ranking("a b c", 2), ranking("bc a", 3)], :points)
+  expect scores(result) == "b=23/2 c=19/2 a=9"
+  expect shares(result, 'b') == "4 15/2"
+}
+
+test "equal scores tie, and the place after a tie is skipped" {
+  result = combined(rankings(["a c b d", "a b c d"]), :points)
+  expect order(result) == "a bc d"
+  expect result.entries().map(entry => entry.place) == [1, 2, 2, 4]
+}
+
+test "each policy for left-out items gives its own points" {
+  lists = rankings(["a b c d", "c a"])
+  expect scores(combined(lists, :points, :tied_last)) == "a=7 c=6 b=9/2 d=5/2"
+  expect scores(combined(lists, :points, :no_credit)) == "a=7 c=6 b=3 d=1"
+  expect scores(combined(lists, :points, :abstain)) == "a=7 b=6 c=6 d=2"
+  expect combined(lists, :points, :refuse) fails :left_out(1, 'b')
+}
+
+test "with nothing to rank, the consensus is empty" {
+  lists = each(rankings([]), rankings(["", ""]), [ranking("a b", 0)])
+  expect combined(lists, :points, each(LeftOut.all)).tiers.is_empty()
+}
+
+test "the largest weights lose nothing" {
+  most = Int.max_value()
+  result = combined([ranking("a b", most), ranking("b a", most), ranking("b a", 1)], :points)
+  expect scores(result) == "b=27670116110564327423 a=27670116110564327422"
+}
+
+data Hit { url: Text, snippet: Text }
+
+test "a contribution has the list's own copy of the item, and the position that was counted" {
+  by_title = Hit { url: "/otters", snippet: "Otters" }
+  by_body = Hit { url: "/otters", snippet: "They hold hands" }
+  other = Hit { url: "/herons", snippet: "Herons" }
+  lists = [Ranking.of([by_title]), Ranking<Hit> { tiers: [[other, by_body]] }]
+  [otters, herons] = consensus.combine(lists, hit => hit.url, :points, :tied_last).entries() else {
+    panic("there are two pages")
+  }
+
+  expect otters.items() == [by_title, by_body]
+  expect otters.contributions.map(from => from.position) == [some(Fraction(1)), Fraction(3, 2)]
+  expect herons.contributions[0].item is none and herons.contributions[0].position == Fraction(2)
+}
