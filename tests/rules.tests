@@ -1,0 +1,77 @@
+// The rules in NOTES.md, on generated lists.
+
+import consensus { Fraction, LeftOut, Method }
+import random
+import ./letters { Letters, combined }
+import ./model { Ballot, Poll, as_rankings }
+
+const methods: List<Method> = [:points]
+const policies: List<LeftOut> = [:tied_last, :no_credit, :abstain]
+
+fn place(result: Letters, letter: Char) -> Int {
+  entries = result.entries()
+  entries.first_where(entry => entry.id == letter)?.place else panic("no such letter")
+}
+
+test "scores and ties agree with the model" (poll: Poll) {
+  for method in methods {
+    for left_out in LeftOut.all {
+      if model.is_refused(poll, left_out) {
+        expect combined(as_rankings(poll), method, left_out) fails :left_out(_, _)
+        continue
+      }
+
+      result = combined(as_rankings(poll), method, left_out)
+      expect result.ids() == model.tiers(poll, method, left_out)
+      for entry in result.entries() {
+        expect entry.score == Fraction(model.score(poll, entry.id, method, left_out), model.unit)
+        expect Fraction.sum(entry.contributions.map(from => from.share)) == entry.score
+      }
+    }
+  }
+}
+
+test "an item that every list puts above another stays above it" (poll: Poll) {
+  // Lists seldom agree by chance, so each is made to put e above a.
+  agreeing = poll.map(ballot => {
+    var levels = ballot.levels
+    levels[0] = ballot.levels[0].clamp(1, 3)
+    levels[4] = min(ballot.levels[4], levels[0] - 1)
+    Ballot { ..ballot, levels }
+  })
+
+  for method in methods {
+    for left_out in policies {
+      expect_agreement_kept(poll, method, left_out)
+      expect_agreement_kept(agreeing, method, left_out)
+    }
+  }
+}
+
+fn expect_agreement_kept(poll: [Ballot], method: Method, left_out: LeftOut) {
+  result = combined(as_rankings(poll), method, left_out)
+  for upper in model.items(poll) {
+    for lower in model.items(poll) {
+      if model.voters(poll).all(voter => voter.prefers(upper, lower, left_out)) {
+        expect place(result, upper) < place(result, lower)
+      }
+    }
+  }
+}
+
+test "the order of the lists changes only the order of the contributions" (poll: Poll, seed: u32) {
+  var order = List.filled_by(poll.size, list => list), rng = random.new(seed)
+  rng.shuffle(edit order)
+  for method in methods {
+    for left_out in policies {
+      var expected = combined(as_rankings(poll), method, left_out)
+      for edit tier in expected.tiers {
+        for edit entry in tier {
+          entry.contributions = order.map(list => entry.contributions[list])
+        }
+      }
+
+      expect combined(as_rankings(order.map(list => poll[list])), method, left_out) == expected
+    }
+  }
+}
