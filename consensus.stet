@@ -12,6 +12,7 @@ pub type Weight = grid.Weight
 pub type Ranking<T: Owned> = lineup.Ranking<T>
 pub type LeftOut = lineup.LeftOut
 pub type Problem<Id: Owned> = lineup.Problem<Id>
+pub type Offset = scoring.Offset
 pub type Method = scoring.Method
 
 // The combined ranking, best first. The entries in a tier are tied, and no tier is empty.

@@ -3,8 +3,12 @@
 import ./fraction { Fraction }
 import ./grid { Grid, Halves, Row, Weight, past_the_end }
 
+// A larger offset narrows the lead of a list's first few items. Search engines mostly use 60.
+pub type Offset = Int where it >= 0
+
 pub type Method =
   | points  // Of n items, position p earns n + 1 - p points. This is the Borda count.
+  | reciprocal_rank(Offset)  // Position p earns 1 / (offset + p).
 
 // An item's score, and the part of it that comes from each list.
 pub data Score { total: Fraction, shares: List<Fraction> }
@@ -13,6 +17,8 @@ pub fn score(grid: Grid, row: Row, method: Method) -> Score {
   end = past_the_end(grid.rows.size)
   shares = match method {
     :points => earned_shares(grid, row, (weight, position) => points(weight, position, end))
+    :reciprocal_rank(offset) =>
+      earned_shares(grid, row, (weight, position) => reciprocal(weight, position, end, offset))
   }
 
   Score { total: Fraction.sum(shares), shares }
@@ -20,6 +26,14 @@ pub fn score(grid: Grid, row: Row, method: Method) -> Score {
 
 fn points(weight: Weight, position: Halves, end: Halves) -> Fraction {
   Fraction(i128(weight) * (end - position), 2)
+}
+
+fn reciprocal(weight: Weight, position: Halves, end: Halves, offset: Offset) -> Fraction {
+  if position == end {
+    Fraction(0)
+  } else {
+    Fraction(2 * i128(weight), 2 * i128(offset) + position)
+  }
 }
 
 fn earned_shares(grid: Grid, row: Row, earn: fn(Weight, Halves) -> Fraction) -> List<Fraction> {
@@ -39,7 +53,7 @@ fn earned_shares(grid: Grid, row: Row, earn: fn(Weight, Halves) -> Fraction) -> 
 
 fn is_better(a: Fraction, b: Fraction, method: Method) -> Bool {
   match method {
-    :points => b.is_less_than(a)
+    :points | :reciprocal_rank(_) => b.is_less_than(a)
   }
 }
 

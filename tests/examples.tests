@@ -23,6 +23,24 @@ test "each policy for left-out items gives its own points" {
   expect combined(lists, :points, :refuse) fails :left_out(1, 'b')
 }
 
+test "reciprocal ranks with no credit are the search engines' usual formula" {
+  result = combined(rankings(["a b c", "c a"]), :reciprocal_rank(60), :no_credit)
+  expect shares(result, 'a') == "1/61 1/62"
+  expect shares(result, 'b') == "1/62 0"
+  expect scores(result) == "a=123/3782 c=124/3843 b=1/62"
+}
+
+test "reciprocal ranks tie where floats wouldn't" {
+  expect 1.0 / 3.0 + 1.0 / 4.0 + 1.0 / 5.0 != 1.0 / 5.0 + 1.0 / 3.0 + 1.0 / 4.0
+  result = combined(rankings(["a b c", "c a b", "b c a"]), :reciprocal_rank(2))
+  expect order(result) == "abc"
+}
+
+test "the largest offset still tells positions apart" {
+  expect order(combined([ranking("b a", Int.max_value())], :reciprocal_rank(Int.max_value())))
+    == "b a"
+}
+
 test "with nothing to rank, the consensus is empty" {
   lists = each(rankings([]), rankings(["", ""]), [ranking("a b", 0)])
   expect combined(lists, :points, each(LeftOut.all)).tiers.is_empty()

@@ -62,6 +62,11 @@ pub fn score(poll: [Ballot], item: Char, method: Method, left_out: LeftOut) -> I
   end = (items(poll).size + 1) * unit
   match method {
     :points => given.sum(position => end - position) / given.size * voters(poll).size
+    :reciprocal_rank(offset) => {
+      earning = given.filter(position => position < end)
+      earned = earning.sum(position => 2 * unit / (2 * offset + 2 * position / unit))
+      earned / given.size * voters(poll).size
+    }
   }
 }
 
