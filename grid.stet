@@ -26,10 +26,13 @@ pub fn Grid.total_weight(self) -> i128 {
 }
 
 // The weight of the lists that have a say about an item.
-pub fn Grid.heard_weight(self, row: Row) -> i128 {
+pub fn Grid.heard_weight(self, row: Row) -> i128 { @weight_up_to(row, past_the_end(@rows.size)) }
+
+// The weight of the lists that put an item at this position or a better one.
+pub fn Grid.weight_up_to(self, row: Row, limit: Int) -> i128 {
   var total: i128 = 0
-  for list, position in @rows[row] {
-    if position is not none { total += @weights[list] }
+  for list, cell in @rows[row] {
+    if cell is some(position) and position <= limit { total += @weights[list] }
   }
 
   total

@@ -2,6 +2,7 @@
 
 import ./fraction { Fraction }
 import ./grid { Grid, Halves, Row, Weight, past_the_end }
+import ./median
 
 // A larger offset narrows the lead of a list's first few items. Search engines mostly use 60.
 pub type Offset = Int where it >= 0
@@ -9,19 +10,22 @@ pub type Offset = Int where it >= 0
 pub type Method =
   | points  // Of n items, position p earns n + 1 - p points. This is the Borda count.
   | reciprocal_rank(Offset)  // Position p earns 1 / (offset + p).
+  | median  // The score is the weighted median position, so lower is better.
 
 // An item's score, and the part of it that comes from each list.
 pub data Score { total: Fraction, shares: List<Fraction> }
 
 pub fn score(grid: Grid, row: Row, method: Method) -> Score {
   end = past_the_end(grid.rows.size)
-  shares = match method {
-    :points => earned_shares(grid, row, (weight, position) => points(weight, position, end))
+  match method {
+    :points => earned_score(grid, row, (weight, position) => points(weight, position, end))
     :reciprocal_rank(offset) =>
-      earned_shares(grid, row, (weight, position) => reciprocal(weight, position, end, offset))
+      earned_score(grid, row, (weight, position) => reciprocal(weight, position, end, offset))
+    :median => {
+      middle = median.middle(grid, row)
+      Score { total: middle.position(), shares: median.shares(grid, row, middle) }
+    }
   }
-
-  Score { total: Fraction.sum(shares), shares }
 }
 
 fn points(weight: Weight, position: Halves, end: Halves) -> Fraction {
@@ -36,8 +40,8 @@ fn reciprocal(weight: Weight, position: Halves, end: Halves, offset: Offset) -> 
   }
 }
 
-fn earned_shares(grid: Grid, row: Row, earn: fn(Weight, Halves) -> Fraction) -> List<Fraction> {
-  shares = List.filled_by(grid.weights.size, list => {
+fn earned_score(grid: Grid, row: Row, earn: fn(Weight, Halves) -> Fraction) -> Score {
+  var shares = List.filled_by(grid.weights.size, list => {
     position = grid.rows[row][list] else return Fraction(0)
     earn(grid.weights[list], position)
   })
@@ -46,14 +50,18 @@ fn earned_shares(grid: Grid, row: Row, earn: fn(Weight, Halves) -> Fraction) -> 
   // vote against the item.
   total = grid.total_weight()
   heard = grid.heard_weight(row)
-  if heard == total { return shares }
-  scale = Fraction(total, heard)
-  shares.map(share => share.times(scale))
+  if heard < total {
+    scale = Fraction(total, heard)
+    shares = shares.map(share => share.times(scale))
+  }
+
+  Score { total: Fraction.sum(shares), shares }
 }
 
 fn is_better(a: Fraction, b: Fraction, method: Method) -> Bool {
   match method {
     :points | :reciprocal_rank(_) => b.is_less_than(a)
+    :median => a.is_less_than(b)
   }
 }
 

@@ -41,6 +41,21 @@ test "the largest offset still tells positions apart" {
     == "b a"
 }
 
+test "the median isn't moved by one list's outlier" {
+  lists = rankings(["a b c d e", "a b c d e", "b c d e a"])
+  expect order(combined(lists, :points)) == "b a c d e"
+  expect scores(combined(lists, :median)) == "a=1 b=2 c=3 d=4 e=5"
+}
+
+test "the lists in the middle share the median by weight" {
+  odd = combined([ranking("b a c", 1), ranking("c a b", 3), ranking("a b c", 1)], :median)
+  expect shares(odd, 'a') == "1/2 3/2 0"
+
+  even = combined([ranking("a b c", 3), ranking("b c a", 1), ranking("c b a", 2)], :median)
+  expect scores(even) == "a=2 b=2 c=5/2"
+  expect shares(even, 'a') == "1/2 1/2 1"
+}
+
 test "with nothing to rank, the consensus is empty" {
   lists = each(rankings([]), rankings(["", ""]), [ranking("a b", 0)])
   expect combined(lists, :points, each(LeftOut.all)).tiers.is_empty()
@@ -48,8 +63,9 @@ test "with nothing to rank, the consensus is empty" {
 
 test "the largest weights lose nothing" {
   most = Int.max_value()
-  result = combined([ranking("a b", most), ranking("b a", most), ranking("b a", 1)], :points)
-  expect scores(result) == "b=27670116110564327423 a=27670116110564327422"
+  lists = [ranking("a b", most), ranking("b a", most), ranking("b a", 1)]
+  expect scores(combined(lists, :points)) == "b=27670116110564327423 a=27670116110564327422"
+  expect scores(combined(lists, :median)) == "b=1 a=2"
 }
 
 data Hit { url: Text, snippet: Text }

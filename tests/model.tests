@@ -67,12 +67,18 @@ pub fn score(poll: [Ballot], item: Char, method: Method, left_out: LeftOut) -> I
       earned = earning.sum(position => 2 * unit / (2 * offset + 2 * position / unit))
       earned / given.size * voters(poll).size
     }
+    :median => median(given)
   }
+}
+
+fn median(numbers: [Int]) -> Int {
+  in_order = numbers.sorted()
+  (in_order[(numbers.size - 1) / 2] + in_order[numbers.size / 2]) / 2
 }
 
 pub fn tiers(poll: [Ballot], method: Method, left_out: LeftOut) -> List<List<Char>> {
   scores = items(poll).map(item => score(poll, item, method, left_out))
   var distinct = Set.of(scores).keys().sorted()
-  distinct.reverse()
+  if method != :median { distinct.reverse() }
   distinct.map(wanted => items(poll).filter(item => score(poll, item, method, left_out) == wanted))
 }

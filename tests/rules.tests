@@ -5,7 +5,7 @@ import random
 import ./letters { Letters, combined }
 import ./model { Ballot, Poll, as_rankings }
 
-const methods: List<Method> = [:points, :reciprocal_rank(0), :reciprocal_rank(3)]
+const methods: List<Method> = [:points, :reciprocal_rank(0), :reciprocal_rank(3), :median]
 const policies: List<LeftOut> = [:tied_last, :no_credit, :abstain]
 
 fn place(result: Letters, letter: Char) -> Int {

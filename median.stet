@@ -1,0 +1,54 @@
+// The weighted median of the positions that the lists give an item.
+
+import ./fraction { Fraction }
+import ./grid { Grid, Halves, Row, past_the_end }
+
+// Write each list's position out as many times as its weight, in order. These are the two in the
+// middle, or the same one twice.
+pub data Middle { low: Halves, high: Halves }
+
+pub fn middle(grid: Grid, row: Row) -> Middle {
+  heard = grid.heard_weight(row)
+  Middle {
+    low: nth_position(grid, row, (heard + 1) / 2),
+    high: nth_position(grid, row, heard / 2 + 1),
+  }
+}
+
+// Halfway between the two.
+pub fn Middle.position(self) -> Fraction { Fraction(@low + @high, 4) }
+
+// Each of the two middle positions is half of the median, and the lists that gave it share that
+// half by weight. The other lists' shares are 0.
+pub fn shares(grid: Grid, row: Row, middle: Middle) -> List<Fraction> {
+  at_low = weight_at(grid, row, middle.low)
+  at_high = weight_at(grid, row, middle.high)
+  List.filled_by(grid.weights.size, list => {
+    weight = i128(grid.weights[list])
+    position = grid.rows[row][list]
+    if position == middle.low and position == middle.high {
+      Fraction(weight * middle.low, 2 * at_low)
+    } else if position == middle.low {
+      Fraction(weight * middle.low, 4 * at_low)
+    } else if position == middle.high {
+      Fraction(weight * middle.high, 4 * at_high)
+    } else {
+      Fraction(0)
+    }
+  })
+}
+
+// The first position by which the lists' weights add up to n.
+fn nth_position(grid: Grid, row: Row, n: i128) -> Halves {
+  var low: Halves = 2, high = past_the_end(grid.rows.size)
+  while low < high {
+    guess = (low + high) / 2
+    if grid.weight_up_to(row, guess) >= n { high = guess } else { low = guess + 1 }
+  }
+
+  low
+}
+
+fn weight_at(grid: Grid, row: Row, position: Halves) -> i128 {
+  grid.weight_up_to(row, position) - grid.weight_up_to(row, position - 1)
+}
