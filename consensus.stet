@@ -5,6 +5,7 @@ pub module
 import ./fraction
 import ./grid { Grid, Row }
 import ./lineup { Candidate }
+import ./repair as repairing
 import ./scoring { Score }
 
 pub type Fraction = fraction.Fraction
@@ -21,7 +22,7 @@ pub data Consensus<T: Owned, Id: Owned> { tiers: List<List<Entry<T, Id>>> }
 pub data Entry<T: Owned, Id: Owned> {
   id: Id,
   place: Size,  // One more than the number of items above it, so a tie gives 1, 2, 2, 4.
-  score: Fraction,
+  score: Fraction,  // Repair moves an entry without changing its score.
   contributions: List<Contribution<T>>,  // One for each list, in the order they were supplied.
 }
 
@@ -32,18 +33,22 @@ pub data Contribution<T: Owned> {
   share: Fraction,      // An entry's shares add up to its score.
 }
 
-// Combines the rankings. Items with the same identity are the same item.
+// Combines the rankings. Items with the same identity are the same item. With `repair`, neighbors
+// are then swapped until none sits directly above one that a weighted majority prefers.
 pub fn combine<T: Owned + Copy, Id: Owned + Copy + Key + Ordered>(
   rankings: [Ranking<T>],
   identity: fn(T) -> Id,
   method: Method,
   left_out: LeftOut,
+  repair: Bool = false,
 ) -> Consensus<T, Id> fails Problem<Id> {
   lined_up = lineup.line_up(rankings, identity, left_out)
   scores = List.filled_by(lined_up.grid.rows.size, row => scoring.score(lined_up.grid, row, method))
+  var order = scoring.tiers_by_score(scores, method)
+  if repair { order = repairing.repair(lined_up.grid, order) }
 
   var tiers = List<List<Entry<T, Id>>>(), place: Size = 1
-  for tier in scoring.tiers_by_score(scores, method) {
+  for tier in order {
     tiers.push(
       tier.map(row => entry(lined_up.candidates[row], lined_up.grid, row, scores[row], place))
     )

@@ -14,6 +14,10 @@ pub fn combined(lists: [Ranking<Char>], method: Method, left_out: LeftOut = :ref
   consensus.combine(lists, letter => letter, method, left_out)
 }
 
+pub fn repaired(lists: [Ranking<Char>], method: Method, left_out: LeftOut = :refuse) -> Letters {
+  consensus.combine(lists, letter => letter, method, left_out, repair: true)
+}
+
 pub fn order(result: Letters) -> Text {
   result.ids().map(tier => tier.map(letter => "{letter}").join("")).join(" ")
 }

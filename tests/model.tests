@@ -82,3 +82,8 @@ pub fn tiers(poll: [Ballot], method: Method, left_out: LeftOut) -> List<List<Cha
   if method != :median { distinct.reverse() }
   distinct.map(wanted => items(poll).filter(item => score(poll, item, method, left_out) == wanted))
 }
+
+pub fn majority_prefers(poll: [Ballot], upper: Char, lower: Char, left_out: LeftOut) -> Bool {
+  in_favor = voters(poll).count(voter => voter.prefers(upper, lower, left_out))
+  in_favor > voters(poll).count(voter => voter.prefers(lower, upper, left_out))
+}

@@ -2,7 +2,7 @@
 
 import consensus { Fraction, LeftOut, Method }
 import random
-import ./letters { Letters, combined }
+import ./letters { Letters, combined, repaired }
 import ./model { Ballot, Poll, as_rankings }
 
 const methods: List<Method> = [:points, :reciprocal_rank(0), :reciprocal_rank(3), :median]
@@ -50,10 +50,12 @@ test "an item that every list puts above another stays above it" (poll: Poll) {
 
 fn expect_agreement_kept(poll: [Ballot], method: Method, left_out: LeftOut) {
   result = combined(as_rankings(poll), method, left_out)
+  mended = repaired(as_rankings(poll), method, left_out)
   for upper in model.items(poll) {
     for lower in model.items(poll) {
       if model.voters(poll).all(voter => voter.prefers(upper, lower, left_out)) {
         expect place(result, upper) < place(result, lower)
+        expect place(mended, upper) < place(mended, lower)
       }
     }
   }
@@ -62,16 +64,60 @@ fn expect_agreement_kept(poll: [Ballot], method: Method, left_out: LeftOut) {
 test "the order of the lists changes only the order of the contributions" (poll: Poll, seed: u32) {
   var order = List.filled_by(poll.size, list => list), rng = random.new(seed)
   rng.shuffle(edit order)
+  lists = as_rankings(poll)
+  shuffled = order.map(list => lists[list])
   for method in methods {
     for left_out in policies {
-      var expected = combined(as_rankings(poll), method, left_out)
-      for edit tier in expected.tiers {
-        for edit entry in tier {
-          entry.contributions = order.map(list => entry.contributions[list])
-        }
-      }
-
-      expect combined(as_rankings(order.map(list => poll[list])), method, left_out) == expected
+      expect combined(shuffled, method, left_out)
+        == reordered(combined(lists, method, left_out), order)
+      expect repaired(shuffled, method, left_out)
+        == reordered(repaired(lists, method, left_out), order)
     }
   }
+}
+
+fn reordered(take result: Letters, order: [Int]) -> Letters {
+  for edit tier in result.tiers {
+    for edit entry in tier {
+      entry.contributions = order.map(list => entry.contributions[list])
+    }
+  }
+
+  result
+}
+
+test "repair satisfies each majority between neighbors, and reverses no other pair" (poll: Poll) {
+  for method in methods {
+    for left_out in policies { expect_sound_repair(poll, method, left_out) }
+  }
+}
+
+fn expect_sound_repair(poll: [Ballot], method: Method, left_out: LeftOut) {
+  before = combined(as_rankings(poll), method, left_out)
+  after = repaired(as_rankings(poll), method, left_out)
+  expect after.entries().map(entry => entry.id).sorted() == model.items(poll)
+  expect is_settled(poll, after.ids(), left_out)
+  if is_settled(poll, before.ids(), left_out) {
+    expect after.ids().map(tier => tier.sorted()) == before.ids()
+  }
+
+  for a in model.items(poll) {
+    for b in model.items(poll) {
+      if place(before, a) < place(before, b) and place(after, b) <= place(after, a) {
+        expect place(after, b) < place(after, a) and model.majority_prefers(poll, b, a, left_out)
+      }
+    }
+  }
+}
+
+fn is_settled(poll: [Ballot], tiers: [List<Char>], left_out: LeftOut) -> Bool {
+  for at in 1..tiers.size {
+    for upper in tiers[at - 1] {
+      if tiers[at].any(lower => model.majority_prefers(poll, lower, upper, left_out)) {
+        return false
+      }
+    }
+  }
+
+  true
 }
