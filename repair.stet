@@ -20,6 +20,24 @@ fn beats(grid: Grid, a: Row, b: Row) -> Bool {
 }
 
 pub fn repair(grid: Grid, take tiers: List<List<Row>>) -> List<List<Row>> {
+  settle(grid, tiers).map(tier => order_tie(grid, tier))
+}
+
+// Callers often read the result as one list, so a tie is written out in a repaired order too.
+fn order_tie(grid: Grid, tier: [Row]) -> List<Row> {
+  var order = copy tier
+  for next in 1..order.size {
+    var at = next
+    while at > 0 and beats(grid, order[at], order[at - 1]) {
+      order.swap(at - 1, at)
+      at -= 1
+    }
+  }
+
+  order
+}
+
+fn settle(grid: Grid, take tiers: List<List<Row>>) -> List<List<Row>> {
   var settled = List<List<Row>>(), waiting = Deque.of(tiers)
   while waiting.pop_front() is some(lower) {
     if settled.is_empty() or not any_beats(grid, lower, settled[settled.size - 1]) {

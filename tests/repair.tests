@@ -19,7 +19,7 @@ test "an even split swaps nothing" {
 }
 
 test "majorities that go round in a circle stay tied, or keep the order of their scores" {
-  expect order(repaired(rankings(["a b c", "b c a", "c a b"]), :points)).words().count() == 1
+  expect order(repaired(rankings(["a b c", "b c a", "c a b"]), :points)) == "abc"
   lists = [ranking("a b c", 5), ranking("b c a", 3), ranking("c a b", 3)]
   expect scores(repaired(lists, :points)) == "a=24 b=22 c=20"
 }
@@ -35,4 +35,10 @@ test "a list that abstains about either item is on neither side" {
   expect order(combined(lists, :points, :abstain)) == "b a"
   expect order(repaired(lists, :points, :abstain)) == "a b"
   expect order(repaired(lists, :points, :no_credit)) == "b a"
+}
+
+test "a tie stays a tie, but is written out with the majority's favorite first" {
+  lists = [ranking("b a c", 2), ranking("a c b", 1)]
+  expect order(combined(lists, :points)) == "ab c"
+  expect order(repaired(lists, :points)) == "ba c"
 }

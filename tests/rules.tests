@@ -97,6 +97,7 @@ fn expect_sound_repair(poll: [Ballot], method: Method, left_out: LeftOut) {
   after = repaired(as_rankings(poll), method, left_out)
   expect after.entries().map(entry => entry.id).sorted() == model.items(poll)
   expect is_settled(poll, after.ids(), left_out)
+  expect is_settled(poll, after.entries().map(entry => List.filled(1, entry.id)), left_out)
   if is_settled(poll, before.ids(), left_out) {
     expect after.ids().map(tier => tier.sorted()) == before.ids()
   }
