@@ -2,6 +2,7 @@
 
 pub module
 
+import ./dispute
 import ./fraction
 import ./grid { Grid, Row }
 import ./lineup { Candidate }
@@ -23,6 +24,7 @@ pub data Entry<T: Owned, Id: Owned> {
   id: Id,
   place: Size,  // One more than the number of items above it, so a tie gives 1, 2, 2, 4.
   score: Fraction,  // Repair moves an entry without changing its score.
+  spread: Fraction,  // How many positions the lists are from their median, on a weighted average.
   contributions: List<Contribution<T>>,  // One for each list, in the order they were supplied.
 }
 
@@ -71,7 +73,13 @@ fn entry<T: Owned + Copy, Id: Owned + Copy>(
     share: score.shares[list],
   })
 
-  Entry { id: candidate.id, place, score: score.total, contributions }
+  Entry {
+    id: candidate.id,
+    place,
+    score: score.total,
+    spread: dispute.spread(cells, row),
+    contributions,
+  }
 }
 
 // The tiers, with only the items' identities.
@@ -82,6 +90,23 @@ pub fn Consensus.ids<T: Owned, Id: Owned + Copy>(self) -> List<List<Id>> {
 // All the entries in one list, best first.
 pub fn Consensus.entries<T: Owned + Copy, Id: Owned + Copy>(self) -> List<Entry<T, Id>> {
   @tiers.flat_map(tier => copy tier)
+}
+
+// Up to `count` entries that the lists disagree about, widest spread first. Those with equal
+// spreads are in the order of the consensus.
+pub fn Consensus.most_disputed<T: Owned + Copy, Id: Owned + Copy>(
+  self,
+  count: Size,
+) -> List<Entry<T, Id>> {
+  var disputed = List<read Entry<T, Id>>()
+  for tier in @tiers {
+    for entry in tier {
+      if not entry.spread.is_zero() { disputed.push(entry) }
+    }
+  }
+
+  disputed.sort_with((a, b) => b.spread.is_less_than(a.spread))
+  disputed.first_items(count).map(entry => copy entry)
 }
 
 // The copies of this item that the lists supplied. There's at least one. They can differ in all but

@@ -1,7 +1,7 @@
 // Cases that were worked out by hand.
 
 import consensus { Fraction, LeftOut, Ranking }
-import ./letters { combined, order, ranking, rankings, scores, shares }
+import ./letters { Letters, combined, order, ranking, rankings, scores, shares }
 
 test "points are weighted, and tied items share theirs" {
   result = combined([ranking("a b c", 2), ranking("bc a", 3)], :points)
@@ -66,6 +66,23 @@ test "the largest weights lose nothing" {
   lists = [ranking("a b", most), ranking("b a", most), ranking("b a", 1)]
   expect scores(combined(lists, :points)) == "b=27670116110564327423 a=27670116110564327422"
   expect scores(combined(lists, :median)) == "b=1 a=2"
+}
+
+fn disputes(result: Letters, count: Size) -> Text {
+  result.most_disputed(count).map(entry => "{entry.id}={entry.spread}").join(" ")
+}
+
+test "the most disputed items come first, and those that all agree on are left out" {
+  result = combined([ranking("e d c b a", 2), ranking("e c b a d")], :median)
+  expect disputes(result, 9) == "d=1 c=1/3 b=1/3 a=1/3"
+  expect disputes(result, 2) == "d=1 c=1/3"
+  expect disputes(result, 0) == ""
+}
+
+test "leaving an item out disputes it, unless the list abstains" {
+  lists = rankings(["a b c", "a b"])
+  expect disputes(combined(lists, :points, :no_credit), 9) == "c=1/2"
+  expect disputes(combined(lists, :points, :abstain), 9) == ""
 }
 
 data Hit { url: Text, snippet: Text }

@@ -71,6 +71,11 @@ pub fn score(poll: [Ballot], item: Char, method: Method, left_out: LeftOut) -> I
   }
 }
 
+pub fn spread(poll: [Ballot], item: Char, left_out: LeftOut) -> Int {
+  given = positions(poll, item, left_out)
+  given.sum(position => (position - median(given)).abs()) / given.size
+}
+
 fn median(numbers: [Int]) -> Int {
   in_order = numbers.sorted()
   (in_order[(numbers.size - 1) / 2] + in_order[numbers.size / 2]) / 2

@@ -13,7 +13,7 @@ fn place(result: Letters, letter: Char) -> Int {
   entries.first_where(entry => entry.id == letter)?.place else panic("no such letter")
 }
 
-test "scores and ties agree with the model" (poll: Poll) {
+test "scores, ties and spreads agree with the model" (poll: Poll) {
   for method in methods {
     for left_out in LeftOut.all {
       if model.is_refused(poll, left_out) {
@@ -25,6 +25,7 @@ test "scores and ties agree with the model" (poll: Poll) {
       expect result.ids() == model.tiers(poll, method, left_out)
       for entry in result.entries() {
         expect entry.score == Fraction(model.score(poll, entry.id, method, left_out), model.unit)
+        expect entry.spread == Fraction(model.spread(poll, entry.id, left_out), model.unit)
         expect Fraction.sum(entry.contributions.map(from => from.share)) == entry.score
       }
     }
