@@ -1,0 +1,78 @@
+// Combines large rankings of several shapes, checks the results, and prints how long each took.
+
+import consensus { Consensus, LeftOut, Method, Ranking }
+import random
+
+fn main() {
+  var rng = random.new(1)
+  run("5 shuffles of 100,000", shuffles(5, 100_000, 100_000, edit rng))
+  run("5 searches, each with 2,000 of 10,000", shuffles(5, 10_000, 2_000, edit rng))
+  run("5 star ratings of 5,000", star_ratings(5, 5_000, edit rng))
+  run("a narrow majority on 5,000", narrow_majority(5_000, edit rng))
+  run("500 shuffles of 500", shuffles(500, 500, 500, edit rng))
+  run("20,000 shuffles of 10", shuffles(20_000, 10, 10, edit rng))
+}
+
+// Each list names `named` of the items.
+fn shuffles(lists: Size, items: Size, named: Size, edit rng: random.Rng) -> List<Ranking<Int>> {
+  var rankings = List<Ranking<Int>>(), order = List.filled_by(items, item => Int(item))
+  for _ in 0..lists {
+    rng.shuffle(edit order)
+    rankings.push(Ranking.of(order[..named]))
+  }
+
+  rankings
+}
+
+// Each list is five huge ties.
+fn star_ratings(lists: Size, items: Size, edit rng: random.Rng) -> List<Ranking<Int>> {
+  var rankings = List<Ranking<Int>>()
+  for _ in 0..lists {
+    var tiers = List.filled(5, List<Int>())
+    for item in 0..items { tiers[rng.below(5)].push(item) }
+    rankings.push(Ranking { tiers })
+  }
+
+  rankings
+}
+
+// One list outweighs the other four, so repair has to move each item a long way.
+fn narrow_majority(items: Size, edit rng: random.Rng) -> List<Ranking<Int>> {
+  var rankings = shuffles(5, items, items, edit rng)
+  rankings[0].weight = 5
+  rankings
+}
+
+fn run(shape: Str, rankings: [Ranking<Int>]) {
+  methods: List<Method> = [:points, :reciprocal_rank(60), :median]
+  policies: List<LeftOut> = [:no_credit, :abstain]
+  for method in methods {
+    for left_out in policies {
+      started = Clock.monotonic()
+      result = consensus.combine(rankings, item => item, method, left_out, repair: true)
+      elapsed = Clock.monotonic() - started
+      check(rankings, result)
+      Console.print("{shape}, {method}, {left_out}: {elapsed.ms()} ms, {result.tiers.size} tiers")
+    }
+  }
+}
+
+fn check(rankings: [Ranking<Int>], result: Consensus<Int, Int>) {
+  named = Set.of(rankings.flat_map(ranking => ranking.tiers.flat_map(tier => copy tier)))
+  entries = result.entries()
+  if entries.map(entry => entry.id).sorted() != named.keys().sorted() {
+    panic("an item was lost or repeated")
+  }
+
+  for at in 1..entries.size {
+    var margin = 0
+    for list, ranking in rankings {
+      upper = entries[at - 1].contributions[list].position else continue
+      lower = entries[at].contributions[list].position else continue
+      if upper.is_less_than(lower) { margin += ranking.weight }
+      if lower.is_less_than(upper) { margin -= ranking.weight }
+    }
+
+    if margin < 0 { panic("a majority would swap two neighbors") }
+  }
+}
