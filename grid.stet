@@ -47,3 +47,30 @@ pub fn shared_position(above: Size, size: Size) -> Halves {
 
 // The position after the last of all the items.
 pub fn past_the_end(item_count: Size) -> Halves { 2 * (item_count + 1) }
+
+// The claims are written in terms of these definitions, which are never compiled.
+
+pub spec fn Grid.cell(self, row: Int, list: Int) -> Halves? {
+  if 0 <= row < @rows.size and 0 <= list < @rows[row].size { @rows[row][list] } else { none }
+}
+
+pub spec fn Grid.weight(self, list: Int) -> Int {
+  claim result >= 0
+
+  if 0 <= list < @weights.size { @weights[list] } else { 0 }
+}
+
+pub spec fn Grid.puts_above(self, list: Int, a: Int, b: Int) -> Bool {
+  @cell(a, list) is some(of_a) and @cell(b, list) is some(of_b) and of_a < of_b
+}
+
+// The weight of those among the first `lists` lists that put a strictly above b.
+pub spec fn Grid.support(self, lists: Int, a: Int, b: Int) -> Int {
+  range_list(0, lists).sum(list => if @puts_above(list, a, b) { @weight(list) } else { 0 })
+}
+
+pub spec fn Grid.majority_prefers(self, a: Int, b: Int) -> Bool {
+  opaque
+
+  @support(@weights.size, a, b) > @support(@weights.size, b, a)
+}

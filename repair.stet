@@ -5,12 +5,18 @@
 // split, and the pieces are tried again. That ends even if majorities go round in a circle, since
 // pieces are never joined, and a swap is never undone.
 
+part proofs/repair
+
 import ./grid { Grid, Row }
 
 // Whether more weight puts a above b than puts b above a.
 fn beats(grid: Grid, a: Row, b: Row) -> Bool {
+  claim result == grid.majority_prefers(a, b)
+
   var margin: i128 = 0
   for list, weight in grid.weights {
+    invariant margin == grid.support(list, a, b) - grid.support(list, b, a)
+
     if grid.rows[a][list] is some(of_a) and grid.rows[b][list] is some(of_b) {
       margin += weight * (of_b - of_a).sign()
     }
@@ -20,15 +26,31 @@ fn beats(grid: Grid, a: Row, b: Row) -> Bool {
 }
 
 pub fn repair(grid: Grid, take tiers: List<List<Row>>) -> List<List<Row>> {
+  claim is_settled(grid, result)
+  claim every tier in result { reads_settled(grid, tier) }
+  claim every row: Row { times_in(result, row) == times_in(old tiers, row) }
+  claim only_majorities_moved(grid, old tiers, result)
+
   settle(grid, tiers).map(tier => order_tie(grid, tier))
 }
 
 // Callers often read the result as one list, so a tie is written out in a repaired order too.
 fn order_tie(grid: Grid, tier: [Row]) -> List<Row> {
+  claim is_permutation(result, tier) and reads_settled(grid, result)
+
   var order = copy tier
   for next in 1..order.size {
+    invariant is_permutation(order, tier) and order.size == tier.size
+    invariant every i in 1..min(next, order.size) {
+      not grid.majority_prefers(order[i], order[i - 1])
+    }
+
     var at = next
     while at > 0 and beats(grid, order[at], order[at - 1]) {
+      invariant is_permutation(order, tier) and order.size == tier.size and 0 <= at <= next
+      invariant every i in 1..=next { i == at or not grid.majority_prefers(order[i], order[i - 1]) }
+      invariant if 0 < at < next { not grid.majority_prefers(order[at + 1], order[at - 1]) }
+
       order.swap(at - 1, at)
       at -= 1
     }
@@ -38,8 +60,20 @@ fn order_tie(grid: Grid, tier: [Row]) -> List<Row> {
 }
 
 fn settle(grid: Grid, take tiers: List<List<Row>>) -> List<List<Row>> {
+  claim is_settled(grid, result)
+  claim every row: Row { times_in(result, row) == times_in(old tiers, row) }
+  claim only_majorities_moved(grid, old tiers, result)
+
+  spec start = tiers
   var settled = List<List<Row>>(), waiting = Deque.of(tiers)
   while waiting.pop_front() is some(lower) {
+    invariant is_settled(grid, settled)
+    invariant every row: Row {
+      times_in(settled, row) + times_in(waiting.items(), row) == times_in(start, row)
+    }
+
+    invariant only_majorities_moved(grid, start, settled + waiting.items())
+
     if settled.is_empty() or not any_beats(grid, lower, settled[settled.size - 1]) {
       settled.push(lower)
       continue
@@ -47,10 +81,22 @@ fn settle(grid: Grid, take tiers: List<List<Row>>) -> List<List<Row>> {
 
     upper = settled.remove(settled.size - 1)
     if all_beat(grid, lower, upper) {
+      proof swap_is_allowed(grid, start, settled, upper, lower, waiting.items())
       waiting.push_front(upper)
       waiting.push_front(lower)
     } else {
       (first, second, third) = split_one(grid, upper, lower)
+      proof split_is_allowed(
+        grid,
+        start,
+        settled,
+        upper,
+        lower,
+        waiting.items(),
+        first,
+        second,
+        third,
+      )
       waiting.push_front(third)
       waiting.push_front(second)
       waiting.push_front(first)
@@ -61,16 +107,27 @@ fn settle(grid: Grid, take tiers: List<List<Row>>) -> List<List<Row>> {
 }
 
 fn any_beats(grid: Grid, lower: [Row], upper: [Row]) -> Bool {
+  claim result == any b in lower {
+    any a in upper { grid.majority_prefers(b, a) }
+  }
+
   lower.any(b => upper.any(a => beats(grid, b, a)))
 }
 
 fn all_beat(grid: Grid, lower: [Row], upper: [Row]) -> Bool {
+  claim result == every b in lower {
+    every a in upper { grid.majority_prefers(b, a) }
+  }
+
   lower.all(b => upper.all(a => beats(grid, b, a)))
 }
 
 // Splits one of two tiers, when some but not all of the pairs between them are the wrong way round.
 // The items that are in the most such pairs go next to the other tier.
 fn split_one(grid: Grid, upper: [Row], lower: [Row]) -> (List<Row>, List<Row>, List<Row>) {
+  claim is_split(upper, result.0, result.1) and result.2 == lower
+    or result.0 == upper and is_split(lower, result.1, result.2)
+
   (rising, staying) = split_by(lower, lower.map(b => upper.count(a => beats(grid, b, a))))
   if not rising.is_empty() { return (upper, rising, staying) }
 
@@ -84,12 +141,59 @@ fn split_one(grid: Grid, upper: [Row], lower: [Row]) -> (List<Row>, List<Row>, L
 // Returns the items whose counts are nearer the highest than the lowest, and then the rest. Taking
 // only the highest would go over a large tie once for each different count.
 fn split_by(tier: [Row], counts: [Int]) -> (List<Row>, List<Row>) {
+  claim is_split(tier, result.0, result.1)
+
   lowest = counts.min() else panic("no tier is empty")
   highest = counts.max() else panic("no tier is empty")
   var high = List<Row>(), low = List<Row>()
   for at, row in tier {
+    invariant is_split(tier[..at], high, low)
+
     if counts[at] - lowest > highest - counts[at] { high.push(row) } else { low.push(row) }
   }
 
   (high, low)
+}
+
+// No item is in the tier directly above one that a weighted majority prefers.
+pub spec fn is_settled(grid: Grid, tiers: [List<Row>]) -> Bool {
+  every at in 1..tiers.size {
+    every b in tiers[at] {
+      every a in tiers[at - 1] { not grid.majority_prefers(b, a) }
+    }
+  }
+}
+
+// The same, of a tier that's read from left to right.
+pub spec fn reads_settled(grid: Grid, tier: [Row]) -> Bool {
+  every at in 1..tier.size { not grid.majority_prefers(tier[at], tier[at - 1]) }
+}
+
+pub spec fn times_in(tiers: [List<Row>], row: Row) -> Int { tiers.sum(tier => tier.count_of(row)) }
+
+// Wherever a is above b or tied with it, it was so before, or a weighted majority prefers it.
+pub spec fn only_majorities_moved(grid: Grid, before: [List<Row>], after: [List<Row>]) -> Bool {
+  every j in 0..after.size {
+    every i in 0..=j { may_lead(grid, before, after[i], after[j]) }
+  }
+}
+
+pub spec fn may_lead(grid: Grid, before: [List<Row>], upper: [Row], lower: [Row]) -> Bool {
+  opaque
+
+  every a in upper {
+    every b in lower { is_at_or_above(before, a, b) or grid.majority_prefers(a, b) }
+  }
+}
+
+pub spec fn is_at_or_above(tiers: [List<Row>], a: Row, b: Row) -> Bool {
+  opaque
+
+  any j in 0..tiers.size {
+    any i in 0..=j { tiers[i].has(a) and tiers[j].has(b) }
+  }
+}
+
+spec fn is_split(tier: [Row], first: [Row], second: [Row]) -> Bool {
+  is_permutation(first + second, tier)
 }
