@@ -26,7 +26,9 @@ fn beats(grid: Grid, a: Row, b: Row) -> Bool {
 }
 
 pub fn repair(grid: Grid, take tiers: List<List<Row>>) -> List<List<Row>> {
-  claim is_settled(grid, result)
+  proved require none_empty(tiers)
+  claim terminates
+  claim is_settled(grid, result) and none_empty(result)
   claim every tier in result { reads_settled(grid, tier) }
   claim every row: Row { times_in(result, row) == times_in(old tiers, row) }
   claim only_majorities_moved(grid, old tiers, result)
@@ -60,14 +62,21 @@ fn order_tie(grid: Grid, tier: [Row]) -> List<Row> {
 }
 
 fn settle(grid: Grid, take tiers: List<List<Row>>) -> List<List<Row>> {
-  claim is_settled(grid, result)
+  proved require none_empty(tiers)
+  claim terminates
+  claim is_settled(grid, result) and none_empty(result)
   claim every row: Row { times_in(result, row) == times_in(old tiers, row) }
   claim only_majorities_moved(grid, old tiers, result)
 
   spec start = tiers
   var settled = List<List<Row>>(), waiting = Deque.of(tiers)
   while waiting.pop_front() is some(lower) {
-    invariant is_settled(grid, settled)
+    invariant is_settled(grid, settled) and none_empty(settled) and none_empty(waiting.items())
+    decreases (
+      splits_left(settled) + splits_left(waiting.items()),
+      swaps_left(grid, settled + waiting.items()),
+      waiting.size,
+    )
     invariant every row: Row {
       times_in(settled, row) + times_in(waiting.items(), row) == times_in(start, row)
     }
@@ -81,6 +90,7 @@ fn settle(grid: Grid, take tiers: List<List<Row>>) -> List<List<Row>> {
 
     upper = settled.remove(settled.size - 1)
     if all_beat(grid, lower, upper) {
+      proof swap_is_progress(grid, settled, upper, lower, waiting.items())
       proof swap_is_allowed(grid, start, settled, upper, lower, waiting.items())
       waiting.push_front(upper)
       waiting.push_front(lower)
@@ -125,6 +135,15 @@ fn all_beat(grid: Grid, lower: [Row], upper: [Row]) -> Bool {
 // Splits one of two tiers, when some but not all of the pairs between them are the wrong way round.
 // The items that are in the most such pairs go next to the other tier.
 fn split_one(grid: Grid, upper: [Row], lower: [Row]) -> (List<Row>, List<Row>, List<Row>) {
+  proved require any b in lower {
+    any a in upper { grid.majority_prefers(b, a) }
+  }
+
+  proved require any b in lower {
+    any a in upper { not grid.majority_prefers(b, a) }
+  }
+
+  claim result.0.size > 0 and result.1.size > 0 and result.2.size > 0
   claim is_split(upper, result.0, result.1) and result.2 == lower
     or result.0 == upper and is_split(lower, result.1, result.2)
 
@@ -141,13 +160,24 @@ fn split_one(grid: Grid, upper: [Row], lower: [Row]) -> (List<Row>, List<Row>, L
 // Returns the items whose counts are nearer the highest than the lowest, and then the rest. Taking
 // only the highest would go over a large tie once for each different count.
 fn split_by(tier: [Row], counts: [Int]) -> (List<Row>, List<Row>) {
-  claim is_split(tier, result.0, result.1)
+  proved require counts.size == tier.size
+  claim is_split(tier, result.0, result.1) and result.1.size > 0
+  claim if result.0.is_empty() {
+    every count in counts { count == counts[0] }
+  }
 
   lowest = counts.min() else panic("no tier is empty")
   highest = counts.max() else panic("no tier is empty")
   var high = List<Row>(), low = List<Row>()
   for at, row in tier {
     invariant is_split(tier[..at], high, low)
+    invariant every i in 0..at {
+      if counts[i] == lowest { low.size > 0 }
+    }
+
+    invariant every i in 0..at {
+      if lowest < counts[i] == highest { high.size > 0 }
+    }
 
     if counts[at] - lowest > highest - counts[at] { high.push(row) } else { low.push(row) }
   }
@@ -167,6 +197,10 @@ pub spec fn is_settled(grid: Grid, tiers: [List<Row>]) -> Bool {
 // The same, of a tier that's read from left to right.
 pub spec fn reads_settled(grid: Grid, tier: [Row]) -> Bool {
   every at in 1..tier.size { not grid.majority_prefers(tier[at], tier[at - 1]) }
+}
+
+pub spec fn none_empty(tiers: [List<Row>]) -> Bool {
+  every tier in tiers { tier.size > 0 }
 }
 
 pub spec fn times_in(tiers: [List<Row>], row: Row) -> Int { tiers.sum(tier => tier.count_of(row)) }

@@ -107,3 +107,60 @@ proof fn parts_may_lead(
 
   claim may_lead(grid, start, of_upper, of_lower)
 }
+
+spec fn splits_left(tiers: [List<Row>]) -> Int { tiers.sum(tier => max(tier.size - 1, 0)) }
+
+// The number of pairs of tiers, near or far, that would be swapped if they met.
+spec fn swaps_left(grid: Grid, tiers: [List<Row>]) -> Int {
+  claim result >= 0
+
+  last = tiers.last() else return 0
+  above = tiers[..tiers.size - 1]
+  swaps_left(grid, above) + above.count(upper => sweeps(grid, last, upper))
+}
+
+spec fn sweeps(grid: Grid, lower: [Row], upper: [Row]) -> Bool {
+  opaque
+
+  every b in lower {
+    every a in upper { grid.majority_prefers(b, a) }
+  }
+}
+
+proof fn swap_is_progress(
+  grid: Grid,
+  above: [List<Row>],
+  upper: List<Row>,
+  lower: List<Row>,
+  below: [List<Row>],
+) {
+  require upper.size > 0, lower.size > 0, sweeps(grid, lower, upper)
+  decreases below.size
+
+  claim swaps_left(grid, above + [lower, upper] + below)
+    < swaps_left(grid, above + [upper, lower] + below)
+
+  if below.last() is some(last) {
+    spec rest = below[..below.size - 1]
+    swap_is_progress(grid, above, upper, lower, rest)
+    one_more_tier(grid, above + [lower, upper] + rest, last)
+    one_more_tier(grid, above + [upper, lower] + rest, last)
+    prove above + [lower, upper] + below == above + [lower, upper] + rest + [last]
+    prove above + [upper, lower] + below == above + [upper, lower] + rest + [last]
+  } else {
+    prove grid.majority_prefers(lower[0], upper[0])
+    prove not grid.majority_prefers(upper[0], lower[0])
+    prove not sweeps(grid, upper, lower)
+    one_more_tier(grid, above, lower)
+    one_more_tier(grid, above, upper)
+    one_more_tier(grid, above + [lower], upper)
+    one_more_tier(grid, above + [upper], lower)
+    prove above + [lower, upper] + below == above + [lower] + [upper]
+    prove above + [upper, lower] + below == above + [upper] + [lower]
+  }
+}
+
+proof fn one_more_tier(grid: Grid, above: [List<Row>], last: List<Row>) {
+  claim swaps_left(grid, above + [last])
+    == swaps_left(grid, above) + above.count(upper => sweeps(grid, last, upper))
+}
