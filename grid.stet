@@ -11,15 +11,22 @@ pub type Row = Size
 // There's a row for each item, and a column for each list. A cell is none if that list has no say
 // about that item.
 pub type Grid { pub readonly weights: List<Weight>, pub readonly rows: List<List<Halves?>> }
-  where every row in rows { row.size == weights.size }
+  where every row in rows { is_valid_row(row, weights.size, rows.size) }
 
 pub fn Grid.new(take weights: List<Weight>, take rows: List<List<Halves?>>) -> Grid {
-  require every row in rows { row.size == weights.size }
+  require every row in rows { is_valid_row(row, weights.size, rows.size) }
 
   Grid { weights, rows }
 }
 
+fn is_valid_row(row: [Halves?], list_count: Size, item_count: Size) -> Bool {
+  end = past_the_end(item_count)
+  row.size == list_count and not row.any(cell => cell is some(position) and position > end)
+}
+
 pub fn Grid.total_weight(self) -> i128 {
+  claim result == @weights.sum()
+
   var total: i128 = 0
   for weight in @weights { total += weight }
   total
@@ -30,8 +37,12 @@ pub fn Grid.heard_weight(self, row: Row) -> i128 { @weight_up_to(row, past_the_e
 
 // The weight of the lists that put an item at this position or a better one.
 pub fn Grid.weight_up_to(self, row: Row, limit: Int) -> i128 {
+  claim result == @weight_within(@weights.size, row, limit)
+
   var total: i128 = 0
   for list, cell in @rows[row] {
+    invariant total == @weight_within(list, row, limit)
+
     if cell is some(position) and position <= limit { total += @weights[list] }
   }
 
@@ -73,4 +84,25 @@ pub spec fn Grid.majority_prefers(self, a: Int, b: Int) -> Bool {
   opaque
 
   @support(@weights.size, a, b) > @support(@weights.size, b, a)
+}
+
+pub spec fn Grid.end(self) -> Int { 2 * (@rows.size + 1) }
+
+// The weight of those among the first `lists` lists that put an item at this position or better.
+pub spec fn Grid.weight_within(self, lists: Int, row: Int, limit: Int) -> Int {
+  range_list(0, lists).sum(list => if @cell(row, list) is some(position) and position <= limit {
+    @weight(list)
+  } else {
+    0
+  })
+}
+
+pub spec fn Grid.heard(self, row: Int) -> Int { @weight_within(@weights.size, row, @end()) }
+
+// Some list is switched on, and every such list puts a strictly above b.
+pub spec fn Grid.all_prefer(self, a: Int, b: Int) -> Bool {
+  opaque
+
+  (any list in 0..@weights.size { @weight(list) > 0 })
+    and every list in 0..@weights.size { @weight(list) == 0 or @puts_above(list, a, b) }
 }

@@ -8,6 +8,8 @@ import ./grid { Grid, Halves, Row, past_the_end }
 pub data Middle { low: Halves, high: Halves }
 
 pub fn middle(grid: Grid, row: Row) -> Middle {
+  claim is_middle(grid, row, result)
+
   heard = grid.heard_weight(row)
   Middle {
     low: nth_position(grid, row, (heard + 1) / 2),
@@ -40,8 +42,17 @@ pub fn shares(grid: Grid, row: Row, middle: Middle) -> List<Fraction> {
 
 // The first position by which the lists' weights add up to n.
 fn nth_position(grid: Grid, row: Row, n: i128) -> Halves {
+  claim is_nth(grid, row, n, result)
+
   var low: Halves = 2, high = past_the_end(grid.rows.size)
   while low < high {
+    invariant 2 <= low <= high <= grid.end()
+    invariant if 0 < n <= grid.heard(row) {
+      grid.weight_within(grid.weights.size, row, low - 1)
+        < n
+        <= grid.weight_within(grid.weights.size, row, high)
+    }
+
     guess = (low + high) / 2
     if grid.weight_up_to(row, guess) >= n { high = guess } else { low = guess + 1 }
   }
@@ -51,4 +62,16 @@ fn nth_position(grid: Grid, row: Row, n: i128) -> Halves {
 
 fn weight_at(grid: Grid, row: Row, position: Halves) -> i128 {
   grid.weight_up_to(row, position) - grid.weight_up_to(row, position - 1)
+}
+
+pub spec fn is_middle(grid: Grid, row: Row, middle: Middle) -> Bool {
+  heard = grid.heard(row)
+  is_nth(grid, row, (heard + 1) / 2, middle.low) and is_nth(grid, row, heard / 2 + 1, middle.high)
+}
+
+// If the positions are written out as many times as their weights, in order, this is the nth.
+pub spec fn is_nth(grid: Grid, row: Row, n: Int, position: Int) -> Bool {
+  lists = grid.weights.size
+  not (0 < n <= grid.heard(row))
+    or grid.weight_within(lists, row, position - 1) < n <= grid.weight_within(lists, row, position)
 }

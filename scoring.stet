@@ -1,8 +1,11 @@
 // Scores the items, and orders them by score.
 
+part proofs/scoring
+
 import ./fraction { Fraction }
-import ./grid { Grid, Halves, Row, Weight, past_the_end }
-import ./median
+import ./grid { Grid, Halves, Row, past_the_end }
+import ./median { Middle }
+import ./repair { none_empty, times_in }
 
 // A larger offset narrows the lead of a list's first few items. Search engines mostly use 60.
 pub type Offset = Int where it >= 0
@@ -16,49 +19,58 @@ pub type Method =
 pub data Score { total: Fraction, shares: List<Fraction> }
 
 pub fn score(grid: Grid, row: Row, method: Method) -> Score {
-  end = past_the_end(grid.rows.size)
-  match method {
-    :points => earned_score(grid, row, (weight, position) => points(weight, position, end))
-    :reciprocal_rank(offset) =>
-      earned_score(grid, row, (weight, position) => reciprocal(weight, position, end, offset))
-    :median => {
-      middle = median.middle(grid, row)
-      Score { total: middle.position(), shares: median.shares(grid, row, middle) }
-    }
+  claim is_score(grid, row, method, result)
+
+  if method is :median {
+    middle = median.middle(grid, row)
+    return Score { total: middle.position(), shares: median.shares(grid, row, middle) }
   }
-}
 
-fn points(weight: Weight, position: Halves, end: Halves) -> Fraction {
-  Fraction(i128(weight) * (end - position), 2)
-}
-
-fn reciprocal(weight: Weight, position: Halves, end: Halves, offset: Offset) -> Fraction {
-  if position == end {
-    Fraction(0)
-  } else {
-    Fraction(2 * i128(weight), 2 * i128(offset) + position)
-  }
-}
-
-fn earned_score(grid: Grid, row: Row, earn: fn(Weight, Halves) -> Fraction) -> Score {
-  var shares = List.filled_by(grid.weights.size, list => {
-    position = grid.rows[row][list] else return Fraction(0)
-    earn(grid.weights[list], position)
-  })
-
-  // The lists that have a say also speak for those that abstain. Otherwise, to abstain would be to
-  // vote against the item.
   total = grid.total_weight()
   heard = grid.heard_weight(row)
-  if heard < total {
-    scale = Fraction(total, heard)
-    shares = shares.map(share => share.times(scale))
-  }
-
+  shares = List.filled_by(grid.weights.size, list => share(grid, row, list, method, total, heard))
   Score { total: Fraction.sum(shares), shares }
 }
 
+fn share(grid: Grid, row: Row, list: Size, method: Method, total: i128, heard: i128) -> Fraction {
+  proved require method != :median and total == grid.weights.sum() and heard == grid.heard(row)
+  claim is_share(grid, row, list, method, result)
+
+  position = grid.rows[row][list] else return Fraction(0)
+  earned = earn(grid.weights[list], position, past_the_end(grid.rows.size), method)
+  if heard == total { return earned }
+
+  // The lists that have a say also speak for those that abstain. Otherwise, to abstain would be to
+  // vote against the item.
+  scale = Fraction(total, heard)
+  scaled = earned.times(scale)
+  spec (top, bottom) = earnings(grid.end(), position, method)
+  proof fraction.product_equals(
+    scaled,
+    earned,
+    scale,
+    grid.weight(list) * top,
+    bottom,
+    total,
+    heard,
+  )
+  scaled
+}
+
+fn earn(weight: i128, position: Halves, end: Halves, method: Method) -> Fraction {
+  claim result.equals(weight * earnings(end, position, method).0, earnings(end, position, method).1)
+
+  if position == end { return Fraction(0) }
+  if method is :reciprocal_rank(offset) {
+    Fraction(2 * weight, 2 * i128(offset) + position)
+  } else {
+    Fraction(weight * (end - position), 2)
+  }
+}
+
 fn is_better(a: Fraction, b: Fraction, method: Method) -> Bool {
+  claim result == outscores(a, b, method)
+
   match method {
     :points | :reciprocal_rank(_) => b.is_less_than(a)
     :median => a.is_less_than(b)
@@ -67,11 +79,33 @@ fn is_better(a: Fraction, b: Fraction, method: Method) -> Bool {
 
 // Groups the rows into tiers of equal scores, best first.
 pub fn tiers_by_score(scores: [Score], method: Method) -> List<List<Row>> {
+  claim none_empty(result)
+  claim every row: Row {
+    times_in(result, row) == if row < scores.size { 1 } else { 0 }
+  }
+
+  claim follows_scores(scores, method, result)
+
   var order = List.filled_by(scores.size, row => Row(row))
+  proof each_row_once(order)
   order.sort_with((a, b) => is_better(scores[a].total, scores[b].total, method))
 
   var tiers = List<List<Row>>(), tier = List<Row>()
-  for row in order {
+  for at, row in order {
+    invariant none_empty(tiers)
+      and if at == 0 { tier.is_empty() and tiers.is_empty() } else { tier.last() == order[at - 1] }
+    invariant every other: Row {
+      times_in(tiers, other) + tier.count_of(other) == order[..at].count_of(other)
+    }
+
+    invariant follows_scores(scores, method, tiers + [tier])
+
+    // The proof can't take the sort's word for this, since comparing could run out of memory.
+    if tier.last() is some(last) and is_better(scores[row].total, scores[last].total, method) {
+      panic("the rows are sorted by score")
+    }
+
+    proof next_row_fits(scores, method, tiers, tier, row)
     if tier.last() is some(last) and is_better(scores[last].total, scores[row].total, method) {
       tiers.push(replace(edit tier, []))
     }
@@ -81,4 +115,61 @@ pub fn tiers_by_score(scores: [Score], method: Method) -> List<List<Row>> {
 
   if not tier.is_empty() { tiers.push(tier) }
   tiers
+}
+
+// The claims are written in terms of these definitions, which are never compiled.
+
+pub spec fn is_score(grid: Grid, row: Row, method: Method, score: Score) -> Bool {
+  opaque
+
+  if method is :median {
+    any middle: Middle {
+      median.is_middle(grid, row, middle) and score.total.equals(middle.low + middle.high, 4)
+    }
+  } else {
+    score.total.is_sum_of(score.shares)
+      and score.shares.size == grid.weights.size
+      and every list, share in score.shares { is_share(grid, row, list, method, share) }
+  }
+}
+
+// What a position earns, times the list's weight, times all the weight over the weight that's
+// heard.
+pub spec fn is_share(grid: Grid, row: Row, list: Int, method: Method, share: Fraction) -> Bool {
+  position = grid.cell(row, list) else return share.top() == 0
+  (top, bottom) = earnings(grid.end(), position, method)
+  share.equals(grid.weight(list) * top * grid.weights.sum(), bottom * grid.heard(row))
+}
+
+pub spec fn earnings(end: Int, halves: Int, method: Method) -> (Int, Int) {
+  if method is :reciprocal_rank(offset) {
+    if halves == end { (0, 1) } else { (2, 2 * offset + halves) }
+  } else {
+    (end - halves, 2)
+  }
+}
+
+pub spec fn outscores(a: Fraction, b: Fraction, method: Method) -> Bool {
+  opaque
+
+  if method is :median { a.is_below(b) } else { b.is_below(a) }
+}
+
+pub spec fn row_outscores(scores: [Score], method: Method, a: Row, b: Row) -> Bool {
+  a < scores.size and b < scores.size and outscores(scores[a].total, scores[b].total, method)
+}
+
+// One item is in a higher tier than another exactly when it has the better score.
+pub spec fn follows_scores(scores: [Score], method: Method, tiers: [List<Row>]) -> Bool {
+  opaque
+
+  every i in 0..tiers.size {
+    every j in 0..tiers.size {
+      every a in tiers[i] {
+        every b in tiers[j] {
+          a < scores.size and row_outscores(scores, method, a, b) == (i < j)
+        }
+      }
+    }
+  }
 }
