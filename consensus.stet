@@ -6,7 +6,7 @@ import ./dispute
 import ./fraction
 import ./grid { Grid, Row }
 import ./lineup { Candidate }
-import ./repair as repairing
+import ./outcome
 import ./scoring { Score }
 
 pub type Fraction = fraction.Fraction
@@ -45,14 +45,14 @@ pub fn combine<T: Owned + Copy, Id: Owned + Copy + Key + Ordered>(
   repair: Bool = false,
 ) -> Consensus<T, Id> fails Problem<Id> {
   lined_up = lineup.line_up(rankings, identity, left_out)
-  scores = List.filled_by(lined_up.grid.rows.size, row => scoring.score(lined_up.grid, row, method))
-  var order = scoring.tiers_by_score(scores, method)
-  if repair { order = repairing.repair(lined_up.grid, order) }
+  decided = outcome.decide(lined_up.grid, method, repair)
 
   var tiers = List<List<Entry<T, Id>>>(), place: Size = 1
-  for tier in order {
+  for tier in decided.tiers {
     tiers.push(
-      tier.map(row => entry(lined_up.candidates[row], lined_up.grid, row, scores[row], place))
+      tier.map(
+        row => entry(lined_up.candidates[row], lined_up.grid, row, decided.scores[row], place)
+      )
     )
     place += tier.size
   }

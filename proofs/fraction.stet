@@ -66,3 +66,54 @@ pub proof fn product_equals(
     b * d,
   )
 }
+
+// Fractions compare in the same way however they're written.
+pub proof fn compare_as(x: Fraction, a: Int, b: Int, y: Fraction, c: Int, d: Int) {
+  require b > 0, d > 0, x.equals(a, b), y.equals(c, d), a * d < c * b
+
+  claim x.is_below(y)
+
+  if not x.is_below(y) {
+    at_most_through(c, d, y.top(), y.bottom(), x.top(), x.bottom())
+    at_most_through(c, d, x.top(), x.bottom(), a, b)
+  }
+}
+
+pub proof fn sums_compare(xs: [Fraction], ys: [Fraction]) {
+  require xs.size == ys.size, every i in 0..xs.size { not ys[i].is_below(xs[i]) }
+  decreases xs.size
+
+  claim sum_top(xs) * sum_bottom(ys) <= sum_top(ys) * sum_bottom(xs)
+  claim if any i in 0..xs.size { xs[i].is_below(ys[i]) } {
+    sum_top(xs) * sum_bottom(ys) < sum_top(ys) * sum_bottom(xs)
+  }
+
+  if xs.size > 0 {
+    spec n = xs.size - 1
+    sums_compare(xs[..n], ys[..n])
+    prove not ys[n].is_below(xs[n])
+    additions_compare(
+      sum_top(xs[..n]),
+      sum_bottom(xs[..n]),
+      sum_top(ys[..n]),
+      sum_bottom(ys[..n]),
+      xs[n].top(),
+      xs[n].bottom(),
+      ys[n].top(),
+      ys[n].bottom(),
+    )
+  }
+}
+
+// If a/b <= c/d and e/f <= g/h, then a/b + e/f <= c/d + g/h, and strictly so if either of those is.
+proof fn additions_compare(a: Int, b: Int, c: Int, d: Int, e: Int, f: Int, g: Int, h: Int) {
+  require b > 0, d > 0, f > 0, h > 0, a * d <= c * b, e * h <= g * f
+
+  claim (a * f + e * b) * (d * h) <= (c * h + g * d) * (b * f)
+  claim if a * d < c * b or e * h < g * f { (a * f + e * b) * (d * h) < (c * h + g * d) * (b * f) }
+
+  prove (c * h + g * d) * (b * f) - (a * f + e * b) * (d * h)
+    == (c * b - a * d) * (f * h) + (g * f - e * h) * (b * d)
+  prove (c * b - a * d) * (f * h) >= c * b - a * d
+  prove (g * f - e * h) * (b * d) >= g * f - e * h
+}

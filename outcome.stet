@@ -1,0 +1,75 @@
+// Goes from the grid to the final order. The package's main rules are claimed here.
+
+part proofs/outcome
+
+import ./grid { Grid, Row }
+import ./repair { is_settled, none_empty, reads_settled, times_in }
+import ./scoring {
+  Method, Score, earnings, follows_scores, is_score, is_share, outscores, row_outscores,
+}
+
+// There's a score for each row, and the tiers are best first.
+pub data Outcome { scores: List<Score>, tiers: List<List<Row>> }
+
+pub fn decide(grid: Grid, method: Method, should_repair: Bool) -> Outcome {
+  claim has_scores(grid, method, result.scores)
+
+  // Each item is there exactly once.
+  claim none_empty(result.tiers)
+  claim every row: Row {
+    times_in(result.tiers, row) == if row < grid.rows.size { 1 } else { 0 }
+  }
+
+  // An item that every list puts strictly above another is neither below it nor tied with it.
+  claim every j in 0..result.tiers.size {
+    every i in 0..=j {
+      every a in result.tiers[i] {
+        every b in result.tiers[j] { not grid.all_prefer(b, a) }
+      }
+    }
+  }
+
+  claim if not should_repair { follows_scores(result.scores, method, result.tiers) }
+
+  // After repair, no item sits directly above one that a weighted majority prefers.
+  claim if should_repair {
+    is_settled(grid, result.tiers) and every tier in result.tiers { reads_settled(grid, tier) }
+  }
+
+  // It takes a majority to get past an item with a better score.
+  claim every j in 0..result.tiers.size {
+    every i in 0..=j {
+      every a in result.tiers[i] {
+        every b in result.tiers[j] {
+          if row_outscores(result.scores, method, b, a) { grid.majority_prefers(a, b) }
+        }
+      }
+    }
+  }
+
+  scores = List.filled_by(grid.rows.size, row => scoring.score(grid, row, method))
+  var tiers = scoring.tiers_by_score(scores, method)
+  spec by_score = tiers
+  if should_repair { tiers = repair.repair(grid, tiers) }
+
+  prove repair.only_majorities_moved(grid, by_score, tiers)
+  prove every j in 0..tiers.size {
+    every i in 0..=j {
+      every a in tiers[i] {
+        every b in tiers[j] {
+          not grid.all_prefer(b, a)
+            and (not row_outscores(scores, method, b, a) or grid.majority_prefers(a, b))
+        }
+      }
+    }
+  } by {
+    pair_is_fair(grid, method, scores, by_score, a, b)
+  }
+
+  Outcome { scores, tiers }
+}
+
+pub spec fn has_scores(grid: Grid, method: Method, scores: [Score]) -> Bool {
+  scores.size == grid.rows.size
+    and every row, score in scores { is_score(grid, row, method, score) }
+}

@@ -1,0 +1,168 @@
+part of outcome
+
+import ../fraction { Fraction, sum_bottom, sum_top }
+import ../median { Middle, is_middle }
+
+proof fn pair_is_fair(
+  grid: Grid,
+  method: Method,
+  scores: [Score],
+  by_score: [List<Row>],
+  a: Row,
+  b: Row,
+) {
+  require has_scores(grid, method, scores), follows_scores(scores, method, by_score)
+  require repair.is_at_or_above(by_score, a, b) or grid.majority_prefers(a, b)
+
+  claim not grid.all_prefer(b, a)
+  claim not row_outscores(scores, method, b, a) or grid.majority_prefers(a, b)
+
+  prove if repair.is_at_or_above(by_score, a, b) { not row_outscores(scores, method, b, a) }
+
+  if grid.all_prefer(b, a) {
+    all_are_heard(grid, b, a)
+    no_majority_objects(grid, b, a)
+    if method is :median {
+      better_median(grid, b, a, scores[b], scores[a])
+    } else {
+      better_earnings(grid, method, b, a, scores[b], scores[a])
+    }
+  }
+}
+
+proof fn all_are_heard(grid: Grid, a: Row, b: Row) {
+  require grid.all_prefer(a, b)
+
+  claim a < grid.rows.size and b < grid.rows.size
+  claim grid.heard(a) == grid.weights.sum() and grid.heard(b) == grid.weights.sum()
+  claim grid.weights.sum() > 0
+
+  heard_so_far(grid, a, b, grid.weights.size)
+}
+
+proof fn heard_so_far(grid: Grid, a: Row, b: Row, lists: Int) {
+  require grid.all_prefer(a, b), 0 <= lists <= grid.weights.size
+  decreases lists
+
+  claim grid.weight_within(lists, a, grid.end()) == grid.weights[..lists].sum()
+  claim grid.weight_within(lists, b, grid.end()) == grid.weights[..lists].sum()
+
+  if lists > 0 {
+    heard_so_far(grid, a, b, lists - 1)
+    cell_is_in_range(grid, a, lists - 1)
+    cell_is_in_range(grid, b, lists - 1)
+  }
+}
+
+proof fn cell_is_in_range(grid: Grid, row: Row, list: Int) {
+  claim if grid.cell(row, list) is some(position) { 2 <= position <= grid.end() }
+}
+
+proof fn no_majority_objects(grid: Grid, a: Row, b: Row) {
+  require grid.all_prefer(a, b)
+
+  claim not grid.majority_prefers(b, a)
+
+  prove grid.support(grid.weights.size, b, a) == 0
+}
+
+proof fn better_median(grid: Grid, a: Row, b: Row, of_a: Score, of_b: Score) {
+  require grid.all_prefer(a, b), is_score(grid, a, :median, of_a), is_score(grid, b, :median, of_b)
+
+  claim outscores(of_a.total, of_b.total, :median)
+
+  prove every x: Middle {
+    every y: Middle {
+      if is_middle(grid, a, x)
+          and is_middle(grid, b, y)
+          and of_a.total.equals(x.low + x.high, 4)
+          and of_b.total.equals(y.low + y.high, 4) {
+        of_a.total.is_below(of_b.total)
+      }
+    }
+  } by {
+    all_are_heard(grid, a, b)
+    nth_is_better(grid, a, b, (grid.heard(a) + 1) / 2, x.low, y.low)
+    nth_is_better(grid, a, b, grid.heard(a) / 2 + 1, x.high, y.high)
+    fraction.compare_as(of_a.total, x.low + x.high, 4, of_b.total, y.low + y.high, 4)
+  }
+}
+
+proof fn nth_is_better(grid: Grid, a: Row, b: Row, n: Int, of_a: Int, of_b: Int) {
+  require grid.all_prefer(a, b)
+  require grid.weight_within(grid.weights.size, a, of_a - 1)
+    < n
+    <= grid.weight_within(grid.weights.size, b, of_b)
+
+  claim of_a < of_b
+
+  if of_b <= of_a {
+    prove grid.weight_within(grid.weights.size, b, of_b)
+      <= grid.weight_within(grid.weights.size, a, of_a - 1)
+  }
+}
+
+proof fn better_earnings(grid: Grid, method: Method, a: Row, b: Row, of_a: Score, of_b: Score) {
+  require method != :median,
+    grid.all_prefer(a, b),
+    is_score(grid, a, method, of_a),
+    is_score(grid, b, method, of_b)
+
+  claim outscores(of_a.total, of_b.total, method)
+
+  prove of_a.shares.size == grid.weights.size and of_b.shares.size == grid.weights.size
+  prove every list in 0..grid.weights.size {
+    not of_a.shares[list].is_below(of_b.shares[list])
+      and (grid.weight(list) == 0 or of_b.shares[list].is_below(of_a.shares[list]))
+  } by {
+    better_share(grid, method, a, b, list, of_a.shares[list], of_b.shares[list])
+  }
+
+  fraction.sums_compare(of_b.shares, of_a.shares)
+  fraction.compare_as(
+    of_b.total,
+    sum_top(of_b.shares),
+    sum_bottom(of_b.shares),
+    of_a.total,
+    sum_top(of_a.shares),
+    sum_bottom(of_a.shares),
+  )
+}
+
+proof fn better_share(
+  grid: Grid,
+  method: Method,
+  a: Row,
+  b: Row,
+  list: Int,
+  of_a: Fraction,
+  of_b: Fraction,
+) {
+  require method != :median, grid.all_prefer(a, b), 0 <= list < grid.weights.size
+  require is_share(grid, a, list, method, of_a), is_share(grid, b, list, method, of_b)
+
+  claim not of_a.is_below(of_b) and (grid.weight(list) == 0 or of_b.is_below(of_a))
+
+  all_are_heard(grid, a, b)
+  cell_is_in_range(grid, a, list)
+  cell_is_in_range(grid, b, list)
+  spec weight = grid.weight(list)
+  spec total = grid.weights.sum()
+  if weight == 0 {
+    prove of_a.top() == 0 and of_b.top() == 0
+  } else if grid.cell(a, list) is some(higher) and grid.cell(b, list) is some(lower) {
+    spec (a_top, a_bottom) = earnings(grid.end(), higher, method)
+    spec (b_top, b_bottom) = earnings(grid.end(), lower, method)
+    prove b_top * a_bottom < a_top * b_bottom
+    prove (weight * b_top * total) * (a_bottom * total)
+      < (weight * a_top * total) * (b_bottom * total)
+    fraction.compare_as(
+      of_b,
+      weight * b_top * total,
+      b_bottom * total,
+      of_a,
+      weight * a_top * total,
+      a_bottom * total,
+    )
+  }
+}
