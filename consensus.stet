@@ -4,9 +4,9 @@ pub module
 
 import ./dispute
 import ./fraction
-import ./grid { Grid, Row }
-import ./lineup { Candidate }
-import ./outcome
+import ./grid { Row }
+import ./lineup { Lineup }
+import ./outcome { Outcome }
 import ./scoring { Score }
 
 pub type Fraction = fraction.Fraction
@@ -45,15 +45,25 @@ pub fn combine<T: Owned + Copy, Id: Owned + Copy + Key + Ordered>(
   repair: Bool = false,
 ) -> Consensus<T, Id> fails Problem<Id> {
   lined_up = lineup.line_up(rankings, identity, left_out)
-  decided = outcome.decide(lined_up.grid, method, repair)
+  report(lined_up, outcome.decide(lined_up.grid, method, repair))
+}
+
+fn report<T: Owned + Copy, Id: Owned + Copy>(
+  lined_up: Lineup<T, Id>,
+  decided: Outcome,
+) -> Consensus<T, Id> {
+  // What was proved of the outcome carries over, since each entry stands where its row does.
+  claim result.tiers.size == decided.tiers.size
+  claim every at, tier in decided.tiers { reports_tier(lined_up, decided, tier, result.tiers[at]) }
 
   var tiers = List<List<Entry<T, Id>>>(), place: Size = 1
-  for tier in decided.tiers {
-    tiers.push(
-      tier.map(
-        row => entry(lined_up.candidates[row], lined_up.grid, row, decided.scores[row], place)
-      )
-    )
+  for done, tier in decided.tiers {
+    invariant tiers.size == done
+    invariant every at in 0..done {
+      reports_tier(lined_up, decided, decided.tiers[at], tiers[at])
+    }
+
+    tiers.push(tier.map(row => entry(lined_up, row, decided.scores[row], place)))
     place += tier.size
   }
 
@@ -61,15 +71,17 @@ pub fn combine<T: Owned + Copy, Id: Owned + Copy + Key + Ordered>(
 }
 
 fn entry<T: Owned + Copy, Id: Owned + Copy>(
-  candidate: Candidate<T, Id>,
-  cells: Grid,
+  lined_up: Lineup<T, Id>,
   row: Row,
   score: Score,
   place: Size,
 ) -> Entry<T, Id> {
+  claim reports_row(lined_up, row, score, result)
+
+  candidate = lined_up.candidates[row]
   contributions = List.filled_by(score.shares.size, list => Contribution<T> {
     item: candidate.mentions[list]?.item,
-    position: cells.rows[row][list].map(halves => Fraction(halves, 2)),
+    position: lined_up.grid.rows[row][list].map(halves => Fraction(halves, 2)),
     share: score.shares[list],
   })
 
@@ -77,7 +89,7 @@ fn entry<T: Owned + Copy, Id: Owned + Copy>(
     id: candidate.id,
     place,
     score: score.total,
-    spread: dispute.spread(cells, row),
+    spread: dispute.spread(lined_up.grid, row),
     contributions,
   }
 }
@@ -113,4 +125,30 @@ pub fn Consensus.most_disputed<T: Owned + Copy, Id: Owned + Copy>(
 // their identity, and choosing the first would make the order of the lists matter, so you choose.
 pub fn Entry.items<T: Owned + Copy, Id: Owned>(self) -> List<T> {
   @contributions.filter_map(contribution => contribution.item)
+}
+
+// The claims are written in terms of these definitions, which are never compiled.
+
+spec fn reports_tier<T: Owned, Id: Owned>(
+  lined_up: Lineup<T, Id>,
+  decided: Outcome,
+  rows: [Row],
+  entries: [Entry<T, Id>],
+) -> Bool {
+  entries.size == rows.size and every at, row in rows {
+    row < decided.scores.size and reports_row(lined_up, row, decided.scores[row], entries[at])
+  }
+}
+
+spec fn reports_row<T: Owned, Id: Owned>(
+  lined_up: Lineup<T, Id>,
+  row: Row,
+  score: Score,
+  entry: Entry<T, Id>,
+) -> Bool {
+  row < lined_up.candidates.size
+    and identical(entry.id, lined_up.candidates[row].id)
+    and entry.score == score.total
+    and entry.contributions.size == score.shares.size
+    and every list, from in entry.contributions { from.share == score.shares[list] }
 }
