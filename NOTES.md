@@ -13,3 +13,15 @@
 4. Repair puts an item above one with a better score only if a weighted majority prefers it.
 5. Every item of every list that counts is in the consensus exactly once.
 6. Scores are exact: items tie only if their scores are equal, and the lists' contributions add up to the score.
+
+## Other rules
+- Tied entries are listed in order of identity. Repair then reorders them within the tie, so that the entries read as one list keep rule 3 too.
+- Repair works from the top down, and leaves the tiers as they are if they all keep rule 3. It never joins tiers.
+- When repair has to split a tie, it goes by how many items of the neighboring tier each one beats or loses to. Only if those counts are all equal does the lowest identity in the lower tier go first.
+- Under `:tied_last` and `:no_credit`, a list prefers any item that it names to one that it doesn't, and leaving an item out adds to its spread. Under `:abstain` it does neither.
+- A short list's positions aren't stretched to the number of items, so the last of three is still third.
+- Each of a median's two middle positions makes up half of it, and the lists that gave that position share the half by weight.
+- Entries with equal spreads are listed by `most_disputed` in the order of the consensus.
+- An empty tier is ignored, and no lists or no items give an empty consensus.
+- A list of weight 0 isn't read, so it can't cause a failure. Its contributions have no item and no position.
+- If several lists are at fault, the failure names the first. A repeated item is reported before a left-out one.

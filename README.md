@@ -1,3 +1,91 @@
 # consensus
+Combines several rankings, which may be partial or tied, into one. Give it the lists of five reviewers or five search methods, and it scores each item in exact fractions, and can then swap neighbors that a majority would put the other way. You get the consensus with its ties, what each list contributed, and the most disputed items.
 
-Combines several rankings, which may be partial or tied, into one.
+Add it to your project with `stet add DIR rank/consensus`, where DIR is this folder.
+
+```stet
+import rank/consensus { Ranking }
+
+data Page { id: Int, title: Text }
+
+fn main() {
+  otters = Page { id: 1, title: "Otters" }
+  herons = Page { id: 2, title: "Herons" }
+  newts = Page { id: 3, title: "Newts" }
+  rankings = [
+    Ranking.of([otters, herons, newts], weight: 3),        // Best first.
+    Ranking.of([herons, newts]),                           // This one leaves out the otters.
+    Ranking<Page> { tiers: [[herons, newts], [otters]] },  // This one has a tie.
+  ]
+
+  result = consensus.combine(rankings, page => page.id, :points, :tied_last, repair: true)
+  for entry in result.entries() {
+    shares = entry.contributions.map(from => "{from.share}").join(" + ")
+    Console.print("{entry.place}. {entry.items()[0].title}: {shares} = {entry.score}")
+  }
+
+  for entry in result.most_disputed(1) { Console.print("Most disputed: {entry.items()[0].title}") }
+}
+```
+```text
+1. Otters: 9 + 1 + 1 = 11
+2. Herons: 6 + 3 + 5/2 = 23/2
+3. Newts: 3 + 2 + 5/2 = 15/2
+Most disputed: Otters
+```
+The herons have more points, but three of the five votes prefer the otters, so repair swapped them. demo/main.stet is a longer example.
+
+## What you pass in
+`combine(rankings, identity, method, left_out, repair: false)`
+
+A weight is a whole number, and is 1 unless you give one. A weight of 3 counts as three copies of the list, and 0 switches it off. An identity can be a number, a text or any other key that can be sorted. A list that names an item twice fails with `:repeated(list, id)`.
+
+Positions start at 1, and tied items share the mean of theirs, so a tie for second and third is 2.5. Below, n is the number of different items in all the lists.
+
+| Method | An item's score |
+|-|-|
+| `:points` | The sum of weight × (n + 1 − position). Higher is better. |
+| `:reciprocal_rank(k)` | The sum of weight / (k + position). Higher is better. Search engines mostly use `:reciprocal_rank(60)` with `:no_credit`. |
+| `:median` | The weighted median of its positions, or the mean of the middle two. Lower is better. |
+
+| Policy | If a list leaves an item out |
+|-|-|
+| `:tied_last` | The items that it leaves out tie for all the positions that remain. |
+| `:no_credit` | The item earns nothing from that list, and its position counts as n + 1. |
+| `:abstain` | That list has no say about the item. A sum is scaled up to the weight of all the lists, so an item that just one list names, in first place, beats or ties every other. |
+| `:refuse` | The call fails with `:left_out(list, id)`. |
+
+With `repair: true`, neighbors are swapped while more weight puts the lower one above the upper than the other way round. A tie is split if only some of its items should move. Scores don't change, so they may then be out of order.
+
+## What you get back
+A `Consensus` has `tiers`, best first, each a list of tied entries. `entries()` gives them as one list, and `ids()` gives the tiers with only the identities. `most_disputed(count)` gives the entries with the widest spread, leaving out those that the lists agree on.
+
+| An `Entry` has | |
+|-|-|
+| `id`, `items()` | Its identity, and each list's own copy of the item. |
+| `place` | One more than the number of items above it, so a tie gives 1, 2, 2, 4. |
+| `score` | A `Fraction`, which prints as `23/2`, and has `==`, `is_less_than` and `to_float()`. |
+| `contributions` | For each list, in your order: its `item`, the `position` that was counted, and its `share`. The shares add up to the score. A median is shared by the lists in the middle. |
+| `spread` | The weighted mean distance of its positions from their median. |
+
+Time and memory grow with items × lists. Five lists of 100,000 items took under a second and 300 MB. Repair also takes time for each swap, and for each pair of items in neighboring ties, so it's quadratic at worst: 30,000 items that all had far to move took 8 seconds.
+
+## What's proved
+The proofs start from the position that each list gives each item. From there, for every method, and for calls that return:
+- An item that every list puts strictly above another ends up strictly above it, with or without repair.
+- After repair, no item sits directly above one that a weighted majority prefers. That holds between all the items of two neighboring tiers, and from left to right within a tier.
+- Without repair, one item is above another exactly when its score is better. With repair, it gets past a better score only if a weighted majority prefers it to that item.
+- Each item appears exactly once.
+- Each score is exactly what its method says. For points and reciprocal ranks, so is each share, and they add up to the score.
+- Repair always ends, even if majorities go round in a circle.
+
+These rest on two things that are checked on every call: that the sort put the scores in order, and that reducing a fraction left no remainder. The step that copies the result into entries is proved for Int identities, and for the types in the demo and the script.
+
+## What's only tested
+These are tested by examples, and on generated lists against a plain model in tests/model.tests:
+- Turning your lists into positions, which covers identities, ties, the policies and the two failures.
+- That `combine` hands those positions and your choices on to the proved steps.
+- That the order of the lists changes nothing but the order of the contributions.
+- A median's shares, and the spreads.
+
+Places, `items()`, `most_disputed` and the way that repair splits a tie are tested by examples. test/large.stet runs large inputs of several shapes.
