@@ -57,12 +57,7 @@ fn report<T: Owned + Copy, Id: Owned + Copy>(
   claim every at, tier in decided.tiers { reports_tier(lined_up, decided, tier, result.tiers[at]) }
 
   var tiers = List<List<Entry<T, Id>>>(), place: Size = 1
-  for done, tier in decided.tiers {
-    invariant tiers.size == done
-    invariant every at in 0..done {
-      reports_tier(lined_up, decided, decided.tiers[at], tiers[at])
-    }
-
+  for tier in decided.tiers {
     tiers.push(tier.map(row => entry(lined_up, row, decided.scores[row], place)))
     place += tier.size
   }

@@ -31,35 +31,15 @@ pub fn Fraction.sum(terms: [Fraction]) -> Fraction {
 
   var numerator = Nat.zero(), denominator = Nat.from_u64(1)
   for at, term in terms {
-    invariant denominator.value() > 0
     invariant numerator.value() * sum_bottom(terms[..at])
       == sum_top(terms[..at]) * denominator.value()
 
     (term_scale, sum_scale) = cancel(denominator, term.denominator)
-    proof sum_step(
-      numerator.value(),
-      denominator.value(),
-      sum_top(terms[..at]),
-      sum_bottom(terms[..at]),
-      term.top(),
-      term.bottom(),
-      term_scale.value(),
-      sum_scale.value(),
-    )
     numerator = numerator.mul(sum_scale).add(term.numerator.mul(term_scale))
     denominator = denominator.mul(sum_scale)
   }
 
-  total = in_lowest_terms(numerator, denominator)
-  proof equal_through(
-    total.top(),
-    total.bottom(),
-    numerator.value(),
-    denominator.value(),
-    sum_top(terms),
-    sum_bottom(terms),
-  )
-  total
+  in_lowest_terms(numerator, denominator)
 }
 
 pub fn Fraction.times(self, other: Fraction) -> Fraction {

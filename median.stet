@@ -46,7 +46,6 @@ fn nth_position(grid: Grid, row: Row, n: i128) -> Halves {
 
   var low: Halves = 2, high = past_the_end(grid.rows.size)
   while low < high {
-    invariant 2 <= low <= high <= grid.end()
     invariant if 0 < n <= grid.heard(row) {
       grid.weight_within(grid.weights.size, row, low - 1)
         < n

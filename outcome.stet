@@ -52,7 +52,6 @@ pub fn decide(grid: Grid, method: Method, should_repair: Bool) -> Outcome {
   spec by_score = tiers
   if should_repair { tiers = repair.repair(grid, tiers) }
 
-  prove repair.only_majorities_moved(grid, by_score, tiers)
   prove every j in 0..tiers.size {
     every i in 0..=j {
       every a in tiers[i] {

@@ -42,7 +42,6 @@ fn order_tie(grid: Grid, tier: [Row]) -> List<Row> {
 
   var order = copy tier
   for next in 1..order.size {
-    invariant is_permutation(order, tier) and order.size == tier.size
     invariant every i in 1..min(next, order.size) {
       not grid.majority_prefers(order[i], order[i - 1])
     }

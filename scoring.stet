@@ -98,6 +98,7 @@ pub fn tiers_by_score(scores: [Score], method: Method) -> List<List<Row>> {
       times_in(tiers, other) + tier.count_of(other) == order[..at].count_of(other)
     }
 
+    // The finished tiers and the open one are in order so far.
     invariant follows_scores(scores, method, tiers + [tier])
 
     // The proof can't take the sort's word for this, since comparing could run out of memory.

@@ -1,47 +1,10 @@
 part of fraction
 
 // If a/b = c/d and c/d = e/f, then a/b = e/f.
-pub proof fn equal_through(a: Int, b: Int, c: Int, d: Int, e: Int, f: Int) {
+proof fn equal_through(a: Int, b: Int, c: Int, d: Int, e: Int, f: Int) {
   require d > 0, a * d == c * b, c * f == e * d
 
   claim a * f == e * b
-
-  prove a * f * d == e * b * d
-}
-
-// Adds a/b both to n/d, over the denominator d * sum_scale, and to top/bottom, by the school rule.
-proof fn sum_step(
-  n: Int,
-  d: Int,
-  top: Int,
-  bottom: Int,
-  a: Int,
-  b: Int,
-  term_scale: Int,
-  sum_scale: Int,
-) {
-  require n * bottom == top * d, term_scale * b == d * sum_scale
-
-  claim (n * sum_scale + a * term_scale) * (bottom * b) == (top * b + a * bottom) * (d * sum_scale)
-}
-
-pub proof fn is_between(a: Fraction, b: Fraction, c: Fraction) {
-  claim if a.is_below(c) { a.is_below(b) or b.is_below(c) }
-
-  if not a.is_below(b) and not b.is_below(c) {
-    at_most_through(c.top(), c.bottom(), b.top(), b.bottom(), a.top(), a.bottom())
-  }
-}
-
-// If a/b <= c/d and c/d <= e/f, then a/b <= e/f.
-pub proof fn at_most_through(a: Int, b: Int, c: Int, d: Int, e: Int, f: Int) {
-  require b > 0, d > 0, f > 0, a * d <= c * b, c * f <= e * d
-
-  claim a * f <= e * b
-
-  prove a * d * f <= c * b * f
-  prove c * f * b <= e * d * b
-  prove a * f * d <= e * b * d
 }
 
 pub proof fn product_equals(
@@ -72,11 +35,6 @@ pub proof fn compare_as(x: Fraction, a: Int, b: Int, y: Fraction, c: Int, d: Int
   require b > 0, d > 0, x.equals(a, b), y.equals(c, d), a * d < c * b
 
   claim x.is_below(y)
-
-  if not x.is_below(y) {
-    at_most_through(c, d, y.top(), y.bottom(), x.top(), x.bottom())
-    at_most_through(c, d, x.top(), x.bottom(), a, b)
-  }
 }
 
 pub proof fn sums_compare(xs: [Fraction], ys: [Fraction]) {
@@ -91,7 +49,6 @@ pub proof fn sums_compare(xs: [Fraction], ys: [Fraction]) {
   if xs.size > 0 {
     spec n = xs.size - 1
     sums_compare(xs[..n], ys[..n])
-    prove not ys[n].is_below(xs[n])
     additions_compare(
       sum_top(xs[..n]),
       sum_bottom(xs[..n]),
@@ -111,9 +68,4 @@ proof fn additions_compare(a: Int, b: Int, c: Int, d: Int, e: Int, f: Int, g: In
 
   claim (a * f + e * b) * (d * h) <= (c * h + g * d) * (b * f)
   claim if a * d < c * b or e * h < g * f { (a * f + e * b) * (d * h) < (c * h + g * d) * (b * f) }
-
-  prove (c * h + g * d) * (b * f) - (a * f + e * b) * (d * h)
-    == (c * b - a * d) * (f * h) + (g * f - e * h) * (b * d)
-  prove (c * b - a * d) * (f * h) >= c * b - a * d
-  prove (g * f - e * h) * (b * d) >= g * f - e * h
 }

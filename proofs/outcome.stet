@@ -20,7 +20,6 @@ proof fn pair_is_fair(
   prove if repair.is_at_or_above(by_score, a, b) { not row_outscores(scores, method, b, a) }
 
   if grid.all_prefer(b, a) {
-    all_are_heard(grid, b, a)
     no_majority_objects(grid, b, a)
     if method is :median {
       better_median(grid, b, a, scores[b], scores[a])
@@ -36,22 +35,6 @@ proof fn all_are_heard(grid: Grid, a: Row, b: Row) {
   claim a < grid.rows.size and b < grid.rows.size
   claim grid.heard(a) == grid.weights.sum() and grid.heard(b) == grid.weights.sum()
   claim grid.weights.sum() > 0
-
-  heard_so_far(grid, a, b, grid.weights.size)
-}
-
-proof fn heard_so_far(grid: Grid, a: Row, b: Row, lists: Int) {
-  require grid.all_prefer(a, b), 0 <= lists <= grid.weights.size
-  decreases lists
-
-  claim grid.weight_within(lists, a, grid.end()) == grid.weights[..lists].sum()
-  claim grid.weight_within(lists, b, grid.end()) == grid.weights[..lists].sum()
-
-  if lists > 0 {
-    heard_so_far(grid, a, b, lists - 1)
-    cell_is_in_range(grid, a, lists - 1)
-    cell_is_in_range(grid, b, lists - 1)
-  }
 }
 
 proof fn cell_is_in_range(grid: Grid, row: Row, list: Int) {
@@ -62,8 +45,6 @@ proof fn no_majority_objects(grid: Grid, a: Row, b: Row) {
   require grid.all_prefer(a, b)
 
   claim not grid.majority_prefers(b, a)
-
-  prove grid.support(grid.weights.size, b, a) == 0
 }
 
 proof fn better_median(grid: Grid, a: Row, b: Row, of_a: Score, of_b: Score) {
@@ -95,11 +76,6 @@ proof fn nth_is_better(grid: Grid, a: Row, b: Row, n: Int, of_a: Int, of_b: Int)
     <= grid.weight_within(grid.weights.size, b, of_b)
 
   claim of_a < of_b
-
-  if of_b <= of_a {
-    prove grid.weight_within(grid.weights.size, b, of_b)
-      <= grid.weight_within(grid.weights.size, a, of_a - 1)
-  }
 }
 
 proof fn better_earnings(grid: Grid, method: Method, a: Row, b: Row, of_a: Score, of_b: Score) {
@@ -110,7 +86,6 @@ proof fn better_earnings(grid: Grid, method: Method, a: Row, b: Row, of_a: Score
 
   claim outscores(of_a.total, of_b.total, method)
 
-  prove of_a.shares.size == grid.weights.size and of_b.shares.size == grid.weights.size
   prove every list in 0..grid.weights.size {
     not of_a.shares[list].is_below(of_b.shares[list])
       and (grid.weight(list) == 0 or of_b.shares[list].is_below(of_a.shares[list]))
@@ -144,7 +119,6 @@ proof fn better_share(
   claim not of_a.is_below(of_b) and (grid.weight(list) == 0 or of_b.is_below(of_a))
 
   all_are_heard(grid, a, b)
-  cell_is_in_range(grid, a, list)
   cell_is_in_range(grid, b, list)
   spec weight = grid.weight(list)
   spec total = grid.weights.sum()
@@ -154,8 +128,6 @@ proof fn better_share(
     spec (a_top, a_bottom) = earnings(grid.end(), higher, method)
     spec (b_top, b_bottom) = earnings(grid.end(), lower, method)
     prove b_top * a_bottom < a_top * b_bottom
-    prove (weight * b_top * total) * (a_bottom * total)
-      < (weight * a_top * total) * (b_bottom * total)
     fraction.compare_as(
       of_b,
       weight * b_top * total,

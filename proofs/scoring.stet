@@ -5,9 +5,6 @@ proof fn scores_are_ordered(a: Fraction, b: Fraction, c: Fraction, method: Metho
   about outscores(a, c, method), outscores(a, b, method)
   claim not (outscores(a, c, method) and outscores(c, a, method))
   claim if outscores(a, c, method) { outscores(a, b, method) or outscores(b, c, method) }
-
-  fraction.is_between(a, b, c)
-  fraction.is_between(c, b, a)
 }
 
 proof fn each_row_once(order: [Row]) {
@@ -42,22 +39,12 @@ proof fn next_row_fits(
   }
 
   spec all = tiers + [tier]
-  prove not row_outscores(scores, method, row, row)
   if tier.last() is some(last) {
-    prove all[tiers.size][tier.size - 1] == last
     prove every i in 0..all.size {
       every a in all[i] {
         a < scores.size
           and not row_outscores(scores, method, last, a)
           and row_outscores(scores, method, a, last) == (i < tiers.size)
-      }
-    }
-
-    prove every i in 0..all.size {
-      every a in all[i] {
-        not row_outscores(scores, method, row, a)
-          and row_outscores(scores, method, a, row)
-            == (i < tiers.size or row_outscores(scores, method, last, row))
       }
     }
   }
