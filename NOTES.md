@@ -17,7 +17,7 @@
 ## Other rules
 - Tied entries are listed in order of identity. Repair then reorders them within the tie, so that the entries read as one list keep rule 3 too.
 - Repair works from the top down, and leaves the tiers as they are if they all keep rule 3. It never joins tiers.
-- When repair has to split a tie, it goes by how many items of the neighboring tier each one beats or loses to. Only if those counts are all equal does the lowest identity in the lower tier go first.
+- When repair has to split a tie, it counts how many items of the upper tier each item of the lower one beats, and those whose counts are nearer the highest than the lowest go first. If those counts are all equal, it splits the upper tier in the same way by its losses, and the most beaten go last. If those are all equal too, the lowest identity in the lower tier goes first.
 - Under `:tied_last` and `:no_credit`, a list prefers any item that it names to one that it doesn't, and leaving an item out adds to its spread. Under `:abstain` it does neither.
 - A short list's positions aren't stretched to the number of items, so the last of three is still third.
 - Each of a median's two middle positions makes up half of it, and the lists that gave that position share the half by weight.

@@ -15,6 +15,11 @@ test "equal scores tie, and the place after a tie is skipped" {
   expect result.entries().map(entry => entry.place) == [1, 2, 2, 4]
 }
 
+test "a place counts all the items above it, however large their ties" {
+  result = combined(rankings(["abc d efghi jk l"]), :median)
+  expect result.entries().map(entry => entry.place) == [1, 1, 1, 4, 5, 5, 5, 5, 5, 10, 10, 12]
+}
+
 test "each policy for left-out items gives its own points" {
   lists = rankings(["a b c d", "c a"])
   expect scores(combined(lists, :points, :tied_last)) == "a=7 c=6 b=9/2 d=5/2"
@@ -77,6 +82,13 @@ test "the most disputed items come first, and those that all agree on are left o
   expect disputes(result, 9) == "d=1 c=1/3 b=1/3 a=1/3"
   expect disputes(result, 2) == "d=1 c=1/3"
   expect disputes(result, 0) == ""
+}
+
+test "tied entries can be the most disputed, and the count can end inside their tie" {
+  result = combined(rankings(["a b c d e", "a e d c b"]), :points)
+  expect order(result) == "a bcde"
+  expect disputes(result, 9) == "b=3/2 e=3/2 c=1/2 d=1/2"
+  expect disputes(result, 3) == "b=3/2 e=3/2 c=1/2"
 }
 
 test "leaving an item out disputes it, unless the list abstains" {
