@@ -52,6 +52,7 @@ fn run(shape: Str, rankings: [Ranking<Int>]) {
       result = consensus.combine(rankings, item => item, method, left_out, repair: true)
       elapsed = Clock.monotonic() - started
       check(rankings, result)
+      if left_out == :abstain { check_reversed(rankings, method, left_out, result) }
       Console.print("{shape}, {method}, {left_out}: {elapsed.ms()} ms, {result.tiers.size} tiers")
     }
   }
@@ -62,6 +63,12 @@ fn check(rankings: [Ranking<Int>], result: Consensus<Int, Int>) {
   entries = result.entries()
   if entries.map(entry => entry.id).sorted() != named.keys().sorted() {
     panic("an item was lost or repeated")
+  }
+
+  var above = 0
+  for tier in result.tiers {
+    if tier.any(entry => entry.place != above + 1) { panic("a place is wrong") }
+    above += tier.size
   }
 
   for at in 1..entries.size {
@@ -75,4 +82,18 @@ fn check(rankings: [Ranking<Int>], result: Consensus<Int, Int>) {
 
     if margin < 0 { panic("a majority would swap two neighbors") }
   }
+}
+
+fn check_reversed(
+  rankings: [Ranking<Int>],
+  method: Method,
+  left_out: LeftOut,
+  result: Consensus<Int, Int>,
+) {
+  var other = consensus.combine(rankings.reversed(), item => item, method, left_out, repair: true)
+  for edit tier in other.tiers {
+    for edit entry in tier { entry.contributions.reverse() }
+  }
+
+  if other != result { panic("the order of the lists made a difference") }
 }

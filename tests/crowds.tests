@@ -1,0 +1,190 @@
+// The rules on more than model.tests can hold: up to 40 items and 12 lists, with weights of any
+// size. What's expected is worked out here from the lists, with no help from the package.
+
+import consensus { Consensus, Entry, Fraction, LeftOut, Method, Ranking, Weight }
+import random
+
+type Words = Consensus<Text, Text>
+
+const methods: List<Method> = [:points, :reciprocal_rank(60), :median]
+
+// Small weights make ties, and those that are close together make narrow majorities.
+const weight_sets: List<List<Weight>> = [
+  [1],
+  [0, 1, 2],
+  [9, 10, 11, 12, 21],
+  [1, 1 << 32, (1 << 32) + 1],
+  [1, 1 << 62, Int.max_value() - 1, Int.max_value()],
+]
+
+// Under `:refuse` the lists are complete, so that there's a result to look at.
+fn crowd(left_out: LeftOut, edit rng: random.Rng) -> List<Ranking<Text>> {
+  words = List.filled_by(1 + rng.below(40), number => "w{number}")
+  weights = weight_sets[rng.below(weight_sets.size)]
+  levels = if rng.below(2) == 0 { 2 + rng.below(3) } else { 100 }
+  var lists = List<Ranking<Text>>()
+  for _ in 0..=rng.below(12) {
+    var named = copy words, tiers = List.filled(levels, List<Text>())
+    rng.shuffle(edit named)
+    if left_out != :refuse { named.truncate(rng.below(2 * words.size)) }
+    for word in named { tiers[rng.below(levels)].push(word) }
+    lists.push(Ranking { tiers, weight: weights[rng.below(weights.size)] })
+  }
+
+  lists
+}
+
+fn combine(lists: [Ranking<Text>], method: Method, left_out: LeftOut, repair: Bool) -> Words {
+  consensus.combine(lists, word => word, method, left_out, repair)
+}
+
+test "the order of many lists changes only the order of the contributions" (seed: u32) {
+  var rng = random.new(seed)
+  left_out = LeftOut.all[rng.below(4)]
+  lists = crowd(left_out, edit rng)
+  var order = List.filled_by(lists.size, list => list)
+  rng.shuffle(edit order)
+  method = methods[rng.below(3)]
+  for repair in [false, true] {
+    var expected = combine(lists, method, left_out, repair)
+    for edit tier in expected.tiers {
+      for edit entry in tier {
+        entry.contributions = order.map(list => entry.contributions[list])
+      }
+    }
+
+    expect combine(order.map(list => lists[list]), method, left_out, repair) == expected
+  }
+}
+
+test "a place is one more than the number of items above it" (seed: u32, repair: Bool) {
+  var rng = random.new(seed)
+  result = combine(crowd(:tied_last, edit rng), methods[rng.below(3)], :tied_last, repair)
+  for at, tier in result.tiers {
+    above = result.tiers[..at].sum(higher => higher.size)
+    expect tier.all(entry => entry.place == above + 1)
+  }
+}
+
+test "the most disputed are picked from all the entries, widest first" (seed: u32, repair: Bool) {
+  var rng = random.new(seed)
+  result = combine(crowd(:abstain, edit rng), methods[rng.below(3)], :abstain, repair)
+  var left = result.entries().filter(entry => entry.spread != Fraction(0))
+  var expected = List<Entry<Text, Text>>()
+  while not left.is_empty() {
+    var widest = 0
+    for at, entry in left {
+      if left[widest].spread.is_less_than(entry.spread) { widest = at }
+    }
+
+    expected.push(left.remove(widest))
+  }
+
+  for count in [rng.below(expected.size + 1), expected.size, 1 << 56] {
+    expect result.most_disputed(count) == expected.first_items(count)
+  }
+}
+
+test "each list's whole weight counts toward the points" (seed: u32) {
+  var rng = random.new(seed)
+  lists = crowd(:refuse, edit rng)
+  for entry in combine(lists, :points, :refuse, repair: false).entries() {
+    var half_points: i128 = 0
+    for list in lists {
+      at = level(list, entry.id) else panic("the lists are complete")
+      below = list.tiers[at + 1..].sum(tier => tier.size)
+      half_points += i128(list.weight) * (2 * below + list.tiers[at].size + 1)
+    }
+
+    expect entry.score == Fraction(half_points, 2)
+  }
+}
+
+test "repair gives the order that NOTES.md describes, by every method and policy" (seed: u32) {
+  var rng = random.new(seed)
+  left_out = LeftOut.all[rng.below(4)]
+  lists = crowd(left_out, edit rng)
+  wins = majorities(lists, left_out)
+  for method in methods {
+    by_score = combine(lists, method, left_out, repair: false).ids()
+    expect by_score.all(tier => tier.is_sorted())
+    expect combine(lists, method, left_out, repair: true).ids() == plain_repair(by_score, wins)
+  }
+}
+
+fn level(list: Ranking<Text>, word: Text) -> Int? { list.tiers.find_where(tier => tier.has(word)) }
+
+// Each pair of words in which a weighted majority prefers the first.
+fn majorities(lists: [Ranking<Text>], left_out: LeftOut) -> Set<(Text, Text)> {
+  words = Set.of(lists.flat_map(list => list.tiers.flat_map(tier => copy tier))).keys()
+  levels = words.map(word => lists.map(list => level(list, word)))
+  var wins = Set<(Text, Text)>()
+  for a in 0..words.size {
+    for b in 0..words.size {
+      var margin: i128 = 0
+      for at, list in lists {
+        if is_above(levels[a][at], levels[b][at], left_out) { margin += list.weight }
+        if is_above(levels[b][at], levels[a][at], left_out) { margin -= list.weight }
+      }
+
+      if margin > 0 { wins.add((words[a], words[b])) }
+    }
+  }
+
+  wins
+}
+
+fn is_above(a: Int?, b: Int?, left_out: LeftOut) -> Bool {
+  upper = a else return false
+  lower = b else return left_out != :abstain
+  upper < lower
+}
+
+fn plain_repair(by_score: [List<Text>], wins: Set<(Text, Text)>) -> List<List<Text>> {
+  settled = plain_settle(by_score, wins)
+
+  // A tie is written out as if its items were tiers of their own.
+  settled.map(tie => plain_settle(tie.map(word => List.filled(1, word)), wins).map(one => one[0]))
+}
+
+// Mends the first pair of neighboring tiers that breaks the rule, until none does.
+fn plain_settle(start: [List<Text>], wins: Set<(Text, Text)>) -> List<List<Text>> {
+  var tiers = copy start, at = 1
+  while at < tiers.size {
+    upper = tiers[at - 1]
+    lower = tiers[at]
+    won = lower.map(b => upper.count(a => wins.has((b, a))))
+    lost = upper.map(a => lower.count(b => wins.has((b, a))))
+    if won.sum() == 0 {
+      at += 1
+      continue
+    }
+
+    mended: List<List<Text>> = if won.sum() == upper.size * lower.size {
+      [lower, upper]
+    } else if won.min() != won.max() {
+      [upper, half(lower, won, is_high: true), half(lower, won, is_high: false)]
+    } else if lost.min() != lost.max() {
+      [half(upper, lost, is_high: false), half(upper, lost, is_high: true), lower]
+    } else {
+      [upper, copy lower[..1], copy lower[1..]]
+    }
+
+    tiers = tiers[..at - 1] + mended + tiers[at + 1..]
+    at = 1
+  }
+
+  tiers
+}
+
+// The words whose counts are above the midpoint of all the counts, or the others.
+fn half(tier: [Text], counts: [Int], is_high: Bool) -> List<Text> {
+  in_order = counts.sorted()
+  twice_midpoint = in_order[0] + in_order[counts.size - 1]
+  var words = List<Text>()
+  for at, word in tier {
+    if (2 * counts[at] > twice_midpoint) == is_high { words.push(word) }
+  }
+
+  words
+}
