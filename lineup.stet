@@ -1,6 +1,9 @@
 // Reads the caller's rankings, and matches up their items by identity.
 
+part proofs/lineup
+
 import ./grid { Grid, Halves, Weight, past_the_end, shared_position }
+import ./poll { Poll, Tier, Vote, id_of, leaves_room, poll_of, size_of, times_among, vote_of }
 
 // One list, best first. The items in a tier are tied. A weight of 3 counts as three copies of the
 // list, and a weight of 0 switches it off.
@@ -45,15 +48,37 @@ pub fn line_up<T: Owned + Copy, Id: Owned + Copy + Key + Ordered>(
   identity: fn(T) -> Id,
   left_out: LeftOut,
 ) -> Lineup<T, Id> {
+  spec poll = poll_of(rankings, identity, left_out)
+
+  claim if succeeds {
+    poll.is_acceptable() and are_candidates(rankings, identity, result.candidates)
+  }
+
+  claim if succeeds {
+    poll.has_items(ids_of(result.candidates))
+      and poll.has_grid(ids_of(result.candidates), result.grid)
+  }
+
+  claim if fails problem { poll.has_first_problem(problem) }
+
   candidates = find_candidates(rankings, identity)
+  spec ids = ids_of(candidates)
+  proof candidates_are_items(rankings, identity, left_out, candidates)
   var fallbacks = List<Halves?>()
   for list, ranking in rankings {
+    invariant fallbacks.size == list
+    invariant every at in 0..list { is_fallback(poll.votes[at], ids, left_out, fallbacks[at]) }
+    invariant if left_out == :refuse {
+      every at in 0..list { poll.is_complete(poll.votes[at]) }
+    }
+
     if left_out == :refuse and ranking.weight > 0 {
       if candidates.first_where(candidate => candidate.mentions[list] is none) is some(absent) {
         fail Problem<Id>.left_out(list, absent.id)
       }
     }
 
+    proof fallback_fits(ranking, identity, poll, ids, list)
     fallbacks.push(left_out_position(ranking, candidates.size, left_out))
   }
 
@@ -70,28 +95,133 @@ fn find_candidates<T: Owned + Copy, Id: Owned + Copy + Key + Ordered>(
   rankings: [Ranking<T>],
   identity: fn(T) -> Id,
 ) -> List<Candidate<T, Id>> {
+  claim if succeeds { are_candidates(rankings, identity, result) }
+  claim if fails problem {
+    poll_of(rankings, identity, :refuse).has_first_problem(problem) and problem is :repeated(_, _)
+  }
+
   var found = Map<Id, List<Mention<T>?>>()
   for list, ranking in rankings {
-    if ranking.weight == 0 { continue }
-    var above = 0
-    for tier in ranking.tiers {
-      for item in tier {
-        id = identity(item)
-        edit mentions = found.get_or_insert_by(id, () => List.filled(rankings.size, none))
-
-        // The list could mean either position, and the choice would move other items too.
-        if mentions[list] is not none { fail Problem<Id>.repeated(list, id) }
-        mentions[list] = Mention { item, position: shared_position(above, tier.size) }
+    invariant is_tidy(found, rankings.size)
+    invariant every at in 0..list { vote_of(rankings[at], identity).is_known() }
+    invariant every id: Id {
+      every at in 0..list {
+        is_mention(rankings[at], identity, id, mention_in(found, id, at))
       }
+    }
 
-      above += tier.size
+    invariant every id: Id {
+      every at in list..rankings.size { mention_in(found, id, at) is none }
+    }
+
+    if ranking.weight > 0 {
+      add_mentions(edit found, ranking, identity, list, rankings.size)
     }
   }
 
+  in_order_of_identity(found)
+}
+
+fn in_order_of_identity<T: Owned, Id: Owned + Copy + Key + Ordered>(
+  take found: Map<Id, List<Mention<T>?>>,
+) -> List<Candidate<T, Id>> {
+  claim every j in 0..result.size {
+    every i in 0..j { result[i].id < result[j].id }
+  }
+
+  claim every candidate in result {
+    identical((old found).get(candidate.id), some(candidate.mentions))
+  }
+
+  claim every id: Id {
+    if (old found).has(id) {
+      any candidate in result { identical(candidate.id, id) }
+    }
+  }
+
+  spec all = found
   var candidates = List<Candidate<T, Id>>()
-  for id, mentions in take found { candidates.push(Candidate { id, mentions }) }
+  for id, mentions in take found {
+    invariant every at, candidate in candidates {
+      at < all.size
+        and identical(candidate.id, all.entry_list()[at].key)
+        and identical(candidate.mentions, all.entry_list()[at].value)
+    }
+
+    candidates.push(Candidate { id, mentions })
+  }
+
+  prove candidates.size == all.size
+  prove candidates.all_distinct(candidate => candidate.id)
   candidates.sort_with((a, b) => a.id < b.id)
   candidates
+}
+
+fn add_mentions<T: Owned + Copy, Id: Owned + Copy + Key>(
+  edit found: Map<Id, List<Mention<T>?>>,
+  ranking: Ranking<T>,
+  identity: fn(T) -> Id,
+  list: Size,
+  list_count: Size,
+) fails Problem<Id> {
+  spec vote = vote_of(ranking, identity)
+
+  proved require ranking.weight > 0 and list < list_count and is_tidy(found, list_count)
+  proved require every id: Id { mention_in(found, id, list) is none }
+  claim if succeeds {
+    vote.is_known() and is_tidy(found, list_count) and keeps_others(old found, found, list)
+  }
+
+  claim if succeeds {
+    every id: Id {
+      is_mention(ranking, identity, id, mention_in(found, id, list))
+    }
+  }
+
+  claim if fails problem {
+    problem is :repeated(at, id) and at == list and vote.times(id) > 1
+  }
+
+  spec start = found
+  var above = 0
+  for level, tier in ranking.tiers {
+    invariant above == size_of(vote.tiers[..level])
+    invariant every done in vote.tiers[..level] {
+      every id in done.ids { id is not none }
+    }
+
+    invariant is_tidy(found, list_count) and keeps_others(start, found, list)
+    invariant every id: Id {
+      times_among(vote.tiers[..level], id) == Int(mention_in(found, id, list) is not none)
+    }
+
+    invariant every id: Id {
+      if mention_in(found, id, list) is some(mention) { is_from(ranking, identity, id, mention) }
+    }
+
+    for at, item in tier {
+      invariant every id in vote.tiers[level].ids[..at] { id is not none }
+      invariant is_tidy(found, list_count) and keeps_others(start, found, list)
+      invariant every id: Id {
+        times_among(vote.tiers[..level], id) + vote.tiers[level].ids[..at].count_of(some(id))
+          == Int(mention_in(found, id, list) is not none)
+      }
+
+      invariant every id: Id {
+        if mention_in(found, id, list) is some(mention) { is_from(ranking, identity, id, mention) }
+      }
+
+      id = identity(item)
+      proof next_item(vote, level, at, id)
+      edit mentions = found.get_or_insert_by(id, () => List.filled(list_count, none))
+
+      // The list could mean either position, and the choice would move other items too.
+      if mentions[list] is not none { fail Problem<Id>.repeated(list, id) }
+      mentions[list] = Mention { item, position: shared_position(above, tier.size) }
+    }
+
+    above += tier.size
+  }
 }
 
 // The position that a list gives to the items that it doesn't name, if it gives them one.
@@ -107,4 +237,69 @@ fn left_out_position<T: Owned>(
     :no_credit => past_the_end(item_count)
     :abstain | :refuse => none
   }
+}
+
+// The claims are written in terms of these definitions, which are never compiled.
+
+pub spec fn ids_of<T: Owned, Id: Owned>(candidates: [Candidate<T, Id>]) -> [Id] {
+  candidates.map(candidate => candidate.id)
+}
+
+// There's one candidate for each item that a list names, in order of identity.
+pub spec fn are_candidates<T: Owned, Id: Owned + Ordered>(
+  rankings: [Ranking<T>],
+  identity: fn(T) -> Id,
+  candidates: [Candidate<T, Id>],
+) -> Bool {
+  (every j in 0..candidates.size {
+    every i in 0..j { candidates[i].id < candidates[j].id }
+  })
+    and (every candidate in candidates {
+      is_candidate(rankings, identity, candidate.id, candidate.mentions)
+    })
+    and (every ranking in rankings { vote_of(ranking, identity).is_known() })
+    and every id: Id {
+      every ranking in rankings {
+        if vote_of(ranking, identity).times(id) > 0 {
+          any candidate in candidates { identical(candidate.id, id) }
+        }
+      }
+    }
+}
+
+spec fn is_candidate<T: Owned, Id: Owned>(
+  rankings: [Ranking<T>],
+  identity: fn(T) -> Id,
+  id: Id,
+  mentions: [Mention<T>?],
+) -> Bool {
+  mentions.size == rankings.size
+    and (any mention in mentions { mention is not none })
+    and every list, mention in mentions { is_mention(rankings[list], identity, id, mention) }
+}
+
+// The list names the item once and this is its mention, or it doesn't name it and there's none.
+spec fn is_mention<T: Owned, Id: Owned>(
+  ranking: Ranking<T>,
+  identity: fn(T) -> Id,
+  id: Id,
+  mention: Mention<T>?,
+) -> Bool {
+  times = vote_of(ranking, identity).times(id)
+  if mention is some(found) {
+    times == 1 and is_from(ranking, identity, id, found)
+  } else {
+    times == 0
+  }
+}
+
+spec fn is_from<T: Owned, Id: Owned>(
+  ranking: Ranking<T>,
+  identity: fn(T) -> Id,
+  id: Id,
+  mention: Mention<T>,
+) -> Bool {
+  vote_of(ranking, identity).named_halves(id) == mention.position
+    and identical(id_of(mention.item, identity), some(id))
+    and any tier in ranking.tiers { tier.has(mention.item) }
 }

@@ -1,0 +1,92 @@
+part of lineup
+
+spec fn mention_in<T: Owned, Id: Owned + Key>(
+  found: Map<Id, List<Mention<T>?>>,
+  id: Id,
+  list: Int,
+) -> Mention<T>? {
+  mentions = try found.get(id)
+  if 0 <= list < mentions.size { mentions[list] } else { none }
+}
+
+// Each item has a slot for each list, and at least one mention.
+spec fn is_tidy<T: Owned, Id: Owned + Key>(
+  found: Map<Id, List<Mention<T>?>>,
+  list_count: Int,
+) -> Bool {
+  every id: Id {
+    if found.get(id) is some(mentions) {
+      mentions.size == list_count and any list in 0..list_count { mentions[list] is not none }
+    }
+  }
+}
+
+spec fn keeps_others<T: Owned, Id: Owned + Key>(
+  before: Map<Id, List<Mention<T>?>>,
+  after: Map<Id, List<Mention<T>?>>,
+  list: Int,
+) -> Bool {
+  every id: Id {
+    every other: Size {
+      other == list or identical(mention_in(after, id, other), mention_in(before, id, other))
+    }
+  }
+}
+
+proof fn next_item<Id: Owned>(vote: Vote<Id>, level: Int, at: Int, id: Id) {
+  require vote.weight > 0, 0 <= level < vote.tiers.size, 0 <= at < vote.tiers[level].ids.size
+  require identical(vote.tiers[level].ids[at], some(id))
+
+  claim vote.times(id)
+    > times_among(vote.tiers[..level], id) + vote.tiers[level].ids[..at].count_of(some(id))
+  claim if times_among(vote.tiers[..level], id) == 0 { vote.level(id) == level }
+}
+
+proof fn candidates_are_items<T: Owned, Id: Owned + Ordered>(
+  rankings: [Ranking<T>],
+  identity: fn(T) -> Id,
+  left_out: LeftOut,
+  candidates: [Candidate<T, Id>],
+) {
+  require are_candidates(rankings, identity, candidates)
+
+  spec poll = poll_of(rankings, identity, left_out)
+
+  claim poll.has_items(ids_of(candidates))
+  claim every vote in poll.votes { vote.is_known() and not vote.repeats() }
+}
+
+// This is the position for each of the items that the list leaves out.
+spec fn is_fallback<Id: Owned>(
+  vote: Vote<Id>,
+  ids: [Id],
+  left_out: LeftOut,
+  fallback: Halves?,
+) -> Bool {
+  every id in ids {
+    if vote.times(id) == 0 { fallback == vote.halves(id, ids.size, left_out) }
+  }
+}
+
+proof fn fallback_fits<T: Owned, Id: Owned + Ordered>(
+  ranking: Ranking<T>,
+  identity: fn(T) -> Id,
+  poll: Poll<Id>,
+  ids: [Id],
+  list: Int,
+) {
+  spec vote = vote_of(ranking, identity)
+
+  require poll.has_items(ids),
+    0 <= list < poll.votes.size,
+    identical(poll.votes[list], vote),
+    not vote.repeats(),
+    vote.is_known()
+
+  claim size_of(vote.tiers) == ranking.tiers.sum(tier => tier.size)
+  claim if vote.weight > 0 {
+    every id in ids { size_of(vote.tiers) < ids.size + vote.times(id) }
+  }
+
+  if vote.weight > 0 { leaves_room(poll, ids, list) }
+}
