@@ -2,12 +2,15 @@
 
 pub module
 
+part proofs/consensus
+
 import ./dispute
 import ./fraction
 import ./grid { Row }
-import ./lineup { Lineup }
+import ./lineup { Lineup, Mention }
 import ./outcome { Outcome }
-import ./scoring { Score }
+import ./poll { Poll, poll_of }
+import ./scoring { Score, outscores }
 
 pub type Fraction = fraction.Fraction
 pub type Weight = grid.Weight
@@ -44,8 +47,32 @@ pub fn combine<T: Owned + Copy, Id: Owned + Copy + Key + Ordered>(
   left_out: LeftOut,
   repair: Bool = false,
 ) -> Consensus<T, Id> fails Problem<Id> {
+  spec poll = poll_of(rankings, identity, left_out)
+
+  // A call fails exactly when a list is at fault, and says which.
+  claim succeeds == poll.is_acceptable()
+  claim if fails problem { poll.has_first_problem(problem) }
+
+  // Every item of every list that counts is in the consensus exactly once.
+  claim if succeeds { result.has_each_once(poll) }
+
+  // An item that every list puts strictly above another ends up strictly above it.
+  claim if succeeds { result.keeps_agreement(poll) }
+
+  // After repair, no item sits directly above one that a weighted majority prefers.
+  claim if succeeds and repair { result.satisfies_majorities(poll) }
+
+  // Only repair gets an item past one with a better score, and only if a majority prefers it.
+  claim if succeeds and not repair { result.follows_scores(method) }
+  claim if succeeds { result.only_majorities_pass(poll, method) }
+
+  claim if succeeds { result.has_right_places() }
+
   lined_up = lineup.line_up(rankings, identity, left_out)
-  report(lined_up, outcome.decide(lined_up.grid, method, repair))
+  decided = outcome.decide(lined_up.grid, method, repair)
+  combined = report(lined_up, decided)
+  proof rules_carry_over(poll, lined_up, method, decided, combined)
+  combined
 }
 
 fn report<T: Owned + Copy, Id: Owned + Copy>(
@@ -53,11 +80,16 @@ fn report<T: Owned + Copy, Id: Owned + Copy>(
   decided: Outcome,
 ) -> Consensus<T, Id> {
   // What was proved of the outcome carries over, since each entry stands where its row does.
-  claim result.tiers.size == decided.tiers.size
-  claim every at, tier in decided.tiers { reports_tier(lined_up, decided, tier, result.tiers[at]) }
+  claim result.reports(lined_up, decided)
+  claim result.has_right_places()
 
   var tiers = List<List<Entry<T, Id>>>(), place: Size = 1
   for tier in decided.tiers {
+    invariant place == 1 + tiers.sum(above => above.size)
+    invariant every at, done in tiers {
+      every entry in done { entry.place == 1 + tiers[..at].sum(above => above.size) }
+    }
+
     tiers.push(tier.map(row => entry(lined_up, row, decided.scores[row], place)))
     place += tier.size
   }
@@ -71,7 +103,7 @@ fn entry<T: Owned + Copy, Id: Owned + Copy>(
   score: Score,
   place: Size,
 ) -> Entry<T, Id> {
-  claim reports_row(lined_up, row, score, result)
+  claim reports_row(lined_up, row, score, result) and result.place == place
 
   candidate = lined_up.candidates[row]
   contributions = List.filled_by(score.shares.size, list => Contribution<T> {
@@ -123,6 +155,69 @@ pub fn Entry.items<T: Owned + Copy, Id: Owned>(self) -> List<T> {
 }
 
 // The claims are written in terms of these definitions, which are never compiled.
+
+spec fn Consensus.has_each_once(self, poll: Poll<Id>) -> Bool {
+  (every tier in @tiers { tier.size > 0 }) and every id: Id { @times(id) == Int(poll.names(id)) }
+}
+
+spec fn Consensus.times(self, id: Id) -> Int {
+  @tiers.sum(tier => tier.count(entry => identical(entry.id, id)))
+}
+
+spec fn Consensus.keeps_agreement(self, poll: Poll<Id>) -> Bool {
+  every j in 0..@tiers.size {
+    every i in 0..=j {
+      every a in @tiers[i] {
+        every b in @tiers[j] { not poll.all_prefer(b.id, a.id) }
+      }
+    }
+  }
+}
+
+// This holds between all the entries of neighboring tiers, and from left to right within a tier.
+spec fn Consensus.satisfies_majorities(self, poll: Poll<Id>) -> Bool {
+  (every at in 1..@tiers.size {
+    every b in @tiers[at] {
+      every a in @tiers[at - 1] { not poll.majority_prefers(b.id, a.id) }
+    }
+  })
+    and every tier in @tiers {
+      every at in 1..tier.size { not poll.majority_prefers(tier[at].id, tier[at - 1].id) }
+    }
+}
+
+spec fn Consensus.follows_scores(self, method: Method) -> Bool {
+  every i in 0..@tiers.size {
+    every j in 0..@tiers.size {
+      every a in @tiers[i] {
+        every b in @tiers[j] { outscores(a.score, b.score, method) == (i < j) }
+      }
+    }
+  }
+}
+
+spec fn Consensus.only_majorities_pass(self, poll: Poll<Id>, method: Method) -> Bool {
+  every j in 0..@tiers.size {
+    every i in 0..=j {
+      every a in @tiers[i] {
+        every b in @tiers[j] {
+          if outscores(b.score, a.score, method) { poll.majority_prefers(a.id, b.id) }
+        }
+      }
+    }
+  }
+}
+
+spec fn Consensus.has_right_places(self) -> Bool {
+  every at, tier in @tiers {
+    every entry in tier { entry.place == 1 + @tiers[..at].sum(above => above.size) }
+  }
+}
+
+spec fn Consensus.reports(self, lined_up: Lineup<T, Id>, decided: Outcome) -> Bool {
+  @tiers.size == decided.tiers.size
+    and every at, tier in decided.tiers { reports_tier(lined_up, decided, tier, @tiers[at]) }
+}
 
 spec fn reports_tier<T: Owned, Id: Owned>(
   lined_up: Lineup<T, Id>,

@@ -15,37 +15,18 @@ pub fn decide(grid: Grid, method: Method, should_repair: Bool) -> Outcome {
   claim has_scores(grid, method, result.scores)
 
   // Each item is there exactly once.
-  claim none_empty(result.tiers)
-  claim every row: Row {
-    times_in(result.tiers, row) == if row < grid.rows.size { 1 } else { 0 }
-  }
+  claim result.has_each_once(grid)
 
   // An item that every list puts strictly above another is neither below it nor tied with it.
-  claim every j in 0..result.tiers.size {
-    every i in 0..=j {
-      every a in result.tiers[i] {
-        every b in result.tiers[j] { not grid.all_prefer(b, a) }
-      }
-    }
-  }
+  claim result.keeps_agreement(grid)
 
   claim if not should_repair { follows_scores(result.scores, method, result.tiers) }
 
   // After repair, no item sits directly above one that a weighted majority prefers.
-  claim if should_repair {
-    is_settled(grid, result.tiers) and every tier in result.tiers { reads_settled(grid, tier) }
-  }
+  claim if should_repair { result.satisfies_majorities(grid) }
 
   // It takes a majority to get past an item with a better score.
-  claim every j in 0..result.tiers.size {
-    every i in 0..=j {
-      every a in result.tiers[i] {
-        every b in result.tiers[j] {
-          if row_outscores(result.scores, method, b, a) { grid.majority_prefers(a, b) }
-        }
-      }
-    }
-  }
+  claim result.only_majorities_pass(grid, method)
 
   scores = List.filled_by(grid.rows.size, row => scoring.score(grid, row, method))
   var tiers = scoring.tiers_by_score(scores, method)
@@ -71,4 +52,36 @@ pub fn decide(grid: Grid, method: Method, should_repair: Bool) -> Outcome {
 pub spec fn has_scores(grid: Grid, method: Method, scores: [Score]) -> Bool {
   scores.size == grid.rows.size
     and every row, score in scores { is_score(grid, row, method, score) }
+}
+
+pub spec fn Outcome.has_each_once(self, grid: Grid) -> Bool {
+  none_empty(@tiers) and every row: Row {
+    times_in(@tiers, row) == if row < grid.rows.size { 1 } else { 0 }
+  }
+}
+
+pub spec fn Outcome.keeps_agreement(self, grid: Grid) -> Bool {
+  every j in 0..@tiers.size {
+    every i in 0..=j {
+      every a in @tiers[i] {
+        every b in @tiers[j] { not grid.all_prefer(b, a) }
+      }
+    }
+  }
+}
+
+pub spec fn Outcome.satisfies_majorities(self, grid: Grid) -> Bool {
+  is_settled(grid, @tiers) and every tier in @tiers { reads_settled(grid, tier) }
+}
+
+pub spec fn Outcome.only_majorities_pass(self, grid: Grid, method: Method) -> Bool {
+  every j in 0..@tiers.size {
+    every i in 0..=j {
+      every a in @tiers[i] {
+        every b in @tiers[j] {
+          if row_outscores(@scores, method, b, a) { grid.majority_prefers(a, b) }
+        }
+      }
+    }
+  }
 }

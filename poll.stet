@@ -75,6 +75,25 @@ pub spec fn Poll.names(self, id: Id) -> Bool {
   any vote in @votes { vote.times(id) > 0 }
 }
 
+// Some list is switched on, and every such list puts a strictly above b.
+pub spec fn Poll.all_prefer(self, a: Id, b: Id) -> Bool {
+  opaque
+
+  (any vote in @votes { vote.weight > 0 })
+    and every vote in @votes { vote.weight == 0 or vote.prefers(a, b, @left_out) }
+}
+
+// The weight of the lists that put a strictly above b.
+pub spec fn Poll.support(self, a: Id, b: Id) -> Int {
+  @votes.sum(vote => if vote.prefers(a, b, @left_out) { vote.weight } else { 0 })
+}
+
+pub spec fn Poll.majority_prefers(self, a: Id, b: Id) -> Bool {
+  opaque
+
+  @support(a, b) > @support(b, a)
+}
+
 // Every item that has to be read has an identity.
 pub spec fn Vote.is_known(self) -> Bool {
   @weight <= 0 or every tier in @tiers {

@@ -59,3 +59,61 @@ proof fn tier_is_counted<Id: Owned>(tier: [Id?], ids: [Id]) {
     prove ids.sum(id => rest.count_of(some(id))) < ids.sum(id => tier.count_of(some(id)))
   }
 }
+
+// To compare positions in the grid is to compare tiers in the lists.
+pub proof fn grid_agrees<Id: Owned + Ordered>(
+  poll: Poll<Id>,
+  ids: [Id],
+  grid: Grid,
+  a: Int,
+  b: Int,
+) {
+  require poll.is_acceptable(), poll.has_items(ids), poll.has_grid(ids, grid)
+  require 0 <= a < ids.size, 0 <= b < ids.size
+
+  claim grid.all_prefer(a, b) == poll.all_prefer(ids[a], ids[b])
+  claim grid.majority_prefers(a, b) == poll.majority_prefers(ids[a], ids[b])
+
+  prove every list in 0..poll.votes.size {
+    grid.puts_above(list, a, b) == poll.votes[list].prefers(ids[a], ids[b], poll.left_out)
+      and grid.puts_above(list, b, a) == poll.votes[list].prefers(ids[b], ids[a], poll.left_out)
+  } by {
+    if poll.votes[list].weight > 0 {
+      leaves_room(poll, ids, list)
+      positions_follow_tiers(poll.votes[list], ids.size, poll.left_out, ids[a], ids[b])
+      positions_follow_tiers(poll.votes[list], ids.size, poll.left_out, ids[b], ids[a])
+    }
+  }
+
+  prove grid.support(grid.weights.size, a, b) == poll.support(ids[a], ids[b])
+  prove grid.support(grid.weights.size, b, a) == poll.support(ids[b], ids[a])
+}
+
+proof fn positions_follow_tiers<Id: Owned>(
+  vote: Vote<Id>,
+  n: Int,
+  left_out: LeftOut,
+  a: Id,
+  b: Id,
+) {
+  require size_of(vote.tiers) < n + vote.times(a), size_of(vote.tiers) < n + vote.times(b)
+
+  claim vote.prefers(a, b, left_out)
+    == (vote.halves(a, n, left_out) is some(of_a)
+      and vote.halves(b, n, left_out) is some(of_b)
+      and of_a < of_b)
+
+  prove (vote.level(a) is none) == (vote.times(a) == 0)
+  prove (vote.level(b) is none) == (vote.times(b) == 0)
+
+  if vote.level(a) is some(at) { tier_is_placed(vote.tiers, at) }
+  if vote.level(b) is some(at) { tier_is_placed(vote.tiers, at) }
+}
+
+proof fn tier_is_placed<Id: Owned>(tiers: [Tier<Id>], at: Int) {
+  require 0 <= at < tiers.size
+
+  claim size_of(tiers[..at + 1]) == size_of(tiers[..at]) + tiers[at].ids.size
+  claim every later in at + 1..=tiers.size { size_of(tiers[..at + 1]) <= size_of(tiers[..later]) }
+  claim size_of(tiers[..at + 1]) <= size_of(tiers)
+}
