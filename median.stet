@@ -1,5 +1,7 @@
 // The weighted median of the positions that the lists give an item.
 
+part proofs/median
+
 import ./fraction { Fraction }
 import ./grid { Grid, Halves, Row, past_the_end }
 
@@ -23,21 +25,35 @@ pub fn Middle.position(self) -> Fraction { Fraction(@low + @high, 4) }
 // Each of the two middle positions is half of the median, and the lists that gave it share that
 // half by weight. The other lists' shares are 0.
 pub fn shares(grid: Grid, row: Row, middle: Middle) -> List<Fraction> {
+  claim are_shares(grid, row, middle, result)
+
   at_low = weight_at(grid, row, middle.low)
   at_high = weight_at(grid, row, middle.high)
-  List.filled_by(grid.weights.size, list => {
-    weight = i128(grid.weights[list])
-    position = grid.rows[row][list]
-    if position == middle.low and position == middle.high {
-      Fraction(weight * middle.low, 2 * at_low)
-    } else if position == middle.low {
-      Fraction(weight * middle.low, 4 * at_low)
-    } else if position == middle.high {
-      Fraction(weight * middle.high, 4 * at_high)
-    } else {
-      Fraction(0)
-    }
-  })
+  List.filled_by(grid.weights.size, list => share(grid, row, list, middle, at_low, at_high))
+}
+
+fn share(
+  grid: Grid,
+  row: Row,
+  list: Size,
+  middle: Middle,
+  at_low: i128,
+  at_high: i128,
+) -> Fraction {
+  claim result.equals(share_top(grid, row, list, middle, at_low, at_high), 4 * at_low * at_high)
+  proved require if middle.low == middle.high { at_low == at_high }
+
+  weight = i128(grid.weights[list])
+  position = grid.rows[row][list]
+  if position == middle.low and position == middle.high {
+    Fraction(weight * middle.low, 2 * at_low)
+  } else if position == middle.low {
+    Fraction(weight * middle.low, 4 * at_low)
+  } else if position == middle.high {
+    Fraction(weight * middle.high, 4 * at_high)
+  } else {
+    Fraction(0)
+  }
 }
 
 // The first position by which the lists' weights add up to n.
@@ -60,6 +76,8 @@ fn nth_position(grid: Grid, row: Row, n: i128) -> Halves {
 }
 
 fn weight_at(grid: Grid, row: Row, position: Halves) -> i128 {
+  claim result == weight_on(grid, row, position)
+
   grid.weight_up_to(row, position) - grid.weight_up_to(row, position - 1)
 }
 
@@ -73,4 +91,34 @@ pub spec fn is_nth(grid: Grid, row: Row, n: Int, position: Int) -> Bool {
   lists = grid.weights.size
   not (0 < n <= grid.heard(row))
     or grid.weight_within(lists, row, position - 1) < n <= grid.weight_within(lists, row, position)
+}
+
+// The weight that a list puts on this position for an item, which is all or none of its own.
+pub spec fn weight_given(grid: Grid, row: Row, list: Int, position: Int) -> Int {
+  if grid.cell(row, list) == position { grid.weight(list) } else { 0 }
+}
+
+pub spec fn weight_on(grid: Grid, row: Row, position: Int) -> Int {
+  range_list(0, grid.weights.size).sum(list => weight_given(grid, row, list, position))
+}
+
+pub spec fn are_shares(grid: Grid, row: Row, middle: Middle, shares: [Fraction]) -> Bool {
+  at_low = weight_on(grid, row, middle.low)
+  at_high = weight_on(grid, row, middle.high)
+  shares.size == grid.weights.size and every list, share in shares {
+    share.equals(share_top(grid, row, list, middle, at_low, at_high), 4 * at_low * at_high)
+  }
+}
+
+// The list's part of each middle position, over the common denominator 4 × at_low × at_high.
+pub spec fn share_top(
+  grid: Grid,
+  row: Row,
+  list: Int,
+  middle: Middle,
+  at_low: Int,
+  at_high: Int,
+) -> Int {
+  weight_given(grid, row, list, middle.low) * (middle.low * at_high)
+    + weight_given(grid, row, list, middle.high) * (middle.high * at_low)
 }

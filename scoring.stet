@@ -23,7 +23,12 @@ pub fn score(grid: Grid, row: Row, method: Method) -> Score {
 
   if method is :median {
     middle = median.middle(grid, row)
-    return Score { total: middle.position(), shares: median.shares(grid, row, middle) }
+    by_median = Score { total: middle.position(), shares: median.shares(grid, row, middle) }
+    proof if grid.heard(row) > 0 {
+      median.shares_add_up(grid, row, middle, by_median.shares, by_median.total)
+    }
+
+    return by_median
   }
 
   total = grid.total_weight()
@@ -124,8 +129,10 @@ pub spec fn is_score(grid: Grid, row: Row, method: Method, score: Score) -> Bool
   opaque
 
   if method is :median {
-    any middle: Middle {
-      median.is_middle(grid, row, middle) and score.total.equals(middle.low + middle.high, 4)
+    (grid.heard(row) == 0 or score.total.is_sum_of(score.shares)) and any middle: Middle {
+      median.is_middle(grid, row, middle)
+        and score.total.equals(middle.low + middle.high, 4)
+        and median.are_shares(grid, row, middle, score.shares)
     }
   } else {
     score.total.is_sum_of(score.shares)

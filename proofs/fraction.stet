@@ -69,3 +69,49 @@ proof fn additions_compare(a: Int, b: Int, c: Int, d: Int, e: Int, f: Int, g: In
   claim (a * f + e * b) * (d * h) <= (c * h + g * d) * (b * f)
   claim if a * d < c * b or e * h < g * f { (a * f + e * b) * (d * h) < (c * h + g * d) * (b * f) }
 }
+
+// Fractions that can be written over one denominator add up as their numerators do.
+pub proof fn sum_over(terms: [Fraction], tops: [Int], bottom: Int, total: Fraction) {
+  require bottom > 0,
+    tops.size == terms.size,
+    every i, term in terms { term.equals(tops[i], bottom) }
+
+  claim total.is_sum_of(terms) == total.equals(tops.sum(), bottom)
+
+  tops_add(terms, tops, bottom)
+  if total.is_sum_of(terms) {
+    equal_through(
+      total.top(),
+      total.bottom(),
+      sum_top(terms),
+      sum_bottom(terms),
+      tops.sum(),
+      bottom,
+    )
+  }
+
+  if total.equals(tops.sum(), bottom) {
+    equal_through(
+      total.top(),
+      total.bottom(),
+      tops.sum(),
+      bottom,
+      sum_top(terms),
+      sum_bottom(terms),
+    )
+  }
+}
+
+proof fn tops_add(terms: [Fraction], tops: [Int], bottom: Int) {
+  require tops.size == terms.size, every i, term in terms { term.equals(tops[i], bottom) }
+  decreases terms.size
+
+  claim sum_top(terms) * bottom == tops.sum() * sum_bottom(terms)
+
+  if terms.size > 0 {
+    spec n = terms.size - 1
+    tops_add(terms[..n], tops[..n], bottom)
+    prove tops.sum() == tops[..n].sum() + tops[n]
+    prove terms[n].equals(tops[n], bottom)
+  }
+}
