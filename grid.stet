@@ -1,5 +1,7 @@
 // The rankings as plain numbers: the position that each list gives each item.
 
+part proofs/grid
+
 pub type Weight = Int where it >= 0
 
 // Twice a position, so that a tie for second and third is the whole number 5. First place is 2.

@@ -2,7 +2,7 @@
 
 part proofs/outcome
 
-import ./grid { Grid, Row }
+import ./grid { Grid, Row, cell_is_in_range }
 import ./repair { is_settled, none_empty, reads_settled, times_in }
 import ./scoring {
   Method, Score, earnings, follows_scores, is_score, is_share, outscores, row_outscores,

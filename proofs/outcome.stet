@@ -37,10 +37,6 @@ proof fn all_are_heard(grid: Grid, a: Row, b: Row) {
   claim grid.weights.sum() > 0
 }
 
-proof fn cell_is_in_range(grid: Grid, row: Row, list: Int) {
-  claim if grid.cell(row, list) is some(position) { 2 <= position <= grid.end() }
-}
-
 proof fn no_majority_objects(grid: Grid, a: Row, b: Row) {
   require grid.all_prefer(a, b)
 
