@@ -68,6 +68,17 @@ pub fn combine<T: Owned + Copy, Id: Owned + Copy + Key + Ordered>(
 
   claim if succeeds { result.has_right_places() }
 
+  // Each score, spread and contribution is worked out from the caller's own weights and positions.
+  claim if succeeds {
+    any lined_up: Lineup<T, Id> {
+      any decided: Outcome {
+        lined_up.is_of(rankings, identity, left_out)
+          and outcome.has_scores(lined_up.grid, method, decided.scores)
+          and result.reports(lined_up, decided)
+      }
+    }
+  }
+
   lined_up = lineup.line_up(rankings, identity, left_out)
   decided = outcome.decide(lined_up.grid, method, repair)
   combined = report(lined_up, decided)
@@ -239,6 +250,27 @@ spec fn reports_row<T: Owned, Id: Owned>(
   row < lined_up.candidates.size
     and identical(entry.id, lined_up.candidates[row].id)
     and entry.score == score.total
+    and dispute.is_spread(lined_up.grid, row, entry.spread)
     and entry.contributions.size == score.shares.size
-    and every list, from in entry.contributions { from.share == score.shares[list] }
+    and every list, from in entry.contributions {
+      from.share == score.shares[list] and reports_cell(lined_up, row, list, from)
+    }
+}
+
+spec fn reports_cell<T: Owned, Id: Owned>(
+  lined_up: Lineup<T, Id>,
+  row: Row,
+  list: Int,
+  from: Contribution<T>,
+) -> Bool {
+  opaque
+
+  candidate = lined_up.candidates.get(row) else return false
+  mention = candidate.mentions.get(list) else return false
+  identical(from.item, mention?.item)
+    and if lined_up.grid.cell(row, list) is some(halves) {
+      from.position is some(position) and position.equals(halves, 2)
+    } else {
+      from.position is none
+    }
 }

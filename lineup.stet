@@ -50,15 +50,7 @@ pub fn line_up<T: Owned + Copy, Id: Owned + Copy + Key + Ordered>(
 ) -> Lineup<T, Id> {
   spec poll = poll_of(rankings, identity, left_out)
 
-  claim if succeeds {
-    poll.is_acceptable() and are_candidates(rankings, identity, result.candidates)
-  }
-
-  claim if succeeds {
-    poll.has_items(ids_of(result.candidates))
-      and poll.has_grid(ids_of(result.candidates), result.grid)
-  }
-
+  claim if succeeds { result.is_of(rankings, identity, left_out) }
   claim if fails problem { poll.has_first_problem(problem) }
 
   candidates = find_candidates(rankings, identity)
@@ -240,6 +232,20 @@ fn left_out_position<T: Owned>(
 }
 
 // The claims are written in terms of these definitions, which are never compiled.
+
+// No list is at fault, and the lineup has the lists' items, weights and positions.
+pub spec fn Lineup.is_of<T: Owned, Id: Owned + Ordered>(
+  self,
+  rankings: [Ranking<T>],
+  identity: fn(T) -> Id,
+  left_out: LeftOut,
+) -> Bool {
+  poll = poll_of(rankings, identity, left_out)
+  poll.is_acceptable()
+    and are_candidates(rankings, identity, @candidates)
+    and poll.has_items(ids_of(@candidates))
+    and poll.has_grid(ids_of(@candidates), @grid)
+}
 
 pub spec fn ids_of<T: Owned, Id: Owned>(candidates: [Candidate<T, Id>]) -> [Id] {
   candidates.map(candidate => candidate.id)
