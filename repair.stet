@@ -8,6 +8,10 @@
 part proofs/repair
 
 import ./grid { Grid, Row }
+import ./repair_steps {
+  Run, Stage, are_equal, clashes, half, is_above_midpoint, is_cut, is_repair_of, is_step,
+  is_step_at, leads_to, losses, risen, sweeps, wins, written_out,
+}
 
 // Whether more weight puts a above b than puts b above a.
 fn beats(grid: Grid, a: Row, b: Row) -> Bool {
@@ -32,6 +36,7 @@ pub fn repair(grid: Grid, take tiers: List<List<Row>>) -> List<List<Row>> {
   claim every tier in result { reads_settled(grid, tier) }
   claim every row: Row { times_in(result, row) == times_in(old tiers, row) }
   claim only_majorities_moved(grid, old tiers, result)
+  claim is_repair_of(grid, old tiers, result)
 
   settle(grid, tiers).map(tier => order_tie(grid, tier))
 }
@@ -39,6 +44,7 @@ pub fn repair(grid: Grid, take tiers: List<List<Row>>) -> List<List<Row>> {
 // Callers often read the result as one list, so a tie is written out in a repaired order too.
 fn order_tie(grid: Grid, tier: [Row]) -> List<Row> {
   claim is_permutation(result, tier) and reads_settled(grid, result)
+  claim result == written_out(grid, tier)
 
   var order = copy tier
   for next in 1..order.size {
@@ -46,11 +52,17 @@ fn order_tie(grid: Grid, tier: [Row]) -> List<Row> {
       not grid.majority_prefers(order[i], order[i - 1])
     }
 
+    invariant order
+      == written_out(grid, tier[..min(next, tier.size)]) + tier[min(next, tier.size)..]
+
+    spec done = written_out(grid, tier[..next])
     var at = next
     while at > 0 and beats(grid, order[at], order[at - 1]) {
       invariant is_permutation(order, tier) and order.size == tier.size and 0 <= at <= next
       invariant every i in 1..=next { i == at or not grid.majority_prefers(order[i], order[i - 1]) }
       invariant if 0 < at < next { not grid.majority_prefers(order[at + 1], order[at - 1]) }
+      invariant order == done[..at] + [tier[next]] + done[at..] + tier[next + 1..]
+      invariant risen(grid, done, tier[next]) == risen(grid, done[..at], tier[next]) + done[at..]
 
       order.swap(at - 1, at)
       at -= 1
@@ -66,7 +78,9 @@ fn settle(grid: Grid, take tiers: List<List<Row>>) -> List<List<Row>> {
   claim is_settled(grid, result) and none_empty(result)
   claim every row: Row { times_in(result, row) == times_in(old tiers, row) }
   claim only_majorities_moved(grid, old tiers, result)
+  claim leads_to(grid, old tiers, result)
 
+  proof run_starts(grid, tiers)
   spec start = tiers
   var settled = List<List<Row>>(), waiting = Deque.of(tiers)
   while waiting.pop_front() is some(lower) {
@@ -81,6 +95,7 @@ fn settle(grid: Grid, take tiers: List<List<Row>>) -> List<List<Row>> {
     }
 
     invariant only_majorities_moved(grid, start, settled + waiting.items())
+    invariant leads_to(grid, start, settled + waiting.items())
 
     if settled.is_empty() or not any_beats(grid, lower, settled[settled.size - 1]) {
       settled.push(lower)
@@ -91,6 +106,7 @@ fn settle(grid: Grid, take tiers: List<List<Row>>) -> List<List<Row>> {
     if all_beat(grid, lower, upper) {
       proof swap_is_progress(grid, settled, upper, lower, waiting.items())
       proof swap_is_allowed(grid, start, settled, upper, lower, waiting.items())
+      proof swap_is_step(grid, start, settled, upper, lower, waiting.items())
       waiting.push_front(upper)
       waiting.push_front(lower)
     } else {
@@ -106,6 +122,7 @@ fn settle(grid: Grid, take tiers: List<List<Row>>) -> List<List<Row>> {
         second,
         third,
       )
+      proof split_is_step(grid, start, settled, upper, lower, waiting.items(), first, second, third)
       waiting.push_front(third)
       waiting.push_front(second)
       waiting.push_front(first)
@@ -145,11 +162,16 @@ fn split_one(grid: Grid, upper: [Row], lower: [Row]) -> (List<Row>, List<Row>, L
   claim result.0.size > 0 and result.1.size > 0 and result.2.size > 0
   claim is_split(upper, result.0, result.1) and result.2 == lower
     or result.0 == upper and is_split(lower, result.1, result.2)
+  claim is_cut(grid, upper, lower, result.0, result.1, result.2)
 
-  (rising, staying) = split_by(lower, lower.map(b => upper.count(a => beats(grid, b, a))))
+  won = lower.map(b => upper.count(a => beats(grid, b, a)))
+  prove won == repair_steps.wins(grid, lower, upper)
+  (rising, staying) = split_by(lower, won)
   if not rising.is_empty() { return (upper, rising, staying) }
 
-  (sinking, holding) = split_by(upper, upper.map(a => lower.count(b => beats(grid, b, a))))
+  lost = upper.map(a => lower.count(b => beats(grid, b, a)))
+  prove lost == repair_steps.losses(grid, lower, upper)
+  (sinking, holding) = split_by(upper, lost)
   if not sinking.is_empty() { return (holding, sinking, lower) }
 
   // The counts can't tell any of them apart, so the order of their identities decides.
@@ -161,15 +183,16 @@ fn split_one(grid: Grid, upper: [Row], lower: [Row]) -> (List<Row>, List<Row>, L
 fn split_by(tier: [Row], counts: [Int]) -> (List<Row>, List<Row>) {
   proved require counts.size == tier.size
   claim is_split(tier, result.0, result.1) and result.1.size > 0
-  claim if result.0.is_empty() {
-    every count in counts { count == counts[0] }
-  }
+  claim result.0.is_empty() == are_equal(counts)
+  claim result.0 == half(tier, counts, true) and result.1 == half(tier, counts, false)
 
   lowest = counts.min() else panic("no tier is empty")
   highest = counts.max() else panic("no tier is empty")
   var high = List<Row>(), low = List<Row>()
   for at, row in tier {
     invariant is_split(tier[..at], high, low)
+    invariant high == half(tier[..at], counts, true) and low == half(tier[..at], counts, false)
+    invariant if lowest == highest { high.is_empty() }
     invariant every i in 0..at {
       if counts[i] == lowest { low.size > 0 }
     }
@@ -178,6 +201,7 @@ fn split_by(tier: [Row], counts: [Int]) -> (List<Row>, List<Row>) {
       if lowest < counts[i] == highest { high.size > 0 }
     }
 
+    prove is_above_midpoint(counts, at) == (2 * counts[at] > lowest + highest)
     if counts[at] - lowest > highest - counts[at] { high.push(row) } else { low.push(row) }
   }
 

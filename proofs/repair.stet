@@ -49,14 +49,6 @@ spec fn swaps_left(grid: Grid, tiers: [List<Row>]) -> Int {
   swaps_left(grid, above) + above.count(upper => sweeps(grid, last, upper))
 }
 
-spec fn sweeps(grid: Grid, lower: [Row], upper: [Row]) -> Bool {
-  opaque
-
-  every b in lower {
-    every a in upper { grid.majority_prefers(b, a) }
-  }
-}
-
 proof fn swap_is_progress(
   grid: Grid,
   above: [List<Row>],
@@ -84,4 +76,68 @@ proof fn swap_is_progress(
 proof fn one_more_tier(grid: Grid, above: [List<Row>], last: List<Row>) {
   claim swaps_left(grid, above + [last])
     == swaps_left(grid, above) + above.count(upper => sweeps(grid, last, upper))
+}
+
+proof fn run_starts(grid: Grid, start: List<List<Row>>) {
+  claim leads_to(grid, start, start)
+
+  prove Run { stages: [Stage { tiers: start }] }.goes(grid, start, start)
+}
+
+proof fn run_goes_on(grid: Grid, start: [List<Row>], before: [List<Row>], after: [List<Row>]) {
+  require leads_to(grid, start, before), is_step(grid, before, after)
+
+  claim leads_to(grid, start, after)
+
+  prove every run: Run {
+    if run.goes(grid, start, before) { leads_to(grid, start, after) }
+  } by {
+    prove Run { stages: run.stages + [Stage { tiers: after }] }.goes(grid, start, after)
+  }
+}
+
+proof fn swap_is_step(
+  grid: Grid,
+  start: [List<Row>],
+  above: [List<Row>],
+  upper: List<Row>,
+  lower: List<Row>,
+  below: [List<Row>],
+) {
+  spec before = above + [upper, lower] + below
+  spec after = above + [lower, upper] + below
+
+  require leads_to(grid, start, before), is_settled(grid, above + [upper])
+  require clashes(grid, lower, upper), sweeps(grid, lower, upper)
+
+  claim leads_to(grid, start, after)
+
+  prove before[..above.size + 1] == above + [upper]
+  prove is_step_at(grid, before, above.size + 1, after)
+  run_goes_on(grid, start, before, after)
+}
+
+proof fn split_is_step(
+  grid: Grid,
+  start: [List<Row>],
+  above: [List<Row>],
+  upper: List<Row>,
+  lower: List<Row>,
+  below: [List<Row>],
+  first: List<Row>,
+  second: List<Row>,
+  third: List<Row>,
+) {
+  spec before = above + [upper, lower] + below
+  spec after = above + [first, second, third] + below
+
+  require leads_to(grid, start, before), is_settled(grid, above + [upper])
+  require clashes(grid, lower, upper), not sweeps(grid, lower, upper)
+  require is_cut(grid, upper, lower, first, second, third)
+
+  claim leads_to(grid, start, after)
+
+  prove before[..above.size + 1] == above + [upper]
+  prove is_step_at(grid, before, above.size + 1, after)
+  run_goes_on(grid, start, before, after)
 }
