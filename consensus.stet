@@ -68,12 +68,12 @@ pub fn combine<T: Owned + Copy, Id: Owned + Copy + Key + Ordered>(
 
   claim if succeeds { result.has_right_places() }
 
-  // Each score, spread and contribution is worked out from the caller's own weights and positions.
+  // The tiers, scores, spreads and contributions come from the caller's own weights and positions.
   claim if succeeds {
     any lined_up: Lineup<T, Id> {
       any decided: Outcome {
         lined_up.is_of(rankings, identity, left_out)
-          and outcome.has_scores(lined_up.grid, method, decided.scores)
+          and decided.is_of(lined_up.grid, method, repair)
           and result.reports(lined_up, decided)
       }
     }

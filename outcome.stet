@@ -4,6 +4,7 @@ part proofs/outcome
 
 import ./grid { Grid, Row, cell_is_in_range }
 import ./repair { is_settled, none_empty, reads_settled, times_in }
+import ./repair_steps { is_repair_of }
 import ./scoring {
   Method, Score, earnings, follows_scores, is_score, is_share, outscores, row_outscores,
 }
@@ -12,7 +13,7 @@ import ./scoring {
 pub data Outcome { scores: List<Score>, tiers: List<List<Row>> }
 
 pub fn decide(grid: Grid, method: Method, should_repair: Bool) -> Outcome {
-  claim has_scores(grid, method, result.scores)
+  claim result.is_of(grid, method, should_repair)
 
   // Each item is there exactly once.
   claim result.has_each_once(grid)
@@ -47,6 +48,14 @@ pub fn decide(grid: Grid, method: Method, should_repair: Bool) -> Outcome {
   }
 
   Outcome { scores, tiers }
+}
+
+// This leaves no choice about the scores or the tiers.
+pub spec fn Outcome.is_of(self, grid: Grid, method: Method, should_repair: Bool) -> Bool {
+  has_scores(grid, method, @scores) and any by_score: List<List<Row>> {
+    scoring.are_tiers_by_score(@scores, method, by_score)
+      and if should_repair { is_repair_of(grid, by_score, @tiers) } else { @tiers == by_score }
+  }
 }
 
 pub spec fn has_scores(grid: Grid, method: Method, scores: [Score]) -> Bool {

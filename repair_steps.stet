@@ -1,11 +1,19 @@
 // The exact order that repair gives, as NOTES.md describes it. `repair` is proved to follow these
 // definitions, which are never compiled. They look at the grid only through its majorities.
 
+part proofs/repair_steps
+
 import ./grid { Grid, Row }
 import ./repair { is_settled }
 
 pub spec data Stage { tiers: List<List<Row>> }
 pub spec data Run { stages: List<Stage> }
+
+pub spec fn have_same_majorities(ours: Grid, theirs: Grid) -> Bool {
+  every a: Row {
+    every b: Row { ours.majority_prefers(a, b) == theirs.majority_prefers(a, b) }
+  }
+}
 
 // The tiers are mended until they're settled, and then each tie is written out.
 pub spec fn is_repair_of(grid: Grid, start: [List<Row>], result: [List<Row>]) -> Bool {

@@ -82,14 +82,9 @@ fn is_better(a: Fraction, b: Fraction, method: Method) -> Bool {
   }
 }
 
-// Groups the rows into tiers of equal scores, best first.
+// Groups the rows into tiers of equal scores, best first. Each tier keeps the order of the rows.
 pub fn tiers_by_score(scores: [Score], method: Method) -> List<List<Row>> {
-  claim none_empty(result)
-  claim every row: Row {
-    times_in(result, row) == if row < scores.size { 1 } else { 0 }
-  }
-
-  claim follows_scores(scores, method, result)
+  claim are_tiers_by_score(scores, method, result)
 
   var order = List.filled_by(scores.size, row => Row(row))
   proof each_row_once(order)
@@ -105,6 +100,7 @@ pub fn tiers_by_score(scores: [Score], method: Method) -> List<List<Row>> {
 
     // The finished tiers and the open one are in order so far.
     invariant follows_scores(scores, method, tiers + [tier])
+    invariant ascends(tier) and every done in tiers { ascends(done) }
 
     // The proof can't take the sort's word for this, since comparing could run out of memory.
     if tier.last() is some(last) and is_better(scores[row].total, scores[last].total, method) {
@@ -116,6 +112,7 @@ pub fn tiers_by_score(scores: [Score], method: Method) -> List<List<Row>> {
       tiers.push(replace(edit tier, []))
     }
 
+    if tier.last() is some(last) and last >= row { panic("the sort is stable") }
     tier.push(row)
   }
 
@@ -165,6 +162,21 @@ pub spec fn outscores(a: Fraction, b: Fraction, method: Method) -> Bool {
 
 pub spec fn row_outscores(scores: [Score], method: Method, a: Row, b: Row) -> Bool {
   a < scores.size and b < scores.size and outscores(scores[a].total, scores[b].total, method)
+}
+
+pub spec fn are_tiers_by_score(scores: [Score], method: Method, tiers: [List<Row>]) -> Bool {
+  none_empty(tiers)
+    and (every row: Row {
+      times_in(tiers, row) == if row < scores.size { 1 } else { 0 }
+    })
+    and follows_scores(scores, method, tiers)
+    and every tier in tiers { ascends(tier) }
+}
+
+pub spec fn ascends(tier: [Row]) -> Bool {
+  every j in 0..tier.size {
+    every i in 0..j { tier[i] < tier[j] }
+  }
 }
 
 // One item is in a higher tier than another exactly when it has the better score.

@@ -49,3 +49,93 @@ proof fn next_row_fits(
     }
   }
 }
+
+// Scores that compare in the same way give the same tiers.
+pub proof fn tiers_are_fixed(
+  method: Method,
+  ours: [Score],
+  xs: [List<Row>],
+  theirs: [Score],
+  ys: [List<Row>],
+) {
+  require ours.size == theirs.size,
+    are_tiers_by_score(ours, method, xs),
+    are_tiers_by_score(theirs, method, ys)
+  require every a: Row {
+    every b: Row {
+      row_outscores(ours, method, a, b) == row_outscores(theirs, method, a, b)
+    }
+  }
+
+  claim xs == ys
+
+  prove follows_scores(ours, method, ys)
+
+  first_tiers_agree(ours, method, xs, ys, min(xs.size, ys.size))
+  if xs.size > ys.size {
+    is_in_same_tier(ours, method, xs, ys, ys.size, xs[ys.size][0])
+  }
+
+  if ys.size > xs.size {
+    is_in_same_tier(ours, method, ys, xs, xs.size, ys[xs.size][0])
+  }
+}
+
+proof fn first_tiers_agree(
+  scores: [Score],
+  method: Method,
+  xs: [List<Row>],
+  ys: [List<Row>],
+  count: Int,
+) {
+  require are_tiers_by_score(scores, method, xs), are_tiers_by_score(scores, method, ys)
+  require 0 <= count <= min(xs.size, ys.size)
+  decreases count
+
+  claim every at in 0..count { xs[at] == ys[at] }
+
+  if count > 0 {
+    spec last = count - 1
+    first_tiers_agree(scores, method, xs, ys, last)
+    prove every row in xs[last] { ys[last].has(row) } by {
+      is_in_same_tier(scores, method, xs, ys, last, row)
+    }
+
+    prove every row in ys[last] { xs[last].has(row) } by {
+      is_in_same_tier(scores, method, ys, xs, last, row)
+    }
+
+    same_members_sorted(xs[last], ys[last], (a, b) => a < b)
+  }
+}
+
+// If the tiers above it agree, a row is in the same tier of both.
+proof fn is_in_same_tier(
+  scores: [Score],
+  method: Method,
+  xs: [List<Row>],
+  ys: [List<Row>],
+  at: Int,
+  row: Row,
+) {
+  require are_tiers_by_score(scores, method, xs), are_tiers_by_score(scores, method, ys)
+  require 0 <= at < xs.size, at <= ys.size, xs[at].has(row), every i in 0..at { xs[i] == ys[i] }
+
+  claim at < ys.size and ys[at].has(row)
+
+  prove row < scores.size
+
+  spec other = tier_of(ys, row)
+  prove other >= at
+  if other > at {
+    spec rival = ys[at][0]
+    prove rival < scores.size and row_outscores(scores, method, rival, row)
+    prove tier_of(xs, rival) < at
+  }
+}
+
+spec fn tier_of(tiers: [List<Row>], row: Row) -> Int {
+  claim if times_in(tiers, row) > 0 { 0 <= result < tiers.size and tiers[result].has(row) }
+
+  tiers.find_where(tier => tier.has(row)) else -1
+}
