@@ -2,7 +2,7 @@
 
 pub module
 
-part proofs/consensus
+part proofs/consensus, proofs/order
 
 import ./dispute
 import ./fraction
@@ -10,6 +10,7 @@ import ./grid { Row }
 import ./lineup { Lineup, Mention }
 import ./outcome { Outcome }
 import ./poll { Poll, poll_of }
+import ./reordering { is_order }
 import ./scoring { Score, outscores }
 
 pub type Fraction = fraction.Fraction
@@ -69,21 +70,43 @@ pub fn combine<T: Owned + Copy, Id: Owned + Copy + Key + Ordered>(
   claim if succeeds { result.has_right_places() }
 
   // The tiers, scores, spreads and contributions come from the caller's own weights and positions.
-  claim if succeeds {
-    any lined_up: Lineup<T, Id> {
-      any decided: Outcome {
-        lined_up.is_of(rankings, identity, left_out)
-          and decided.is_of(lined_up.grid, method, repair)
-          and result.reports(lined_up, decided)
-      }
-    }
-  }
+  claim if succeeds { result.is_of(rankings, identity, method, left_out, repair) }
 
   lined_up = lineup.line_up(rankings, identity, left_out)
   decided = outcome.decide(lined_up.grid, method, repair)
   combined = report(lined_up, decided)
   proof rules_carry_over(poll, lined_up, method, decided, combined)
   combined
+}
+
+// The order in which the lists are supplied makes no difference, except to the order of each
+// entry's contributions, and to which list a failure names.
+pub proof fn order_is_ignored<T: Owned + Copy, Id: Owned + Copy + Key + Ordered>(
+  rankings: [Ranking<T>],
+  order: [Int],
+  shuffled: [Ranking<T>],
+  identity: fn(T) -> Id,
+  method: Method,
+  left_out: LeftOut,
+  repair: Bool,
+) {
+  require is_order(order, rankings.size), shuffled.size == rankings.size
+  require every list, from in order { identical(shuffled[list], rankings[from]) }
+
+  claim poll_of(rankings, identity, left_out).is_acceptable()
+    == poll_of(shuffled, identity, left_out).is_acceptable()
+  claim if combine(rankings, identity, method, left_out, repair) returns ours {
+    if combine(shuffled, identity, method, left_out, repair) returns theirs {
+      ours.matches(order, theirs)
+    }
+  }
+
+  polls_match(rankings, order, shuffled, identity, left_out)
+  if combine(rankings, identity, method, left_out, repair) returns ours {
+    if combine(shuffled, identity, method, left_out, repair) returns theirs {
+      results_match(rankings, order, shuffled, identity, method, left_out, repair, ours, theirs)
+    }
+  }
 }
 
 fn report<T: Owned + Copy, Id: Owned + Copy>(
@@ -223,6 +246,54 @@ spec fn Consensus.has_right_places(self) -> Bool {
   every at, tier in @tiers {
     every entry in tier { entry.place == 1 + @tiers[..at].sum(above => above.size) }
   }
+}
+
+spec fn Consensus.is_of<T: Owned, Id: Owned + Ordered>(
+  self,
+  rankings: [Ranking<T>],
+  identity: fn(T) -> Id,
+  method: Method,
+  left_out: LeftOut,
+  repair: Bool,
+) -> Bool {
+  any lined_up: Lineup<T, Id> {
+    any decided: Outcome {
+      lined_up.is_of(rankings, identity, left_out)
+        and decided.is_of(lined_up.grid, method, repair)
+        and @reports(lined_up, decided)
+    }
+  }
+}
+
+// The other is the same, except that its contribution at each index is this one's at
+// `order[index]`.
+spec fn Consensus.matches(self, order: [Int], other: Consensus<T, Id>) -> Bool {
+  other.tiers.size == @tiers.size and every i, tier in @tiers {
+    other.tiers[i].size == tier.size
+      and every at, entry in tier { entry.matches(order, other.tiers[i][at]) }
+  }
+}
+
+spec fn Entry.matches(self, order: [Int], other: Entry<T, Id>) -> Bool {
+  identical(@id, other.id)
+    and @place == other.place
+    and @score.is_same_as(other.score)
+    and @spread.is_same_as(other.spread)
+    and @contributions.size == order.size
+    and other.contributions.size == order.size
+    and every list, from in order {
+      0 <= from < order.size and @contributions[from].matches(other.contributions[list])
+    }
+}
+
+spec fn Contribution.matches(self, other: Contribution<T>) -> Bool {
+  identical(@item, other.item)
+    and @share.is_same_as(other.share)
+    and if @position is some(ours) {
+      other.position is some(theirs) and ours.is_same_as(theirs)
+    } else {
+      other.position is none
+    }
 }
 
 spec fn Consensus.reports(self, lined_up: Lineup<T, Id>, decided: Outcome) -> Bool {

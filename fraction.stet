@@ -112,6 +112,11 @@ pub spec fn Fraction.equals(self, top: Int, bottom: Int) -> Bool {
   @top() * bottom == top * @bottom()
 }
 
+// Equal in value. That a fraction is in lowest terms, so that `==` agrees, is only tested.
+pub spec fn Fraction.is_same_as(self, other: Fraction) -> Bool {
+  @equals(other.top(), other.bottom())
+}
+
 pub spec fn Fraction.is_below(self, other: Fraction) -> Bool {
   @top() * other.bottom() < other.top() * @bottom()
 }

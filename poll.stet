@@ -3,7 +3,7 @@
 
 part proofs/poll
 
-import ./grid { Grid }
+import ./grid { Grid, Row, cell_is_in_range }
 import ./lineup { LeftOut, Problem, Ranking }
 
 // A ranking, with each item's identity in place of the item.

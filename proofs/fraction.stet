@@ -115,3 +115,76 @@ proof fn tops_add(terms: [Fraction], tops: [Int], bottom: Int) {
     prove terms[n].equals(tops[n], bottom)
   }
 }
+
+pub proof fn same_over(x: Fraction, y: Fraction, top: Int, bottom: Int) {
+  require bottom > 0, x.equals(top, bottom), y.equals(top, bottom)
+
+  claim x.is_same_as(y)
+
+  equal_through(x.top(), x.bottom(), top, bottom, y.top(), y.bottom())
+}
+
+pub proof fn same_order(a: Fraction, b: Fraction, c: Fraction, d: Fraction) {
+  require a.is_same_as(c), b.is_same_as(d)
+
+  claim a.is_below(b) == c.is_below(d)
+
+  if a.is_below(b) { compare_as(c, a.top(), a.bottom(), d, b.top(), b.bottom()) }
+  if c.is_below(d) { compare_as(a, c.top(), c.bottom(), b, d.top(), d.bottom()) }
+}
+
+// The same values in another order have the same sum.
+pub proof fn sum_reordered(xs: [Fraction], order: [Int], ys: [Fraction], x: Fraction, y: Fraction) {
+  require is_permutation(order, range_list(0, xs.size)), order.size == xs.size, ys.size == xs.size
+  require every at, from in order { 0 <= from < xs.size and xs[from].is_same_as(ys[at]) }
+  require x.is_sum_of(xs), y.is_sum_of(ys)
+
+  claim x.is_same_as(y)
+
+  if xs.size > 0 {
+    spec moved = order.map(from => xs.get(from) else xs[0])
+    permutation_map(order, range_list(0, xs.size), from => xs.get(from) else xs[0])
+    prove range_list(0, xs.size).map(from => xs.get(from) else xs[0]) == xs
+    sums_commute(moved, xs)
+    sums_compare(moved, ys)
+    sums_compare(ys, moved)
+  }
+
+  equal_through(y.top(), y.bottom(), sum_top(ys), sum_bottom(ys), sum_top(xs), sum_bottom(xs))
+  same_over(x, y, sum_top(xs), sum_bottom(xs))
+}
+
+proof fn sums_commute(xs: [Fraction], ys: [Fraction]) {
+  require is_permutation(xs, ys)
+  decreases xs.size
+
+  claim sum_top(xs) == sum_top(ys) and sum_bottom(xs) == sum_bottom(ys)
+
+  permutation_size(xs, ys)
+  if xs.last() is some(last) {
+    prove ys.has(last)
+    if ys.find_where(term => identical(term, last)) is some(at) {
+      prove is_permutation(xs[..xs.size - 1], ys.without(at))
+      sums_commute(xs[..xs.size - 1], ys.without(at))
+      term_goes_last(ys, at)
+    }
+  }
+}
+
+proof fn term_goes_last(terms: [Fraction], at: Int) {
+  require 0 <= at < terms.size
+  decreases terms.size
+
+  spec rest = terms.without(at)
+
+  claim sum_top(terms) == sum_top(rest) * terms[at].bottom() + terms[at].top() * sum_bottom(rest)
+  claim sum_bottom(terms) == sum_bottom(rest) * terms[at].bottom()
+
+  spec n = terms.size - 1
+  if at < n {
+    term_goes_last(terms[..n], at)
+    prove rest[..n - 1] == terms[..n].without(at) and rest[n - 1] == terms[n]
+  } else {
+    prove rest == terms[..n]
+  }
+}

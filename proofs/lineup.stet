@@ -90,3 +90,34 @@ proof fn fallback_fits<T: Owned, Id: Owned + Ordered>(
 
   if vote.weight > 0 { leaves_room(poll, ids, list) }
 }
+
+// A list that names an item once has only one copy of it.
+pub proof fn mention_is_fixed<T: Owned, Id: Owned>(
+  ranking: Ranking<T>,
+  identity: fn(T) -> Id,
+  id: Id,
+  a: Mention<T>?,
+  b: Mention<T>?,
+) {
+  require is_mention(ranking, identity, id, a), is_mention(ranking, identity, id, b)
+
+  claim identical(a?.item, b?.item)
+
+  spec vote = vote_of(ranking, identity)
+  if a is some(x) and b is some(y) {
+    prove every i, upper in ranking.tiers {
+      every j, lower in ranking.tiers {
+        every k, first in upper {
+          every l, second in lower {
+            if identical(first, x.item) and identical(second, y.item) { i == j and k == l }
+          }
+        }
+      }
+    } by {
+      next_item(vote, i, k, id)
+      next_item(vote, j, l, id)
+      prove vote.tiers[i].ids.has(some(id)) and vote.tiers[j].ids.has(some(id))
+      prove i == j
+    }
+  }
+}

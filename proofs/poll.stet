@@ -117,3 +117,35 @@ proof fn tier_is_placed<Id: Owned>(tiers: [Tier<Id>], at: Int) {
   claim every later in at + 1..=tiers.size { size_of(tiers[..at + 1]) <= size_of(tiers[..later]) }
   claim size_of(tiers[..at + 1]) <= size_of(tiers)
 }
+
+pub proof fn items_are_fixed<Id: Owned + Ordered>(
+  ours: Poll<Id>,
+  xs: [Id],
+  theirs: Poll<Id>,
+  ys: [Id],
+) {
+  require ours.has_items(xs),
+    theirs.has_items(ys),
+    every id: Id { ours.names(id) == theirs.names(id) }
+
+  claim identical(xs, ys)
+
+  prove every id in xs { ys.has(id) }
+  prove every id in ys { xs.has(id) }
+
+  same_members_sorted(xs, ys, (a, b) => a < b)
+}
+
+pub proof fn item_is_heard<Id: Owned + Ordered>(poll: Poll<Id>, ids: [Id], grid: Grid, row: Row) {
+  require poll.has_items(ids), poll.has_grid(ids, grid), row < ids.size
+
+  claim grid.heard(row) > 0
+
+  prove poll.names(ids[row])
+
+  if poll.votes.find_where(vote => vote.times(ids[row]) > 0) is some(list) {
+    prove poll.votes[list].level(ids[row]) is not none
+    prove grid.cell(row, list) is not none and grid.weight(list) > 0
+    cell_is_in_range(grid, row, list)
+  }
+}
