@@ -267,7 +267,7 @@ spec fn Consensus.is_of<T: Owned, Id: Owned + Ordered>(
 
 // The other is the same, except that its contribution at each index is this one's at
 // `order[index]`.
-spec fn Consensus.matches(self, order: [Int], other: Consensus<T, Id>) -> Bool {
+internal spec fn Consensus.matches(self, order: [Int], other: Consensus<T, Id>) -> Bool {
   other.tiers.size == @tiers.size and every i, tier in @tiers {
     other.tiers[i].size == tier.size
       and every at, entry in tier { entry.matches(order, other.tiers[i][at]) }

@@ -13,7 +13,7 @@ spec fn is_shuffled<T: Owned>(
     and every list, from in order { identical(shuffled[list], rankings[from]) }
 }
 
-proof fn polls_match<T: Owned, Id: Owned>(
+internal proof fn polls_match<T: Owned, Id: Owned>(
   rankings: [Ranking<T>],
   order: [Int],
   shuffled: [Ranking<T>],
@@ -39,7 +39,7 @@ proof fn polls_match<T: Owned, Id: Owned>(
   prove every id: Id { ours.names(id) == theirs.names(id) }
 }
 
-proof fn results_match<T: Owned, Id: Owned + Ordered>(
+internal proof fn results_match<T: Owned, Id: Owned + Ordered>(
   rankings: [Ranking<T>],
   order: [Int],
   shuffled: [Ranking<T>],

@@ -1,0 +1,33 @@
+// A generic function is proved only for Int, and for the types that it's given. This has the claims
+// proved for records that are identified by a text too. Importers can't see this file.
+
+import ./consensus { Consensus, LeftOut, Method, Ranking }
+import ./reordering { is_order }
+
+pub data Page { url: Text, title: Text }
+
+pub fn combine_in_two_orders(
+  rankings: [Ranking<Page>],
+  order: [Int],
+  shuffled: [Ranking<Page>],
+  identity: fn(Page) -> Text,
+  method: Method,
+  left_out: LeftOut,
+  repair: Bool,
+) -> (Consensus<Page, Text>?, Consensus<Page, Text>?) {
+  proved require is_order(order, rankings.size) and shuffled.size == rankings.size
+  proved require every list, from in order { identical(shuffled[list], rankings[from]) }
+  claim (result.0 is none) == (result.1 is none)
+  claim if result.0 is some(ours) and result.1 is some(theirs) { ours.matches(order, theirs) }
+
+  first = some(consensus.combine(rankings, identity, method, left_out, repair)) catch _ { none }
+  second = some(consensus.combine(shuffled, identity, method, left_out, repair)) catch _ { none }
+  proof consensus.polls_match(rankings, order, shuffled, identity, left_out)
+  proof if first is some(ours) and second is some(theirs) {
+    consensus.results_match(
+      rankings, order, shuffled, identity, method, left_out, repair, ours, theirs,
+    )
+  }
+
+  (first, second)
+}
