@@ -171,9 +171,26 @@ pub fn Consensus.most_disputed<T: Owned + Copy, Id: Owned + Copy>(
   self,
   count: Size,
 ) -> List<Entry<T, Id>> {
+  // No disputed entry is passed over while there's room, and nothing else is listed.
+  claim result.size == min(count, @tiers.sum(tier => tier.count(entry => entry.is_disputed())))
+  claim every entry in result {
+    entry.is_disputed() and any tier in @tiers { tier.has(entry) }
+  }
+
   var disputed = List<read Entry<T, Id>>()
-  for tier in @tiers {
-    for entry in tier {
+  for at, tier in @tiers {
+    invariant disputed.size == @tiers[..at].sum(done => done.count(entry => entry.is_disputed()))
+    invariant every entry in disputed {
+      entry.is_disputed() and any from in @tiers { from.has(entry) }
+    }
+
+    spec before = disputed.size
+    for next, entry in tier {
+      invariant disputed.size == before + tier[..next].count(done => done.is_disputed())
+      invariant every found in disputed {
+        found.is_disputed() and any from in @tiers { from.has(found) }
+      }
+
       if not entry.spread.is_zero() { disputed.push(entry) }
     }
   }
@@ -241,6 +258,8 @@ spec fn Consensus.only_majorities_pass(self, poll: Poll<Id>, method: Method) -> 
     }
   }
 }
+
+spec fn Entry.is_disputed(self) -> Bool { @spread.top() > 0 }
 
 spec fn Consensus.has_right_places(self) -> Bool {
   every at, tier in @tiers {

@@ -11,6 +11,9 @@ pub data Ranking<T: Owned> { tiers: List<List<T>>, weight: Weight = 1 }
 
 // A list with no ties, best first.
 pub fn Ranking.of<T: Owned + Copy>(items: [T], weight: Weight = 1) -> Ranking<T> {
+  claim result.weight == weight and result.tiers.size == items.size
+  claim every at, tier in result.tiers { tier.size == 1 and identical(tier[0], items[at]) }
+
   Ranking { tiers: items.map(item => List.filled(1, item)), weight }
 }
 

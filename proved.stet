@@ -1,7 +1,8 @@
 // A generic function is proved only for Int, and for the types that it's given. This has the claims
 // proved for records that are identified by a text too. Importers can't see this file.
 
-import ./consensus { Consensus, LeftOut, Method, Ranking }
+import ./consensus { Consensus, Entry, LeftOut, Method, Ranking }
+import ./poll { poll_of }
 import ./reordering { is_order }
 
 pub data Page { url: Text, title: Text }
@@ -17,6 +18,7 @@ pub fn combine_in_two_orders(
 ) -> (Consensus<Page, Text>?, Consensus<Page, Text>?) {
   proved require is_order(order, rankings.size) and shuffled.size == rankings.size
   proved require every list, from in order { identical(shuffled[list], rankings[from]) }
+  claim (result.0 is not none) == poll_of(rankings, identity, left_out).is_acceptable()
   claim (result.0 is none) == (result.1 is none)
   claim if result.0 is some(ours) and result.1 is some(theirs) { ours.matches(order, theirs) }
 
@@ -30,4 +32,8 @@ pub fn combine_in_two_orders(
   }
 
   (first, second)
+}
+
+pub fn most_disputed_pages(pages: Consensus<Page, Text>, count: Size) -> List<Entry<Page, Text>> {
+  pages.most_disputed(count)
 }
