@@ -86,7 +86,7 @@ fn settle(grid: Grid, take tiers: List<List<Row>>) -> List<List<Row>> {
   while waiting.pop_front() is some(lower) {
     invariant is_settled(grid, settled) and none_empty(settled) and none_empty(waiting.items())
     decreases (
-      splits_left(settled) + splits_left(waiting.items()),
+      splits_left(settled + waiting.items()),
       swaps_left(grid, settled + waiting.items()),
       waiting.size,
     )
@@ -122,6 +122,7 @@ fn settle(grid: Grid, take tiers: List<List<Row>>) -> List<List<Row>> {
         second,
         third,
       )
+      proof split_is_progress(settled, upper, lower, waiting.items(), first, second, third)
       proof split_is_step(grid, start, settled, upper, lower, waiting.items(), first, second, third)
       waiting.push_front(third)
       waiting.push_front(second)
@@ -160,6 +161,7 @@ fn split_one(grid: Grid, upper: [Row], lower: [Row]) -> (List<Row>, List<Row>, L
   }
 
   claim result.0.size > 0 and result.1.size > 0 and result.2.size > 0
+  claim result.0.size + result.1.size + result.2.size == upper.size + lower.size
   claim is_split(upper, result.0, result.1) and result.2 == lower
     or result.0 == upper and is_split(lower, result.1, result.2)
   claim is_cut(grid, upper, lower, result.0, result.1, result.2)

@@ -38,7 +38,29 @@ proof fn split_is_allowed(
   }
 }
 
-spec fn splits_left(tiers: [List<Row>]) -> Int { tiers.sum(tier => max(tier.size - 1, 0)) }
+spec fn splits_left(tiers: [List<Row>]) -> Int {
+  opaque
+
+  claim result >= 0
+
+  tiers.sum(tier => max(tier.size - 1, 0))
+}
+
+proof fn split_is_progress(
+  above: [List<Row>],
+  upper: List<Row>,
+  lower: List<Row>,
+  below: [List<Row>],
+  first: List<Row>,
+  second: List<Row>,
+  third: List<Row>,
+) {
+  require first.size > 0, second.size > 0, third.size > 0
+  require first.size + second.size + third.size == upper.size + lower.size
+
+  claim splits_left(above + [first, second, third] + below)
+    < splits_left(above + [upper, lower] + below)
+}
 
 // The number of pairs of tiers, near or far, that would be swapped if they met.
 spec fn swaps_left(grid: Grid, tiers: [List<Row>]) -> Int {
@@ -61,6 +83,7 @@ proof fn swap_is_progress(
 
   claim swaps_left(grid, above + [lower, upper] + below)
     < swaps_left(grid, above + [upper, lower] + below)
+  claim splits_left(above + [lower, upper] + below) == splits_left(above + [upper, lower] + below)
 
   if below.last() is some(last) {
     spec rest = below[..below.size - 1]
