@@ -187,9 +187,6 @@ pub fn Consensus.most_disputed<T: Owned + Copy, Id: Owned + Copy>(
     spec before = disputed.size
     for next, entry in tier {
       invariant disputed.size == before + tier[..next].count(done => done.is_disputed())
-      invariant every found in disputed {
-        found.is_disputed() and any from in @tiers { from.has(found) }
-      }
 
       if not entry.spread.is_zero() { disputed.push(entry) }
     }

@@ -97,8 +97,6 @@ fn find_candidates<T: Owned + Copy, Id: Owned + Copy + Key + Ordered>(
 
   var found = Map<Id, List<Mention<T>?>>()
   for list, ranking in rankings {
-    invariant is_tidy(found, rankings.size)
-    invariant every at in 0..list { vote_of(rankings[at], identity).is_known() }
     invariant every id: Id {
       every at in 0..list {
         is_mention(rankings[at], identity, id, mention_in(found, id, at))
@@ -146,8 +144,6 @@ fn in_order_of_identity<T: Owned, Id: Owned + Copy + Key + Ordered>(
     candidates.push(Candidate { id, mentions })
   }
 
-  prove candidates.size == all.size
-  prove candidates.all_distinct(candidate => candidate.id)
   candidates.sort_with((a, b) => a.id < b.id)
   candidates
 }

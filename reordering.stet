@@ -55,27 +55,6 @@ pub proof fn outcome_is_kept(
     score_is_kept(ours, order, theirs, row, method, x.scores[row], y.scores[row])
   }
 
-  prove every a: Row {
-    every b: Row {
-      row_outscores(x.scores, method, a, b) == row_outscores(y.scores, method, a, b)
-    }
-  } by {
-    if a < x.scores.size and b < x.scores.size {
-      fraction.same_order(
-        x.scores[a].total,
-        x.scores[b].total,
-        y.scores[a].total,
-        y.scores[b].total,
-      )
-      fraction.same_order(
-        x.scores[b].total,
-        x.scores[a].total,
-        y.scores[b].total,
-        y.scores[a].total,
-      )
-    }
-  }
-
   majorities_are_kept(ours, order, theirs)
   prove every xs: List<List<Row>> {
     every ys: List<List<Row>> {
@@ -134,7 +113,6 @@ proof fn sum_is_kept(order: [Int], ours: fn(Int) -> Int, theirs: fn(Int) -> Int)
 
   claim range_list(0, order.size).sum(theirs) == range_list(0, order.size).sum(ours)
 
-  permutation_sum(order, range_list(0, order.size), ours)
   prove range_list(0, order.size).sum(theirs) == order.sum(ours)
 }
 
@@ -154,6 +132,18 @@ proof fn majorities_are_kept(ours: Grid, order: [Int], theirs: Grid) {
       list => if theirs.puts_above(list, a, b) { theirs.weight(list) } else { 0 },
     )
   }
+}
+
+proof fn total_is_kept(ours: Grid, order: [Int], theirs: Grid) {
+  require is_reordered(ours, order, theirs)
+
+  claim ours.weights.sum() == theirs.weights.sum()
+
+  // Each total is a sum over the lists' indexes.
+  prove ours.weights.sum() == range_list(0, order.size).sum(at => ours.weight(at))
+  prove theirs.weights.sum() == range_list(0, order.size).sum(at => theirs.weight(at))
+
+  sum_is_kept(order, at => ours.weight(at), at => theirs.weight(at))
 }
 
 proof fn weight_is_kept(ours: Grid, order: [Int], theirs: Grid, row: Row, limit: Int) {
@@ -199,7 +189,6 @@ proof fn nth_is_kept(ours: Grid, order: [Int], theirs: Grid, row: Row, n: Int, a
   weight_is_kept(ours, order, theirs, row, b - 1)
   weight_is_kept(ours, order, theirs, row, b)
   weight_grows(ours, order.size, row, a, b - 1)
-  weight_grows(ours, order.size, row, b, a - 1)
 }
 
 proof fn score_is_kept(
@@ -217,8 +206,6 @@ proof fn score_is_kept(
   claim scores_match(x, order, y)
 
   weight_is_kept(ours, order, theirs, row, ours.end())
-  unfold is_score(ours, row, method, x)
-  unfold is_score(theirs, row, method, y)
   prove x.shares.size == order.size and y.shares.size == order.size
   prove every list, from in order { x.shares[from].is_same_as(y.shares[list]) } by {
     if method is :median {
@@ -273,8 +260,6 @@ proof fn median_share_is_kept(
   median.middle_has_weight(ours, row, middle)
   spec at_low = weight_on(ours, row, middle.low)
   spec at_high = weight_on(ours, row, middle.high)
-  prove weight_on(theirs, row, middle.low) == at_low
-    and weight_on(theirs, row, middle.high) == at_high
   spec top = share_top(ours, row, order[list], middle, at_low, at_high)
   prove share_top(theirs, row, list, middle, at_low, at_high) == top
   same_over(xs[order[list]], ys[list], top, 4 * at_low * at_high)
@@ -296,8 +281,7 @@ proof fn share_is_kept(
   claim x.is_same_as(y)
 
   weight_is_kept(ours, order, theirs, row, ours.end())
-  sum_is_kept(order, at => ours.weight(at), at => theirs.weight(at))
-  prove ours.weights.sum() == theirs.weights.sum()
+  total_is_kept(ours, order, theirs)
   if theirs.cell(row, list) is some(position) {
     spec (top, bottom) = scoring.earnings(ours.end(), position, method)
     same_over(x, y, theirs.weight(list) * top * ours.weights.sum(), bottom * ours.heard(row))

@@ -48,10 +48,7 @@ fn order_tie(grid: Grid, tier: [Row]) -> List<Row> {
 
   var order = copy tier
   for next in 1..order.size {
-    invariant every i in 1..min(next, order.size) {
-      not grid.majority_prefers(order[i], order[i - 1])
-    }
-
+    // The items before `next` are written out, and the rest haven't moved.
     invariant order
       == written_out(grid, tier[..min(next, tier.size)]) + tier[min(next, tier.size)..]
 
@@ -90,10 +87,7 @@ fn settle(grid: Grid, take tiers: List<List<Row>>) -> List<List<Row>> {
       swaps_left(grid, settled + waiting.items()),
       waiting.size,
     )
-    invariant every row: Row {
-      times_in(settled, row) + times_in(waiting.items(), row) == times_in(start, row)
-    }
-
+    invariant has_same_rows(start, settled + waiting.items())
     invariant only_majorities_moved(grid, start, settled + waiting.items())
     invariant leads_to(grid, start, settled + waiting.items())
 
@@ -193,8 +187,6 @@ fn split_by(tier: [Row], counts: [Int]) -> (List<Row>, List<Row>) {
   var high = List<Row>(), low = List<Row>()
   for at, row in tier {
     invariant is_split(tier[..at], high, low)
-    invariant high == half(tier[..at], counts, true) and low == half(tier[..at], counts, false)
-    invariant if lowest == highest { high.is_empty() }
     invariant every i in 0..at {
       if counts[i] == lowest { low.size > 0 }
     }
@@ -203,6 +195,7 @@ fn split_by(tier: [Row], counts: [Int]) -> (List<Row>, List<Row>) {
       if lowest < counts[i] == highest { high.size > 0 }
     }
 
+    // To be nearer the highest is to be above the midpoint.
     prove is_above_midpoint(counts, at) == (2 * counts[at] > lowest + highest)
     if counts[at] - lowest > highest - counts[at] { high.push(row) } else { low.push(row) }
   }

@@ -83,7 +83,5 @@ proof fn ids_are_counted<T: Owned, Id: Owned + Ordered>(
     prove every i, tier in tiers {
       tier.count(entry => identical(entry.id, id)) == rows[i].count_of(row)
     }
-  } else {
-    prove every tier in tiers { tier.count(entry => identical(entry.id, id)) == 0 }
   }
 }

@@ -21,7 +21,6 @@ proof fn mean_is_spread(
 
   spec tops = range_list(0, distances.size).map(list => distance(grid, row, list, 2 * middle.low))
   fraction.sum_over(distances, tops, 2, total)
-  prove tops.sum() == total_distance(grid, row, 2 * middle.low)
   fraction.product_equals(mean, total, scale, tops.sum(), 2, 1, 2 * grid.heard(row))
   low_middle_will_do(grid, row, middle)
 }
@@ -35,11 +34,7 @@ proof fn low_middle_will_do(grid: Grid, row: Row, middle: Middle) {
   spec lists = grid.weights.size
   if middle.low != middle.high {
     weight_grows(grid, lists, row, middle.high, middle.low - 1)
-    prove middle.low < middle.high
-    weight_grows(grid, lists, row, middle.low, middle.high - 1)
     prove 2 * grid.weight_within(lists, row, middle.low) == grid.heard(row)
-    prove grid.weight_within(lists, row, middle.high - 1)
-      == grid.weight_within(lists, row, middle.low)
     center_moves(grid, row, middle.low, middle.high, lists)
   }
 }

@@ -79,27 +79,6 @@ pub proof fn sum_over(terms: [Fraction], tops: [Int], bottom: Int, total: Fracti
   claim total.is_sum_of(terms) == total.equals(tops.sum(), bottom)
 
   tops_add(terms, tops, bottom)
-  if total.is_sum_of(terms) {
-    equal_through(
-      total.top(),
-      total.bottom(),
-      sum_top(terms),
-      sum_bottom(terms),
-      tops.sum(),
-      bottom,
-    )
-  }
-
-  if total.equals(tops.sum(), bottom) {
-    equal_through(
-      total.top(),
-      total.bottom(),
-      tops.sum(),
-      bottom,
-      sum_top(terms),
-      sum_bottom(terms),
-    )
-  }
 }
 
 proof fn tops_add(terms: [Fraction], tops: [Int], bottom: Int) {
@@ -112,7 +91,6 @@ proof fn tops_add(terms: [Fraction], tops: [Int], bottom: Int) {
     spec n = terms.size - 1
     tops_add(terms[..n], tops[..n], bottom)
     prove tops.sum() == tops[..n].sum() + tops[n]
-    prove terms[n].equals(tops[n], bottom)
   }
 }
 
@@ -120,17 +98,6 @@ pub proof fn same_over(x: Fraction, y: Fraction, top: Int, bottom: Int) {
   require bottom > 0, x.equals(top, bottom), y.equals(top, bottom)
 
   claim x.is_same_as(y)
-
-  equal_through(x.top(), x.bottom(), top, bottom, y.top(), y.bottom())
-}
-
-pub proof fn same_order(a: Fraction, b: Fraction, c: Fraction, d: Fraction) {
-  require a.is_same_as(c), b.is_same_as(d)
-
-  claim a.is_below(b) == c.is_below(d)
-
-  if a.is_below(b) { compare_as(c, a.top(), a.bottom(), d, b.top(), b.bottom()) }
-  if c.is_below(d) { compare_as(a, c.top(), c.bottom(), b, d.top(), d.bottom()) }
 }
 
 // The same values in another order have the same sum.
@@ -143,15 +110,11 @@ pub proof fn sum_reordered(xs: [Fraction], order: [Int], ys: [Fraction], x: Frac
 
   if xs.size > 0 {
     spec moved = order.map(from => xs.get(from) else xs[0])
-    permutation_map(order, range_list(0, xs.size), from => xs.get(from) else xs[0])
     prove range_list(0, xs.size).map(from => xs.get(from) else xs[0]) == xs
     sums_commute(moved, xs)
     sums_compare(moved, ys)
     sums_compare(ys, moved)
   }
-
-  equal_through(y.top(), y.bottom(), sum_top(ys), sum_bottom(ys), sum_top(xs), sum_bottom(xs))
-  same_over(x, y, sum_top(xs), sum_bottom(xs))
 }
 
 proof fn sums_commute(xs: [Fraction], ys: [Fraction]) {
@@ -160,11 +123,8 @@ proof fn sums_commute(xs: [Fraction], ys: [Fraction]) {
 
   claim sum_top(xs) == sum_top(ys) and sum_bottom(xs) == sum_bottom(ys)
 
-  permutation_size(xs, ys)
   if xs.last() is some(last) {
-    prove ys.has(last)
     if ys.find_where(term => identical(term, last)) is some(at) {
-      prove is_permutation(xs[..xs.size - 1], ys.without(at))
       sums_commute(xs[..xs.size - 1], ys.without(at))
       term_goes_last(ys, at)
     }
@@ -184,7 +144,5 @@ proof fn term_goes_last(terms: [Fraction], at: Int) {
   if at < n {
     term_goes_last(terms[..n], at)
     prove rest[..n - 1] == terms[..n].without(at) and rest[n - 1] == terms[n]
-  } else {
-    prove rest == terms[..n]
   }
 }

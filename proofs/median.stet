@@ -6,7 +6,6 @@ pub proof fn middle_has_weight(grid: Grid, row: Row, middle: Middle) {
   claim weight_on(grid, row, middle.low) > 0 and weight_on(grid, row, middle.high) > 0
 
   weight_steps(grid, row, middle.low)
-  weight_steps(grid, row, middle.high)
 }
 
 proof fn weight_steps(grid: Grid, row: Row, position: Int) {
@@ -34,8 +33,6 @@ pub proof fn shares_add_up(
   spec tops =
     range_list(0, shares.size).map(list => share_top(grid, row, list, middle, at_low, at_high))
   tops_add_up(grid, row, middle, at_low, at_high, shares.size)
-  prove tops.sum() == at_low * (middle.low * at_high) + at_high * (middle.high * at_low)
-  prove total.equals(tops.sum(), 4 * at_low * at_high)
   fraction.sum_over(shares, tops, 4 * at_low * at_high, total)
 }
 

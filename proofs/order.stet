@@ -29,14 +29,7 @@ internal proof fn polls_match<T: Owned, Id: Owned>(
   claim every id: Id { ours.names(id) == theirs.names(id) }
   claim ours.is_acceptable() == theirs.is_acceptable()
 
-  prove every list, from in order { identical(theirs.votes[list], ours.votes[from]) }
-  prove every from in 0..rankings.size { order.has(from) } by {
-    prove range_list(0, rankings.size)[from] == from
-    permutation_count_of(order, range_list(0, rankings.size), from)
-  }
-
   prove every from in 0..rankings.size { theirs.votes.has(ours.votes[from]) }
-  prove every id: Id { ours.names(id) == theirs.names(id) }
 }
 
 internal proof fn results_match<T: Owned, Id: Owned + Ordered>(
@@ -125,7 +118,6 @@ proof fn lineups_match<T: Owned, Id: Owned + Ordered>(
   spec theirs = poll_of(shuffled, identity, left_out)
   polls_match(rankings, order, shuffled, identity, left_out)
   items_are_fixed(ours, ids, theirs, ids_of(b.candidates))
-  grids_match(ours, order, theirs, ids, a.grid, b.grid)
   prove every row in 0..ids.size { a.grid.heard(row) > 0 } by {
     item_is_heard(ours, ids, a.grid, row)
   }
@@ -133,7 +125,6 @@ proof fn lineups_match<T: Owned, Id: Owned + Ordered>(
   prove every row, candidate in a.candidates {
     candidates_match(candidate, order, b.candidates[row])
   } by {
-    prove identical(candidate.id, ids[row]) and identical(b.candidates[row].id, ids[row])
     prove every list, from in order {
       identical(candidate.mentions[from]?.item, b.candidates[row].mentions[list]?.item)
     } by {
@@ -146,23 +137,6 @@ proof fn lineups_match<T: Owned, Id: Owned + Ordered>(
       )
     }
   }
-}
-
-proof fn grids_match<Id: Owned>(
-  ours: Poll<Id>,
-  order: [Int],
-  theirs: Poll<Id>,
-  ids: [Id],
-  a: grid.Grid,
-  b: grid.Grid,
-) {
-  require is_order(order, ours.votes.size),
-    theirs.votes.size == ours.votes.size,
-    ours.left_out == theirs.left_out
-  require every list, from in order { identical(theirs.votes[list], ours.votes[from]) }
-  require ours.has_grid(ids, a), theirs.has_grid(ids, b)
-
-  claim is_reordered(a, order, b)
 }
 
 proof fn reports_match<T: Owned, Id: Owned>(
@@ -188,7 +162,6 @@ proof fn reports_match<T: Owned, Id: Owned>(
   prove every i, tier in ours.tiers {
     every at, entry in tier { entry.matches(order, theirs.tiers[i][at]) }
   } by {
-    prove ours.tiers[..i].sum(above => above.size) == theirs.tiers[..i].sum(above => above.size)
     spec row = x.tiers[i][at]
     entries_match(a, x.scores[row], entry, order, row, b, y.scores[row], theirs.tiers[i][at])
   }
@@ -213,9 +186,6 @@ proof fn entries_match<T: Owned, Id: Owned>(
   prove every list, from in order {
     ours.contributions[from].matches(theirs.contributions[list])
   } by {
-    unfold reports_cell(a, row, from, ours.contributions[from])
-    unfold reports_cell(b, row, list, theirs.contributions[list])
-    prove a.grid.cell(row, from) == b.grid.cell(row, list)
     if a.grid.cell(row, from) is some(halves)
         and ours.contributions[from].position is some(p)
         and theirs.contributions[list].position is some(q) {

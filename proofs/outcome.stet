@@ -61,7 +61,6 @@ proof fn better_median(grid: Grid, a: Row, b: Row, of_a: Score, of_b: Score) {
     all_are_heard(grid, a, b)
     nth_is_better(grid, a, b, (grid.heard(a) + 1) / 2, x.low, y.low)
     nth_is_better(grid, a, b, grid.heard(a) / 2 + 1, x.high, y.high)
-    fraction.compare_as(of_a.total, x.low + x.high, 4, of_b.total, y.low + y.high, 4)
   }
 }
 

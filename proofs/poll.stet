@@ -10,17 +10,7 @@ pub proof fn leaves_room<Id: Owned + Ordered>(poll: Poll<Id>, ids: [Id], list: I
 
   claim every id in ids { size_of(vote.tiers) < ids.size + vote.times(id) }
 
-  prove every tier in vote.tiers {
-    every id in tier.ids { id is some(known) and ids.has(known) }
-  } by {
-    if id is some(known) { prove vote.times(known) > 0 }
-  }
-
   tiers_are_counted(vote.tiers, ids)
-  prove every at in 0..ids.size { size_of(vote.tiers) < ids.size + vote.times(ids[at]) } by {
-    sum_without(ids, at, id => times_among(vote.tiers, id))
-    sum_bounds(ids.without(at), id => times_among(vote.tiers, id), 0, 1)
-  }
 }
 
 proof fn tiers_are_counted<Id: Owned>(tiers: [Tier<Id>], ids: [Id]) {
@@ -36,9 +26,6 @@ proof fn tiers_are_counted<Id: Owned>(tiers: [Tier<Id>], ids: [Id]) {
     spec rest = tiers[..tiers.size - 1]
     tiers_are_counted(rest, ids)
     tier_is_counted(last.ids, ids)
-    prove every id in ids {
-      times_among(tiers, id) == times_among(rest, id) + last.ids.count_of(some(id))
-    }
 
     prove ids.sum(id => times_among(tiers, id))
       == ids.sum(id => times_among(rest, id)) + ids.sum(id => last.ids.count_of(some(id)))
@@ -54,9 +41,6 @@ proof fn tier_is_counted<Id: Owned>(tier: [Id?], ids: [Id]) {
   if tier.size > 0 {
     spec rest = tier[..tier.size - 1]
     tier_is_counted(rest, ids)
-    prove every id in ids { rest.count_of(some(id)) <= tier.count_of(some(id)) }
-    prove any id in ids { rest.count_of(some(id)) < tier.count_of(some(id)) }
-    prove ids.sum(id => rest.count_of(some(id))) < ids.sum(id => tier.count_of(some(id)))
   }
 }
 
@@ -81,7 +65,6 @@ pub proof fn grid_agrees<Id: Owned + Ordered>(
     if poll.votes[list].weight > 0 {
       leaves_room(poll, ids, list)
       positions_follow_tiers(poll.votes[list], ids.size, poll.left_out, ids[a], ids[b])
-      positions_follow_tiers(poll.votes[list], ids.size, poll.left_out, ids[b], ids[a])
     }
   }
 
@@ -131,9 +114,6 @@ pub proof fn items_are_fixed<Id: Owned + Ordered>(
   claim identical(xs, ys)
 
   prove every id in xs { ys.has(id) }
-  prove every id in ys { xs.has(id) }
-
-  same_members_sorted(xs, ys, (a, b) => a < b)
 }
 
 pub proof fn item_is_heard<Id: Owned + Ordered>(poll: Poll<Id>, ids: [Id], grid: Grid, row: Row) {
@@ -141,11 +121,19 @@ pub proof fn item_is_heard<Id: Owned + Ordered>(poll: Poll<Id>, ids: [Id], grid:
 
   claim grid.heard(row) > 0
 
-  prove poll.names(ids[row])
-
+  // Some list names the item, so that list has weight and gives it a position.
   if poll.votes.find_where(vote => vote.times(ids[row]) > 0) is some(list) {
     prove poll.votes[list].level(ids[row]) is not none
     prove grid.cell(row, list) is not none and grid.weight(list) > 0
     cell_is_in_range(grid, row, list)
+    sum_without(
+      range_list(0, grid.weights.size),
+      list,
+      at => if grid.cell(row, at) is some(position) and position <= grid.end() {
+        grid.weight(at)
+      } else {
+        0
+      },
+    )
   }
 }

@@ -1,5 +1,11 @@
 part of repair
 
+spec fn has_same_rows(before: [List<Row>], after: [List<Row>]) -> Bool {
+  opaque
+
+  every row: Row { times_in(after, row) == times_in(before, row) }
+}
+
 proof fn swap_is_allowed(
   grid: Grid,
   start: [List<Row>],
@@ -14,6 +20,9 @@ proof fn swap_is_allowed(
   }
 
   claim only_majorities_moved(grid, start, above + [lower, upper] + below)
+  claim if has_same_rows(start, above + [upper, lower] + below) {
+    has_same_rows(start, above + [lower, upper] + below)
+  }
 }
 
 proof fn split_is_allowed(
@@ -32,9 +41,8 @@ proof fn split_is_allowed(
     or (first == upper and is_split(lower, second, third))
 
   claim only_majorities_moved(grid, start, above + [first, second, third] + below)
-
-  if is_split(upper, first, second) and third == lower {
-    prove above + [upper, lower] + below == above + [upper] + ([lower] + below)
+  claim if has_same_rows(start, above + [upper, lower] + below) {
+    has_same_rows(start, above + [first, second, third] + below)
   }
 }
 
@@ -92,7 +100,6 @@ proof fn swap_is_progress(
     one_more_tier(grid, above + [upper, lower] + rest, last)
   } else {
     prove not sweeps(grid, upper, lower)
-    one_more_tier(grid, above, upper)
   }
 }
 
@@ -135,7 +142,7 @@ proof fn swap_is_step(
 
   claim leads_to(grid, start, after)
 
-  prove before[..above.size + 1] == above + [upper]
+  // The upper tier is the last of those that are settled, so this is the first pair to mend.
   prove is_step_at(grid, before, above.size + 1, after)
   run_goes_on(grid, start, before, after)
 }
@@ -160,7 +167,5 @@ proof fn split_is_step(
 
   claim leads_to(grid, start, after)
 
-  prove before[..above.size + 1] == above + [upper]
-  prove is_step_at(grid, before, above.size + 1, after)
   run_goes_on(grid, start, before, after)
 }

@@ -30,9 +30,6 @@ pub proof fn repair_is_fixed(
   prove every tier: List<Row> { written_out(ours, tier) == written_out(theirs, tier) } by {
     tie_is_fixed(ours, theirs, tier)
   }
-
-  unfold is_repair_of(ours, start, xs)
-  unfold is_repair_of(theirs, start, ys)
 }
 
 proof fn end_is_fixed(
@@ -115,12 +112,7 @@ proof fn step_is_fixed(
     spec upper = before[i - 1]
     spec lower = before[i]
     prove sweeps(ours, lower, upper) == sweeps(theirs, lower, upper)
-    if not sweeps(ours, lower, upper) {
-      counts_are_fixed(ours, theirs, lower, upper)
-      unfold is_cut(ours, upper, lower, xs[i - 1], xs[i], xs[i + 1])
-      unfold is_cut(theirs, upper, lower, ys[i - 1], ys[i], ys[i + 1])
-      prove xs[i - 1] == ys[i - 1] and xs[i] == ys[i] and xs[i + 1] == ys[i + 1]
-    }
+    if not sweeps(ours, lower, upper) { counts_are_fixed(ours, theirs, lower, upper) }
   }
 }
 

@@ -69,8 +69,6 @@ pub proof fn tiers_are_fixed(
 
   claim xs == ys
 
-  prove follows_scores(ours, method, ys)
-
   first_tiers_agree(ours, method, xs, ys, min(xs.size, ys.size))
   if xs.size > ys.size {
     is_in_same_tier(ours, method, xs, ys, ys.size, xs[ys.size][0])
