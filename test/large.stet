@@ -65,6 +65,11 @@ fn check(rankings: [Ranking<Int>], result: Consensus<Int, Int>) {
     panic("an item was lost or repeated")
   }
 
+  disputed = result.most_disputed(entries.size)
+  for at in 1..disputed.size {
+    if disputed[at - 1].spread.is_less_than(disputed[at].spread) { panic("the widest isn't first") }
+  }
+
   var above = 0
   for tier in result.tiers {
     if tier.any(entry => entry.place != above + 1) { panic("a place is wrong") }
