@@ -71,21 +71,28 @@ A `Consensus` has `tiers`, best first, each a list of tied entries. `entries()` 
 Time and memory grow with items × lists. Five lists of 100,000 items took under a second and 300 MB. Repair also takes time for each swap, and for each pair of items in neighboring ties, so it's quadratic at worst: 30,000 items that all had far to move took 8 seconds.
 
 ## What's proved
-The proofs start from the position that each list gives each item. From there, for every method, and for calls that return:
+These are proved of `combine`, from your own lists to the entries that it returns, for every method and policy:
 - An item that every list puts strictly above another ends up strictly above it, with or without repair.
+- The order of the lists makes no difference to whether the call fails, to the tiers and the order within them, or to any place, score or spread. Each list keeps its contribution.
 - After repair, no item sits directly above one that a weighted majority prefers. That holds between all the items of two neighboring tiers, and from left to right within a tier.
 - Without repair, one item is above another exactly when its score is better. With repair, it gets past a better score only if a weighted majority prefers it to that item.
-- Each item appears exactly once.
-- Each score is exactly what its method says. For points and reciprocal ranks, so is each share, and they add up to the score.
-- Repair always ends, even if majorities go round in a circle.
+- Repair gives exactly the order that NOTES.md describes, including where it splits a tie. It always ends, even if majorities go round in a circle.
+- Each item that a list names appears exactly once, and nothing else does. A list of weight 0 names nothing.
+- Each place, score, spread, position and share is exactly what this page says, and the shares add up to the score. A contribution's item is that list's own copy.
+- A call fails exactly when a list names an item twice, or leaves one out under `:refuse`. The failure names the first such list, and a repeated item comes before a left-out one.
 
-These rest on two things that are checked on every call: that the sort put the scores in order, and that reducing a fraction left no remainder. The step that copies the result into entries is proved for Int identities, and for the types in the demo and the script.
+`Ranking.of` is proved to keep your items, their order and the weight. `most_disputed` is proved to return only entries whose spread isn't 0, and as many as there are, up to your count.
+
+The claims are in consensus.stet. poll.stet defines what the lists say, and repair_steps.stet what repair does.
+
+### Where the proofs stop
+- They cover calls that return or fail. That a call never panics or runs out of memory isn't proved, and nor is that anything but repair ends.
+- They're checked for Int items with Int identities, and for one record type with Text identities (proved.stet), with any identity function that changes nothing and uses no port. Other types run the same code, but have no proof of their own.
+- They speak of a fraction's value. That it's in lowest terms, so that `==` agrees, is only tested.
+- Three things are checked on every call, and the proofs rely on them: that the sort put the scores in order and kept the order of ties, that reducing a fraction left no remainder, and that each position is in range. If one were false, the call would panic.
 
 ## What's only tested
-These are tested by examples, and on generated lists against a plain model in tests/model.tests:
-- Turning your lists into positions, which covers identities, ties, the policies and the two failures.
-- That `combine` hands those positions and your choices on to the proved steps.
-- That the order of the lists changes nothing but the order of the contributions.
-- A median's shares, and the spreads.
+- Which entries `most_disputed` picks, and in what order. It's compared with a plain version on generated lists.
+- `entries()`, `ids()` and `items()`, and how a fraction or a failure is printed or a fraction becomes a float.
 
-Places, `items()`, `most_disputed` and the way that repair splits a tie are tested by examples. test/large.stet runs large inputs of several shapes.
+The proved rules are tested too. tests/model.tests is a plain model for up to five items. tests/crowds.tests goes up to 40 items and 12 lists, with weights of any size, and has a plain version of repair. test/large.stet runs large inputs of several shapes, and checks that reversing the lists changes nothing.
