@@ -97,6 +97,9 @@ fn find_candidates<T: Owned + Copy, Id: Owned + Copy + Key + Ordered>(
 
   var found = Map<Id, List<Mention<T>?>>()
   for list, ranking in rankings {
+    // The lists before this one have been read, and the rest have no mentions yet.
+    invariant is_tidy(found, rankings.size)
+    invariant every at in 0..list { vote_of(rankings[at], identity).is_known() }
     invariant every id: Id {
       every at in 0..list {
         is_mention(rankings[at], identity, id, mention_in(found, id, at))
@@ -157,20 +160,23 @@ fn add_mentions<T: Owned + Copy, Id: Owned + Copy + Key>(
 ) fails Problem<Id> {
   spec vote = vote_of(ranking, identity)
 
-  proved require ranking.weight > 0 and list < list_count and is_tidy(found, list_count)
-  proved require every id: Id { mention_in(found, id, list) is none }
-  claim if succeeds {
+  // This isn't a `proved require`, since each importer would then have to prove it again.
+  spec is_ready = ranking.weight > 0 and has_room_for(old found, list, list_count)
+
+  claim if is_ready and succeeds {
     vote.is_known() and is_tidy(found, list_count) and keeps_others(old found, found, list)
   }
 
-  claim if succeeds {
+  claim if is_ready and succeeds {
     every id: Id {
       is_mention(ranking, identity, id, mention_in(found, id, list))
     }
   }
 
-  claim if fails problem {
-    problem is :repeated(at, id) and at == list and vote.times(id) > 1
+  claim if is_ready {
+    if fails problem {
+      problem is :repeated(at, id) and at == list and vote.times(id) > 1
+    }
   }
 
   spec start = found
@@ -181,29 +187,31 @@ fn add_mentions<T: Owned + Copy, Id: Owned + Copy + Key>(
       every id in done.ids { id is not none }
     }
 
-    invariant is_tidy(found, list_count) and keeps_others(start, found, list)
-    invariant every id: Id {
-      times_among(vote.tiers[..level], id) == Int(mention_in(found, id, list) is not none)
+    invariant if is_ready {
+      only_adds_from(start, found, ranking, identity, list, list_count)
     }
 
-    invariant every id: Id {
-      if mention_in(found, id, list) is some(mention) { is_from(ranking, identity, id, mention) }
+    invariant if is_ready {
+      every id: Id {
+        times_among(vote.tiers[..level], id) == Int(mention_in(found, id, list) is not none)
+      }
     }
 
     for at, item in tier {
       invariant every id in vote.tiers[level].ids[..at] { id is not none }
-      invariant is_tidy(found, list_count) and keeps_others(start, found, list)
-      invariant every id: Id {
-        times_among(vote.tiers[..level], id) + vote.tiers[level].ids[..at].count_of(some(id))
-          == Int(mention_in(found, id, list) is not none)
+      invariant if is_ready {
+        only_adds_from(start, found, ranking, identity, list, list_count)
       }
 
-      invariant every id: Id {
-        if mention_in(found, id, list) is some(mention) { is_from(ranking, identity, id, mention) }
+      invariant if is_ready {
+        every id: Id {
+          times_among(vote.tiers[..level], id) + vote.tiers[level].ids[..at].count_of(some(id))
+            == Int(mention_in(found, id, list) is not none)
+        }
       }
 
       id = identity(item)
-      proof next_item(vote, level, at, id)
+      proof if is_ready { next_item(vote, level, at, id) }
       edit mentions = found.get_or_insert_by(id, () => List.filled(list_count, none))
 
       // The list could mean either position, and the choice would move other items too.

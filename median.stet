@@ -40,8 +40,9 @@ fn share(
   at_low: i128,
   at_high: i128,
 ) -> Fraction {
-  claim result.equals(share_top(grid, row, list, middle, at_low, at_high), 4 * at_low * at_high)
-  proved require if middle.low == middle.high { at_low == at_high }
+  claim if middle.low != middle.high or at_low == at_high {
+    result.equals(share_top(grid, row, list, middle, at_low, at_high), 4 * at_low * at_high)
+  }
 
   weight = i128(grid.weights[list])
   position = grid.rows[row][list]

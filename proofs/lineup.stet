@@ -33,6 +33,30 @@ spec fn keeps_others<T: Owned, Id: Owned + Key>(
   }
 }
 
+spec fn has_room_for<T: Owned, Id: Owned + Key>(
+  found: Map<Id, List<Mention<T>?>>,
+  list: Int,
+  list_count: Int,
+) -> Bool {
+  0 <= list < list_count
+    and is_tidy(found, list_count)
+    and every id: Id { mention_in(found, id, list) is none }
+}
+
+// Only this list's mentions have changed, and they're all from its ranking.
+spec fn only_adds_from<T: Owned, Id: Owned + Key>(
+  before: Map<Id, List<Mention<T>?>>,
+  after: Map<Id, List<Mention<T>?>>,
+  ranking: Ranking<T>,
+  identity: fn(T) -> Id,
+  list: Int,
+  list_count: Int,
+) -> Bool {
+  is_tidy(after, list_count) and keeps_others(before, after, list) and every id: Id {
+    if mention_in(after, id, list) is some(mention) { is_from(ranking, identity, id, mention) }
+  }
+}
+
 proof fn next_item<Id: Owned>(vote: Vote<Id>, level: Int, at: Int, id: Id) {
   require vote.weight > 0, 0 <= level < vote.tiers.size, 0 <= at < vote.tiers[level].ids.size
   require identical(vote.tiers[level].ids[at], some(id))
