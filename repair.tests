@@ -1,3 +1,5 @@
+import random
+import tasks
 import ./grid { Halves }
 
 // A grid with one list for each pair, so that the first of each pair beats the second and no other
@@ -37,4 +39,29 @@ test split_by {
 test "two ties that nothing tells apart are still repaired" {
   wins: List<(Row, Row)> = [(2, 0), (0, 3), (3, 1), (1, 2)]
   expect repair(grid_where(4, wins), [[0, 1], [2, 3]]) == [[1], [2], [0], [3]]
+}
+
+// Single items start below some large ties, and rise among them. Each stops `stride` items further
+// down than the one before, so some pass a tie whole and some cut a little off its top or bottom.
+test "repair takes a few looks at each pair, wherever items rise among large ties" (seed: u32) {
+  var rng = random.new(seed), tiers = List<List<Row>>(), tied_count = 0
+  for _ in 0..2 + rng.below(3) {
+    size = 200 + rng.below(200)
+    tiers.push(List.filled_by(size, at => tied_count + at))
+    tied_count += size
+  }
+
+  var positions = List.filled_by(tied_count, row => Halves(2 * row + 3))
+  first_stop = rng.below(tied_count)
+  stride = rng.below(5) - 2
+  for riser in 0..200 {
+    tiers.push([positions.size])
+    positions.push(2 * (first_stop + stride * riser).clamp(0, tied_count) + 2)
+  }
+
+  // There's one list, so its order is the majority's. A test counts time in steps, so this repeats.
+  grid = Grid([1], positions.map(position => [some(position)]))
+  limits = tasks.Limits { cpu: :total(1us * (positions.size * positions.size) / 10) }
+  repaired = tasks.isolated(limits, () => repair(grid, tiers))
+  expect repaired.flat_map(tier => tier.map(row => positions[row])).is_sorted()
 }
