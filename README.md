@@ -68,7 +68,9 @@ A `Consensus` has `tiers`, best first, each a list of tied entries. `entries()` 
 | `contributions` | For each list, in your order: its `item`, the `position` that was counted, and its `share`. The shares add up to the score. A median is shared by the lists in the middle. |
 | `spread` | The weighted mean distance of its positions from their median. |
 
-Time and memory grow with items × lists. Five lists of 100,000 items took under a second and 300 MB. Repair also takes time for each swap, and for each pair of items in neighboring ties, so it's quadratic at worst: 30,000 items that all had far to move took 8 seconds.
+Time and memory grow with items × lists. Five lists of 100,000 items took under a second and 300 MB.
+
+Repair also takes time for each pair of items that it swaps, and for each pair in neighboring ties. That's quadratic: 30,000 items that all had far to move took 8 seconds. But each time it splits a tie, it compares the pieces with their neighbors again. So it's cubic if two large ties clash and come apart an item at a time, and 4,000 items that were arranged to do that took 10 seconds. If the lists come from someone you don't trust, limit their size, or call `combine` inside `tasks.isolated` with a limit on CPU time.
 
 ## What's proved
 These are proved of `combine`, from your own lists to the entries that it returns, for every method and policy:
@@ -95,4 +97,4 @@ The claims are in consensus.stet. poll.stet defines what the lists say, and repa
 - Which entries `most_disputed` picks, and in what order. It's compared with a plain version on generated lists.
 - `entries()`, `ids()` and `items()`, and how a fraction or a failure is printed or a fraction becomes a float.
 
-The proved rules are tested too. tests/model.tests is a plain model for up to five items. tests/crowds.tests goes up to 40 items and 12 lists, with weights of any size, and has a plain version of repair. test/large.stet runs large inputs of several shapes, and checks that reversing the lists changes nothing.
+The proved rules are tested too. tests/model.tests is a plain model for up to five items. tests/crowds.tests goes up to 40 items and 12 lists, with weights of any size, and has a plain version of repair. test/large.stet runs large inputs of several shapes, and checks that reversing the lists changes nothing. repair.tests and test/large_ties.stet limit the work that repair does when items rise among large ties.

@@ -29,14 +29,14 @@ fn beats(grid: Grid, a: Row, b: Row) -> Bool {
   margin > 0
 }
 
-pub fn repair(grid: Grid, take tiers: List<List<Row>>) -> List<List<Row>> {
+pub fn repair(grid: Grid, tiers: List<List<Row>>) -> List<List<Row>> {
   proved require none_empty(tiers)
   claim terminates
   claim is_settled(grid, result) and none_empty(result)
   claim every tier in result { reads_settled(grid, tier) }
-  claim every row: Row { times_in(result, row) == times_in(old tiers, row) }
-  claim only_majorities_moved(grid, old tiers, result)
-  claim is_repair_of(grid, old tiers, result)
+  claim every row: Row { times_in(result, row) == times_in(tiers, row) }
+  claim only_majorities_moved(grid, tiers, result)
+  claim is_repair_of(grid, tiers, result)
 
   settle(grid, tiers).map(tier => order_tie(grid, tier))
 }
@@ -69,58 +69,63 @@ fn order_tie(grid: Grid, tier: [Row]) -> List<Row> {
   order
 }
 
-fn settle(grid: Grid, take tiers: List<List<Row>>) -> List<List<Row>> {
+// A tier that has yet to be settled. One that was passed needn't be compared again, which would be
+// slow for large ties. It will follow all or part of the tier that passed it, or of the one that it
+// followed before, and it beats no item of either.
+data Waiting { tier: List<Row>, was_passed: Bool = false }
+
+fn settle(grid: Grid, tiers: List<List<Row>>) -> List<List<Row>> {
   proved require none_empty(tiers)
   claim terminates
   claim is_settled(grid, result) and none_empty(result)
-  claim every row: Row { times_in(result, row) == times_in(old tiers, row) }
-  claim only_majorities_moved(grid, old tiers, result)
-  claim leads_to(grid, old tiers, result)
+  claim every row: Row { times_in(result, row) == times_in(tiers, row) }
+  claim only_majorities_moved(grid, tiers, result)
+  claim leads_to(grid, tiers, result)
 
   proof run_starts(grid, tiers)
-  spec start = tiers
-  var settled = List<List<Row>>(), waiting = Deque.of(tiers)
-  while waiting.pop_front() is some(lower) {
-    invariant is_settled(grid, settled) and none_empty(settled) and none_empty(waiting.items())
+  var settled = List<List<Row>>(), waiting = Deque.of(tiers.map(tier => Waiting { tier }))
+  proof none_passed_fit(grid, [], waiting.items())
+  while waiting.pop_front() is some(next) {
+    invariant is_settled(grid, settled)
+      and none_empty(settled)
+      and none_empty(tiers_of(waiting.items()))
     decreases (
-      splits_left(settled + waiting.items()),
-      swaps_left(grid, settled + waiting.items()),
+      splits_left(settled + tiers_of(waiting.items())),
+      swaps_left(grid, settled + tiers_of(waiting.items())),
       waiting.size,
     )
-    invariant has_same_rows(start, settled + waiting.items())
-    invariant only_majorities_moved(grid, start, settled + waiting.items())
-    invariant leads_to(grid, start, settled + waiting.items())
+    invariant has_same_rows(tiers, settled + tiers_of(waiting.items()))
+    invariant only_majorities_moved(grid, tiers, settled + tiers_of(waiting.items()))
+    invariant leads_to(grid, tiers, settled + tiers_of(waiting.items()))
+    invariant passed_tiers_fit(grid, last_of(settled), waiting.items())
 
-    if settled.is_empty() or not any_beats(grid, lower, settled[settled.size - 1]) {
+    Waiting { tier: lower, was_passed } = take next
+    spec below = tiers_of(waiting.items())
+    if was_passed or settled.is_empty() or not any_beats(grid, lower, settled[settled.size - 1]) {
+      proof settling_keeps_fit(grid, last_of(settled), lower, was_passed, waiting.items())
       settled.push(lower)
       continue
     }
 
     upper = settled.remove(settled.size - 1)
     if all_beat(grid, lower, upper) {
-      proof swap_is_progress(grid, settled, upper, lower, waiting.items())
-      proof swap_is_allowed(grid, start, settled, upper, lower, waiting.items())
-      proof swap_is_step(grid, start, settled, upper, lower, waiting.items())
-      waiting.push_front(upper)
-      waiting.push_front(lower)
+      proof swap_is_progress(grid, settled, upper, lower, below)
+      proof swap_is_allowed(grid, tiers, settled, upper, lower, below)
+      proof swap_is_step(grid, tiers, settled, upper, lower, below)
+      proof swap_keeps_fit(grid, settled, upper, lower, waiting.items())
+      waiting.push_front(Waiting { tier: upper, was_passed: true })
+      waiting.push_front(Waiting { tier: lower })
     } else {
       (first, second, third) = split_one(grid, upper, lower)
-      proof split_is_allowed(
-        grid,
-        start,
-        settled,
-        upper,
-        lower,
-        waiting.items(),
-        first,
-        second,
-        third,
-      )
-      proof split_is_progress(settled, upper, lower, waiting.items(), first, second, third)
-      proof split_is_step(grid, start, settled, upper, lower, waiting.items(), first, second, third)
-      waiting.push_front(third)
-      waiting.push_front(second)
-      waiting.push_front(first)
+      proof split_is_allowed(grid, tiers, settled, upper, lower, below, first, second, third)
+      proof split_is_progress(settled, upper, lower, below, first, second, third)
+      proof split_is_step(grid, tiers, settled, upper, lower, below, first, second, third)
+      proof split_keeps_fit(grid, settled, upper, lower, waiting.items(), first, second, third)
+
+      // The first is all or part of the upper tier, so it's still settled.
+      settled.push(first)
+      waiting.push_front(Waiting { tier: third })
+      waiting.push_front(Waiting { tier: second })
     }
   }
 

@@ -1,5 +1,112 @@
 part of repair
 
+spec fn tiers_of(waiting: [Waiting]) -> [List<Row>] {
+  claim result == waiting.map(next => next.tier)
+
+  // The proof that repair ends is quicker with this than with the `map`.
+  next = waiting.first() else return []
+  [next.tier] + tiers_of(waiting[1..])
+}
+
+spec fn last_of(tiers: [List<Row>]) -> [Row] {
+  last = tiers.last() else return []
+  last
+}
+
+// A tier that was passed beats none of the items that could end up directly above it. Those are in
+// the tiers before it, back to the last one that was passed too, or else to `above`.
+spec fn passed_tiers_fit(grid: Grid, above: [Row], waiting: [Waiting]) -> Bool {
+  next = waiting.first() else return true
+  if next.was_passed {
+    not clashes(grid, next.tier, above) and passed_tiers_fit(grid, next.tier, waiting[1..])
+  } else {
+    passed_tiers_fit(grid, above + next.tier, waiting[1..])
+  }
+}
+
+proof fn none_passed_fit(grid: Grid, above: [Row], waiting: [Waiting]) {
+  require every next in waiting { not next.was_passed }
+  decreases waiting.size
+
+  claim passed_tiers_fit(grid, above, waiting)
+
+  if waiting.first() is some(next) { none_passed_fit(grid, above + next.tier, waiting[1..]) }
+}
+
+proof fn fewer_rows_fit(grid: Grid, above: [Row], fewer: [Row], waiting: [Waiting]) {
+  require passed_tiers_fit(grid, above, waiting), every row in fewer { above.has(row) }
+  decreases waiting.size
+
+  claim passed_tiers_fit(grid, fewer, waiting)
+
+  if waiting.first() is some(next) and not next.was_passed {
+    fewer_rows_fit(grid, above + next.tier, fewer + next.tier, waiting[1..])
+  }
+}
+
+proof fn settling_keeps_fit(
+  grid: Grid,
+  above: [Row],
+  lower: List<Row>,
+  was_passed: Bool,
+  rest: [Waiting],
+) {
+  require passed_tiers_fit(grid, above, [Waiting { tier: lower, was_passed }] + rest)
+
+  claim passed_tiers_fit(grid, lower, rest)
+  claim if was_passed { not clashes(grid, lower, above) }
+
+  if not was_passed { fewer_rows_fit(grid, above + lower, lower, rest) }
+}
+
+proof fn swap_keeps_fit(
+  grid: Grid,
+  above: [List<Row>],
+  upper: List<Row>,
+  lower: List<Row>,
+  rest: [Waiting],
+) {
+  require passed_tiers_fit(grid, upper, [Waiting { tier: lower }] + rest)
+  require is_settled(grid, above + [upper]), sweeps(grid, lower, upper)
+
+  claim passed_tiers_fit(
+    grid,
+    last_of(above),
+    [Waiting { tier: lower }, Waiting { tier: upper, was_passed: true }] + rest,
+  )
+
+  fewer_rows_fit(grid, upper + lower, upper, rest)
+  prove not clashes(grid, upper, last_of(above))
+  prove not clashes(grid, upper, lower)
+  prove passed_tiers_fit(
+    grid,
+    last_of(above) + lower,
+    [Waiting { tier: upper, was_passed: true }] + rest,
+  )
+}
+
+proof fn split_keeps_fit(
+  grid: Grid,
+  above: [List<Row>],
+  upper: List<Row>,
+  lower: List<Row>,
+  rest: [Waiting],
+  first: List<Row>,
+  second: List<Row>,
+  third: List<Row>,
+) {
+  require passed_tiers_fit(grid, upper, [Waiting { tier: lower }] + rest)
+  require is_settled(grid, above + [upper])
+  require (is_split(upper, first, second) and third == lower)
+    or (first == upper and is_split(lower, second, third))
+
+  claim is_settled(grid, above + [first])
+  claim passed_tiers_fit(grid, first, [Waiting { tier: second }, Waiting { tier: third }] + rest)
+
+  fewer_rows_fit(grid, upper + lower, first + second + third, rest)
+  prove passed_tiers_fit(grid, first + second, [Waiting { tier: third }] + rest)
+}
+
 spec fn has_same_rows(before: [List<Row>], after: [List<Row>]) -> Bool {
   opaque
 
