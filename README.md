@@ -83,7 +83,7 @@ These are proved of `combine`, from your own lists to the entries that it return
 - Each place, score, spread, position and share is exactly what this page says, and the shares add up to the score. A contribution's item is that list's own copy.
 - A call fails exactly when a list names an item twice, or leaves one out under `:refuse`. The failure names the first such list, and a repeated item comes before a left-out one.
 
-`Ranking.of` is proved to keep your items, their order and the weight. `most_disputed` is proved to return only entries whose spread isn't 0, and as many as there are, up to your count.
+`Ranking.of` is proved to keep your items, their order and the weight. `entries()` and `ids()` are proved to give just what's in the tiers, in the same order, and `items()` to give each list's copy once. `most_disputed` is proved to return only entries whose spread isn't 0, and as many as there are, up to your count.
 
 The claims are in consensus.stet. poll.stet defines what the lists say, and repair_steps.stet what repair does.
 
@@ -95,6 +95,6 @@ The claims are in consensus.stet. poll.stet defines what the lists say, and repa
 
 ## What's only tested
 - Which entries `most_disputed` picks, and in what order. It's compared with a plain version on generated lists.
-- `entries()`, `ids()` and `items()`, and how a fraction or a failure is printed or a fraction becomes a float.
+- The order of `items()`, and how a fraction or a failure is printed or a fraction becomes a float.
 
 The proved rules are tested too. tests/model.tests is a plain model for up to five items. tests/crowds.tests goes up to 40 items and 12 lists, with weights of any size, and has a plain version of repair. test/large.stet runs large inputs of several shapes, and checks that reversing the lists changes nothing. repair.tests and test/large_ties.stet limit the work that repair does when items rise among large ties.

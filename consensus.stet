@@ -157,11 +157,22 @@ fn entry<T: Owned + Copy, Id: Owned + Copy>(
 
 // The tiers, with only the items' identities.
 pub fn Consensus.ids<T: Owned, Id: Owned + Copy>(self) -> List<List<Id>> {
+  claim result.size == @tiers.size
+  claim every at, tier in @tiers { identical(result[at], tier.map(entry => entry.id)) }
+
   @tiers.map(tier => tier.map(entry => entry.id))
 }
 
 // All the entries in one list, best first.
 pub fn Consensus.entries<T: Owned + Copy, Id: Owned + Copy>(self) -> List<Entry<T, Id>> {
+  // Each entry comes after all those in the tiers above it, and those before it in its own.
+  claim result.size == @tiers.sum(tier => tier.size)
+  claim every level, tier in @tiers {
+    every at, entry in tier {
+      identical(result[@tiers[..level].sum(above => above.size) + at], entry)
+    }
+  }
+
   @tiers.flat_map(tier => copy tier)
 }
 
@@ -199,6 +210,10 @@ pub fn Consensus.most_disputed<T: Owned + Copy, Id: Owned + Copy>(
 // The copies of this item that the lists supplied. There's at least one. They can differ in all but
 // their identity, and choosing the first would make the order of the lists matter, so you choose.
 pub fn Entry.items<T: Owned + Copy, Id: Owned>(self) -> List<T> {
+  claim every item: T {
+    result.count_of(item) == @contributions.count(from => identical(from.item, some(item)))
+  }
+
   @contributions.filter_map(contribution => contribution.item)
 }
 

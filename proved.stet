@@ -37,3 +37,7 @@ pub fn combine_in_two_orders(
 pub fn most_disputed_pages(pages: Consensus<Page, Text>, count: Size) -> List<Entry<Page, Text>> {
   pages.most_disputed(count)
 }
+
+pub fn read_pages(pages: Consensus<Page, Text>) -> (List<List<Text>>, List<List<Page>>) {
+  (pages.ids(), pages.entries().map(entry => entry.items()))
+}
