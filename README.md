@@ -83,7 +83,9 @@ These are proved of `combine`, from your own lists to the entries that it return
 - Each place, score, spread, position and share is exactly what this page says, and the shares add up to the score. A contribution's item is that list's own copy.
 - A call fails exactly when a list names an item twice, or leaves one out under `:refuse`. The failure names the first such list, and a repeated item comes before a left-out one.
 
-`Ranking.of` is proved to keep your items, their order and the weight. `entries()` and `ids()` are proved to give just what's in the tiers, in the same order, and `items()` to give each list's copy once. `most_disputed` is proved to return only entries whose spread isn't 0, and as many as there are, up to your count.
+`Ranking.of` is proved to keep your items, their order and the weight. `entries()` and `ids()` are proved to give just what's in the tiers, in the same order, and `items()` to give each list's copy once.
+
+`most_disputed` is proved to return only entries whose spread isn't 0, each once, and as many as there are, up to your count. The widest come first, and none that's left out is wider than one that's listed. That last sentence supposes that any two of the spreads can be compared without running out of memory.
 
 The claims are in consensus.stet. poll.stet defines what the lists say, and repair_steps.stet what repair does.
 
@@ -94,7 +96,7 @@ The claims are in consensus.stet. poll.stet defines what the lists say, and repa
 - Three things are checked on every call, and the proofs rely on them: that the sort put the scores in order and kept the order of ties, that reducing a fraction left no remainder, and that each position is in range. If one were false, the call would panic.
 
 ## What's only tested
-- Which entries `most_disputed` picks, and in what order. It's compared with a plain version on generated lists.
+- How `most_disputed` chooses among entries with equal spreads, and orders them. It's compared with a plain version on generated lists.
 - The order of `items()`, and how a fraction or a failure is printed or a fraction becomes a float.
 
 The proved rules are tested too. tests/model.tests is a plain model for up to five items. tests/crowds.tests goes up to 40 items and 12 lists, with weights of any size, and has a plain version of repair. test/large.stet runs large inputs of several shapes, and checks that reversing the lists changes nothing. repair.tests and test/large_ties.stet limit the work that repair does when items rise among large ties.

@@ -188,6 +188,15 @@ pub fn Consensus.most_disputed<T: Owned + Copy, Id: Owned + Copy>(
     entry.is_disputed() and any tier in @tiers { tier.has(entry) }
   }
 
+  // No entry is listed twice.
+  claim every entry in result {
+    result.count_of(entry) <= @tiers.sum(tier => tier.count_of(entry))
+  }
+
+  // The widest come first, and none that's left out is wider than one that's listed. This supposes
+  // that comparing two spreads doesn't run out of memory.
+  claim if @can_compare_spreads() { is_widest_first(result) and @has_none_wider_than(result) }
+
   var disputed = List<read Entry<T, Id>>()
   for at, tier in @tiers {
     invariant disputed.size == @tiers[..at].sum(done => done.count(entry => entry.is_disputed()))
@@ -195,16 +204,31 @@ pub fn Consensus.most_disputed<T: Owned + Copy, Id: Owned + Copy>(
       entry.is_disputed() and any from in @tiers { from.has(entry) }
     }
 
+    invariant every entry: Entry<T, Id> {
+      disputed.count_of(entry)
+        == if entry.is_disputed() { @tiers[..at].sum(done => done.count_of(entry)) } else { 0 }
+    }
+
     spec before = disputed.size
+    spec earlier = disputed
     for next, entry in tier {
       invariant disputed.size == before + tier[..next].count(done => done.is_disputed())
+      invariant every other: Entry<T, Id> {
+        disputed.count_of(other)
+          == earlier.count_of(other)
+            + if other.is_disputed() { tier[..next].count_of(other) } else { 0 }
+      }
 
       if not entry.spread.is_zero() { disputed.push(entry) }
     }
   }
 
+  proof if @can_compare_spreads() { spreads_are_ordered(self, disputed) }
   disputed.sort_with((a, b) => b.spread.is_less_than(a.spread))
-  disputed.first_items(count).map(entry => copy entry)
+  prove if @can_compare_spreads() { is_widest_first(disputed) }
+  listed = disputed.first_items(count).map(entry => copy entry)
+  proof first_are_widest(self, disputed, listed)
+  listed
 }
 
 // The copies of this item that the lists supplied. There's at least one. They can differ in all but
@@ -272,6 +296,34 @@ spec fn Consensus.only_majorities_pass(self, poll: Poll<Id>, method: Method) -> 
 }
 
 spec fn Entry.is_disputed(self) -> Bool { @spread.top() > 0 }
+
+spec fn Consensus.can_compare_spreads(self) -> Bool {
+  opaque
+
+  every ours in @tiers {
+    every a in ours {
+      every theirs in @tiers {
+        every b in theirs { a.spread.is_less_than(b.spread) returns _ }
+      }
+    }
+  }
+}
+
+spec fn is_widest_first<T: Owned, Id: Owned>(entries: [Entry<T, Id>]) -> Bool {
+  every j in 0..entries.size {
+    every i in 0..j { not entries[i].spread.is_below(entries[j].spread) }
+  }
+}
+
+spec fn Consensus.has_none_wider_than(self, listed: [Entry<T, Id>]) -> Bool {
+  opaque
+
+  every tier in @tiers {
+    every entry in tier {
+      listed.has(entry) or every other in listed { not other.spread.is_below(entry.spread) }
+    }
+  }
+}
 
 spec fn Consensus.has_right_places(self) -> Bool {
   every at, tier in @tiers {

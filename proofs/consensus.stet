@@ -85,3 +85,65 @@ proof fn ids_are_counted<T: Owned, Id: Owned + Ordered>(
     }
   }
 }
+
+proof fn spreads_are_ordered<T: Owned, Id: Owned>(
+  combined: Consensus<T, Id>,
+  entries: [Entry<T, Id>],
+) {
+  require combined.can_compare_spreads()
+  require every entry in entries {
+    any tier in combined.tiers { tier.has(entry) }
+  }
+
+  claim every a in entries {
+    every b in entries { a.spread.is_less_than(b.spread) returns _ }
+  }
+
+  claim is_strict_weak_order(entries, (a, b) => b.spread.is_less_than(a.spread))
+
+  prove every a in entries {
+    every b in entries { a.spread.is_less_than(b.spread) returns _ }
+  }
+
+  prove every a in entries {
+    every b in entries {
+      a.spread.is_less_than(b.spread) == a.spread.is_below(b.spread)
+    }
+  }
+
+  prove every a in entries {
+    every b in entries {
+      every c in entries {
+        not c.spread.is_below(a.spread)
+          or b.spread.is_below(a.spread)
+          or c.spread.is_below(b.spread)
+      }
+    }
+  } by {
+    fraction.one_is_below(c.spread, b.spread, a.spread)
+  }
+}
+
+proof fn first_are_widest<T: Owned, Id: Owned>(
+  combined: Consensus<T, Id>,
+  disputed: [Entry<T, Id>],
+  listed: [Entry<T, Id>],
+) {
+  require listed.size <= disputed.size, identical(listed, disputed[..listed.size])
+  require every entry: Entry<T, Id> {
+    disputed.count_of(entry)
+      == if entry.is_disputed() { combined.tiers.sum(tier => tier.count_of(entry)) } else { 0 }
+  }
+
+  claim every entry in listed {
+    listed.count_of(entry) <= combined.tiers.sum(tier => tier.count_of(entry))
+  }
+
+  claim if is_widest_first(disputed) {
+    is_widest_first(listed) and combined.has_none_wider_than(listed)
+  }
+
+  prove every tier in combined.tiers {
+    every entry in tier { not entry.is_disputed() or disputed.has(entry) }
+  }
+}
