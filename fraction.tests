@@ -29,3 +29,28 @@ test "fractions that round to one float are still told apart" {
   expect smaller.to_float() == larger.to_float()
   expect smaller.is_less_than(larger) and not larger.is_less_than(smaller)
 }
+
+// The proofs speak only of a fraction's value, and big's gcd isn't proved.
+test "a fraction of long numbers is in lowest terms" (seeds: [u64; 6]) {
+  factors = seeds.map(seed => Fraction(i128(seed) + 1, i128(seed) + 2))
+  inverses = seeds.map(seed => Fraction(i128(seed) + 2, i128(seed) + 1))
+  var product = Fraction(1)
+  for factor in factors + inverses {
+    product = product.times(factor)
+    expect have_no_common_factor(product.numerator, product.denominator)
+  }
+
+  expect product == Fraction(1)
+  total = Fraction.sum(factors + inverses + factors)
+  expect have_no_common_factor(total.numerator, total.denominator)
+}
+
+// Euclid's algorithm.
+fn have_no_common_factor(a: Nat, b: Nat) -> Bool {
+  var larger = copy a, smaller = copy b
+  while larger.div_rem(smaller) is some(division) {
+    larger = replace(edit smaller, division.remainder)
+  }
+
+  larger.to_u64() == 1
+}
