@@ -38,7 +38,7 @@ The herons have more points, but three of the five votes prefer the otters, so r
 ## What you pass in
 `combine(rankings, identity, method, left_out, repair: false)`
 
-A weight is a whole number, and is 1 unless you give one. A weight of 3 counts as three copies of the list, and 0 switches it off. An identity can be a number, a text or any other key that can be sorted. A list that names an item twice fails with `:repeated(list, id)`.
+A weight is a whole number, and is 1 unless you give one. A weight of 3 counts as three copies of the list, and 0 switches it off. An identity can be a whole number, a text or any other key that can be sorted, but not a float. A list that names an item twice fails with `:repeated(list, id)`.
 
 Positions start at 1, and tied items share the mean of theirs, so a tie for second and third is 2.5. Below, n is the number of different items in all the lists.
 
@@ -68,7 +68,7 @@ A `Consensus` has `tiers`, best first, each a list of tied entries. `entries()` 
 | `contributions` | For each list, in your order: its `item`, the `position` that was counted, and its `share`. The shares add up to the score. A median is shared by the lists in the middle. |
 | `spread` | The weighted mean distance of its positions from their median. |
 
-Time and memory grow with items × lists. Five lists of 100,000 items took under a second and 300 MB.
+Time and memory grow with items × lists. Five lists of 100,000 items took under a second and 300 MB. Reciprocal ranks grow a little faster with hundreds of lists, since their fractions get long.
 
 Repair also takes time for each pair of items that it swaps, and for each pair in neighboring ties. That's quadratic: 30,000 items that all had far to move took 8 seconds. But each time it splits a tie, it compares the pieces with their neighbors again. So it's cubic if two large ties clash and come apart an item at a time, and 4,000 items that were arranged to do that took 10 seconds. If the lists come from someone you don't trust, limit their size, or call `combine` inside `tasks.isolated` with a limit on CPU time.
 

@@ -28,6 +28,11 @@ test "each policy for left-out items gives its own points" {
   expect combined(lists, :points, :refuse) fails :left_out(1, 'b')
 }
 
+test "a list that abstains about an item can lift another past it" {
+  lists = rankings(["x y a b", "b"])
+  expect scores(combined(lists, :points, :abstain)) == "x=8 y=6 b=5 a=4"
+}
+
 test "reciprocal ranks with no credit are the search engines' usual formula" {
   result = combined(rankings(["a b c", "c a"]), :reciprocal_rank(60), :no_credit)
   expect shares(result, 'a') == "1/61 1/62"
