@@ -100,28 +100,6 @@ proof fn spreads_are_ordered<T: Owned, Id: Owned>(
   }
 
   claim is_strict_weak_order(entries, (a, b) => b.spread.is_less_than(a.spread))
-
-  prove every a in entries {
-    every b in entries { a.spread.is_less_than(b.spread) returns _ }
-  }
-
-  prove every a in entries {
-    every b in entries {
-      a.spread.is_less_than(b.spread) == a.spread.is_below(b.spread)
-    }
-  }
-
-  prove every a in entries {
-    every b in entries {
-      every c in entries {
-        not c.spread.is_below(a.spread)
-          or b.spread.is_below(a.spread)
-          or c.spread.is_below(b.spread)
-      }
-    }
-  } by {
-    fraction.one_is_below(c.spread, b.spread, a.spread)
-  }
 }
 
 proof fn first_are_widest<T: Owned, Id: Owned>(

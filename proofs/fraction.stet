@@ -37,10 +37,6 @@ pub proof fn compare_as(x: Fraction, a: Int, b: Int, y: Fraction, c: Int, d: Int
   claim x.is_below(y)
 }
 
-pub proof fn one_is_below(x: Fraction, y: Fraction, z: Fraction) {
-  claim if x.is_below(z) { x.is_below(y) or y.is_below(z) }
-}
-
 pub proof fn sums_compare(xs: [Fraction], ys: [Fraction]) {
   require xs.size == ys.size, every i in 0..xs.size { not ys[i].is_below(xs[i]) }
   decreases xs.size

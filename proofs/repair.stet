@@ -76,13 +76,6 @@ proof fn swap_keeps_fit(
   )
 
   fewer_rows_fit(grid, upper + lower, upper, rest)
-  prove not clashes(grid, upper, last_of(above))
-  prove not clashes(grid, upper, lower)
-  prove passed_tiers_fit(
-    grid,
-    last_of(above) + lower,
-    [Waiting { tier: upper, was_passed: true }] + rest,
-  )
 }
 
 proof fn split_keeps_fit(
@@ -104,7 +97,6 @@ proof fn split_keeps_fit(
   claim passed_tiers_fit(grid, first, [Waiting { tier: second }, Waiting { tier: third }] + rest)
 
   fewer_rows_fit(grid, upper + lower, first + second + third, rest)
-  prove passed_tiers_fit(grid, first + second, [Waiting { tier: third }] + rest)
 }
 
 spec fn has_same_rows(before: [List<Row>], after: [List<Row>]) -> Bool {
