@@ -99,4 +99,4 @@ The claims are in consensus.stet. poll.stet defines what the lists say, and repa
 - How `most_disputed` chooses among entries with equal spreads, and orders them. It's compared with a plain version on generated lists.
 - The order of `items()`, and how a fraction or a failure is printed or a fraction becomes a float.
 
-The proved rules are tested too. tests/model.tests is a plain model for up to five items. tests/crowds.tests goes up to 40 items and 12 lists, with weights of any size, and has a plain version of repair. test/large.stet runs large inputs of several shapes, and checks that reversing the lists changes nothing. repair.tests and test/large_ties.stet limit the work that repair does when items rise among large ties.
+The proved rules are tested too. tests/model.tests is a plain model for up to five items. tests/crowds.tests goes up to 40 items and 12 lists, with weights of any size, and has a plain version of repair. test/large.stet runs large inputs of several shapes, and checks that reversing the lists changes nothing. It and repair.tests limit the work that repair does when items rise among large ties.

@@ -2,6 +2,7 @@
 
 import consensus { Consensus, LeftOut, Method, Ranking }
 import random
+import tasks
 
 fn main() {
   var rng = random.new(1)
@@ -11,6 +12,7 @@ fn main() {
   run("a narrow majority on 5,000", narrow_majority(5_000, edit rng))
   run("500 shuffles of 500", shuffles(500, 500, 500, edit rng))
   run("20,000 shuffles of 10", shuffles(20_000, 10, 10, edit rng))
+  items_pass_two_ties()
 }
 
 // Each list names `named` of the items.
@@ -102,3 +104,23 @@ fn check_reversed(
 
   if other != result { panic("the order of the lists made a difference") }
 }
+
+// This takes minutes if the ties are compared again for each item that passes them.
+fn items_pass_two_ties() {
+  ties = [numbers(0, 3_000), numbers(3_000, 6_000)]
+  singles = Ranking.of(numbers(6_000, 15_000)).tiers
+  lists = [
+    Ranking { tiers: singles + ties, weight: 6 },
+    Ranking { tiers: ties + singles, weight: 5 },
+  ]
+
+  // Repair needs less than a tenth of this.
+  limits = tasks.Limits { cpu: :total(10s) }
+  repaired = tasks.isolated(limits, () => {
+    consensus.combine(lists, number => number, :points, :refuse, repair: true).ids()
+  })
+
+  if repaired != singles + ties { panic("the majority's order is lost") }
+}
+
+fn numbers(from: Size, to: Size) -> List<Int> { List.filled_by(to - from, at => from + at) }
