@@ -5,7 +5,7 @@
 - **Does "every list" in rule 1 include a list that has no opinion on the two items?** That's a list that leaves both out, or under `:abstain` either one. We say yes, so the rule then promises nothing. By points under `:abstain`, the lists `x y a b` and `b` put b above a, though neither says so. The rule can't be kept for just the lists that name both: A > B, B > C and C > A would each be unanimous.
 - **Is 0 a weight?** We say yes, and it switches the list off, as if it hadn't been supplied. So an item that only such lists name isn't in the result.
 - **What does repair do with ties?** We read rule 3 as covering every item of a tie and every item of the tie below it. So repair splits a tie where it has to.
-- **Must repair be quick on lists that were made to slow it?** We keep as much of a tie together as the rule below allows, which takes cubic time if two large ties come apart an item at a time. The alternative is to cut such ties into more pieces at once, which would change some results and leave fewer ties.
+- **Must repair be quick on lists that were made to slow it?** We say no. The rule below makes one cut at a time, which takes cubic time if two large ties come apart an item at a time. The alternative is to cut such ties into more pieces at once, which would change some results and leave fewer ties.
 
 ## Rules that must always hold
 1. An item that every list puts strictly above another never ends up below it.
