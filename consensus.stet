@@ -142,7 +142,7 @@ fn entry<T: Owned + Copy, Id: Owned + Copy>(
   candidate = lined_up.candidates[row]
   contributions = List.filled_by(score.shares.size, list => Contribution<T> {
     item: candidate.mentions[list]?.item,
-    position: lined_up.grid.rows[row][list].map(halves => Fraction(halves, 2)),
+    position: lined_up.grid.position(row, list).map(position => lined_up.grid.value(position)),
     share: score.shares[list],
   })
 
@@ -422,8 +422,8 @@ spec fn reports_cell<T: Owned, Id: Owned>(
   candidate = lined_up.candidates.get(row) else return false
   mention = candidate.mentions.get(list) else return false
   identical(from.item, mention?.item)
-    and if lined_up.grid.cell(row, list) is some(halves) {
-      from.position is some(position) and position.equals(halves, 2)
+    and if lined_up.grid.counted(row, list) is some(ticks) {
+      from.position is some(position) and position.equals(ticks, 2 * lined_up.grid.half())
     } else {
       from.position is none
     }

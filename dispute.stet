@@ -4,7 +4,7 @@ part proofs/dispute
 
 import ./fraction { Fraction }
 import ./grid { Grid, Row, cell_is_in_range, weight_grows }
-import ./median { Middle, is_middle }
+import ./median { MiddleTicks, is_middle }
 
 // The weighted mean distance between the lists' positions for an item and their median. It doesn't
 // depend on the method, and is 0 only if all the lists that have a say agree.
@@ -15,14 +15,14 @@ pub fn spread(grid: Grid, row: Row) -> Fraction {
   middle = median.middle(grid, row)
   heard = grid.heard_weight(row)
   distances = List.filled_by(grid.weights.size, list => {
-    position = grid.rows[row][list] else return Fraction(0)
-    Fraction(i128(grid.weights[list]) * (position - middle.low).abs())
+    position = grid.position(row, list) else return Fraction(0)
+    Fraction(grid.weights[list] * position.gap(middle.low).abs(), position.span)
   })
 
   total = Fraction.sum(distances)
-  scale = Fraction(1, 2 * heard)
+  scale = Fraction(grid.field, 2 * heard * middle.low.span)
   mean = total.times(scale)
-  proof mean_is_spread(grid, row, middle, distances, total, scale, mean)
+  proof mean_is_spread(grid, row, middle.in_ticks(grid), distances, total, scale, mean)
   mean
 }
 
@@ -31,18 +31,21 @@ pub fn spread(grid: Grid, row: Row) -> Fraction {
 pub spec fn is_spread(grid: Grid, row: Row, spread: Fraction) -> Bool {
   opaque
 
-  any middle: Middle {
+  any middle: MiddleTicks {
     is_middle(grid, row, middle)
-      and spread.equals(total_distance(grid, row, middle.low + middle.high), 4 * grid.heard(row))
+      and spread.equals(
+        total_distance(grid, row, middle.low + middle.high),
+        4 * grid.half() * grid.heard(row),
+      )
   }
 }
 
-// The center and the distances are in quarters of a position, since a median can be.
+// The center and the distances are in halves of a tick, since a median can be.
 pub spec fn total_distance(grid: Grid, row: Row, center: Int) -> Int {
   range_list(0, grid.weights.size).sum(list => distance(grid, row, list, center))
 }
 
 pub spec fn distance(grid: Grid, row: Row, list: Int, center: Int) -> Int {
-  position = grid.cell(row, list) else return 0
+  position = grid.counted(row, list) else return 0
   grid.weight(list) * (2 * position - center).abs()
 }

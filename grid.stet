@@ -2,6 +2,8 @@
 
 part proofs/grid
 
+import ./fraction { Fraction }
+
 pub type Weight = Int where it >= 0
 
 // Twice a position, so that a tie for second and third is the whole number 5. First place is 2.
@@ -10,20 +12,56 @@ pub type Halves = Int where 2 <= it <= 1 << 60
 // An item, as the number of its row in a Grid.
 pub type Row = Size
 
+// The top or the bottom of the fraction by which a list is stretched.
+pub type Span = Int where 1 <= it <= 1 << 57
+
 // There's a row for each item, and a column for each list. A cell is none if that list has no say
-// about that item.
-pub type Grid { pub readonly weights: List<Weight>, pub readonly rows: List<List<Halves?>> }
-  where every row in rows { is_valid_row(row, weights.size, rows.size) }
+// about that item. Otherwise it's the position within that list, and counts `field / spans[list]`
+// times. Both are 1 unless the lists are stretched.
+pub type Grid {
+  pub readonly weights: List<Weight>,
+  pub readonly rows: List<List<Halves?>>,
+  pub readonly field: Span,
+  pub readonly spans: List<Span>,
+}
+  where spans.size == weights.size
+    and (every span in spans { span <= rows.size + 1 })
+    and every row in rows { is_valid_row(row, field, spans, rows.size) }
+
+// A cell with its list's span, so that it can be compared with another list's.
+pub data Position { halves: Halves, span: Span }
 
 pub fn Grid.new(take weights: List<Weight>, take rows: List<List<Halves?>>) -> Grid {
-  require every row in rows { is_valid_row(row, weights.size, rows.size) }
-
-  Grid { weights, rows }
+  spans = List.filled(weights.size, Span(1))
+  Grid { weights, rows, field: 1, spans }
 }
 
-fn is_valid_row(row: [Halves?], list_count: Size, item_count: Size) -> Bool {
+// Spreads each list over all the rows. `named` has the number of items that each list names.
+pub fn Grid.stretched(take self, named: [Size]) -> Grid {
+  Grid { ..self, field: @rows.size + 1, spans: named.map(count => Span(count + 1)) }
+}
+
+fn is_valid_row(row: [Halves?], field: Span, spans: [Span], item_count: Size) -> Bool {
   end = past_the_end(item_count)
-  row.size == list_count and not row.any(cell => cell is some(position) and position > end)
+  row.size == spans.size and every list, cell in row {
+    not (cell is some(halves) and i128(halves) * field > i128(end) * spans[list])
+  }
+}
+
+pub fn Grid.position(self, row: Row, list: Size) -> Position? {
+  Position { halves: try @rows[row][list], span: @spans[list] }
+}
+
+// The position that's counted, once its list is stretched.
+pub fn Grid.value(self, position: Position) -> Fraction {
+  claim if @has_span(position) { result.equals(@ticks(position), 2 * @half()) }
+
+  Fraction(i128(position.halves) * @field, 2 * position.span)
+}
+
+// This is positive if the position is worse than the other, and 0 if they count the same.
+pub fn Position.gap(self, other: Position) -> i128 {
+  i128(@halves) * other.span - i128(other.halves) * @span
 }
 
 pub fn Grid.total_weight(self) -> i128 {
@@ -35,17 +73,14 @@ pub fn Grid.total_weight(self) -> i128 {
 }
 
 // The weight of the lists that have a say about an item.
-pub fn Grid.heard_weight(self, row: Row) -> i128 { @weight_up_to(row, past_the_end(@rows.size)) }
-
-// The weight of the lists that put an item at this position or a better one.
-pub fn Grid.weight_up_to(self, row: Row, limit: Int) -> i128 {
-  claim result == @weight_within(@weights.size, row, limit)
+pub fn Grid.heard_weight(self, row: Row) -> i128 {
+  claim result == @heard(row)
 
   var total: i128 = 0
   for list, cell in @rows[row] {
-    invariant total == @weight_within(list, row, limit)
+    invariant total == @weight_within(list, row, @end())
 
-    if cell is some(position) and position <= limit { total += @weights[list] }
+    if cell is not none { total += @weights[list] }
   }
 
   total
@@ -88,11 +123,39 @@ pub spec fn Grid.majority_prefers(self, a: Int, b: Int) -> Bool {
   @support(@weights.size, a, b) > @support(@weights.size, b, a)
 }
 
-pub spec fn Grid.end(self) -> Int { 2 * (@rows.size + 1) }
+// Claims measure the positions that are counted in ticks, which are so fine that each position is a
+// whole number of them, however its list is stretched. This many make half a position.
+pub spec fn Grid.half(self) -> Int {
+  claim result > 0
+
+  factorial(@rows.size + 1)
+}
+
+pub spec fn Grid.has_span(self, position: Position) -> Bool { position.span <= @rows.size + 1 }
+
+pub spec fn Grid.ticks(self, position: Position) -> Int {
+  opaque
+
+  position.halves * @field * (@half() / position.span)
+}
+
+// The position that a list counts for an item, in ticks.
+pub spec fn Grid.counted(self, row: Int, list: Int) -> Int? {
+  halves = try @cell(row, list)
+  @ticks(Position { halves, span: try @spans.get(list) })
+}
+
+pub spec fn Grid.end(self) -> Int { 2 * (@rows.size + 1) * @half() }
+
+pub spec fn factorial(n: Int) -> Int {
+  claim result > 0
+
+  if n <= 0 { 1 } else { n * factorial(n - 1) }
+}
 
 // The weight of those among the first `lists` lists that put an item at this position or better.
 pub spec fn Grid.weight_within(self, lists: Int, row: Int, limit: Int) -> Int {
-  range_list(0, lists).sum(list => if @cell(row, list) is some(position) and position <= limit {
+  range_list(0, lists).sum(list => if @counted(row, list) is some(position) and position <= limit {
     @weight(list)
   } else {
     0

@@ -3,29 +3,37 @@
 part proofs/median
 
 import ./fraction { Fraction }
-import ./grid { Grid, Halves, Row, past_the_end }
+import ./grid { Grid, Position, Row, Weight }
 
 // Write each list's position out as many times as its weight, in order. These are the two in the
 // middle, or the same one twice.
-pub data Middle { low: Halves, high: Halves }
+pub data Middle { low: Position, high: Position }
+
+// What one list says about an item.
+data Say { position: Position, weight: Weight }
 
 pub fn middle(grid: Grid, row: Row) -> Middle {
-  claim is_middle(grid, row, result)
+  claim result.fits(grid) and is_middle(grid, row, result.in_ticks(grid))
 
+  says = says_in_order(grid, row)
   heard = grid.heard_weight(row)
-  Middle {
-    low: nth_position(grid, row, (heard + 1) / 2),
-    high: nth_position(grid, row, heard / 2 + 1),
-  }
+  Middle { low: nth_position(says, (heard + 1) / 2), high: nth_position(says, heard / 2 + 1) }
 }
 
 // Halfway between the two.
-pub fn Middle.position(self) -> Fraction { Fraction(@low + @high, 4) }
+pub fn Middle.value(self, grid: Grid) -> Fraction {
+  claim if @fits(grid) {
+    result.equals(grid.ticks(@low) + grid.ticks(@high), 4 * grid.half())
+  }
+
+  both = i128(@low.halves) * @high.span + i128(@high.halves) * @low.span
+  Fraction(both * grid.field, 4 * i128(@low.span) * @high.span)
+}
 
 // Each of the two middle positions is half of the median, and the lists that gave it share that
 // half by weight. The other lists' shares are 0.
 pub fn shares(grid: Grid, row: Row, middle: Middle) -> List<Fraction> {
-  claim are_shares(grid, row, middle, result)
+  claim if middle.fits(grid) { are_shares(grid, row, middle.in_ticks(grid), result) }
 
   at_low = weight_at(grid, row, middle.low)
   at_high = weight_at(grid, row, middle.high)
@@ -40,49 +48,74 @@ fn share(
   at_low: i128,
   at_high: i128,
 ) -> Fraction {
-  claim if middle.low != middle.high or at_low == at_high {
-    result.equals(share_top(grid, row, list, middle, at_low, at_high), 4 * at_low * at_high)
+  spec ticks = middle.in_ticks(grid)
+
+  claim if middle.fits(grid) and (ticks.low != ticks.high or at_low == at_high) {
+    result.equals(
+      share_top(grid, row, list, ticks, at_low, at_high),
+      4 * grid.half() * at_low * at_high,
+    )
   }
 
-  weight = i128(grid.weights[list])
-  position = grid.rows[row][list]
-  if position == middle.low and position == middle.high {
-    Fraction(weight * middle.low, 2 * at_low)
-  } else if position == middle.low {
-    Fraction(weight * middle.low, 4 * at_low)
-  } else if position == middle.high {
-    Fraction(weight * middle.high, 4 * at_high)
+  position = grid.position(row, list) else return Fraction(0)
+  is_low = position.gap(middle.low) == 0
+  is_high = position.gap(middle.high) == 0
+  if not is_low and not is_high { return Fraction(0) }
+
+  weighted = i128(grid.weights[list]) * position.halves * grid.field
+  if is_low and is_high {
+    Fraction(weighted, 2 * at_low * position.span)
+  } else if is_low {
+    Fraction(weighted, 4 * at_low * position.span)
   } else {
-    Fraction(0)
+    Fraction(weighted, 4 * at_high * position.span)
   }
+}
+
+// Best first.
+fn says_in_order(grid: Grid, row: Row) -> List<Say> {
+  var says = List<Say>()
+  for list, weight in grid.weights {
+    if grid.position(row, list) is some(position) { says.push(Say { position, weight }) }
+  }
+
+  says.sort_with((a, b) => a.position.gap(b.position) < 0)
+  says
 }
 
 // The first position by which the lists' weights add up to n.
-fn nth_position(grid: Grid, row: Row, n: i128) -> Halves {
-  claim is_nth(grid, row, n, result)
-
-  var low: Halves = 2, high = past_the_end(grid.rows.size)
-  while low < high {
-    invariant if 0 < n <= grid.heard(row) {
-      grid.weight_within(grid.weights.size, row, low - 1)
-        < n
-        <= grid.weight_within(grid.weights.size, row, high)
-    }
-
-    guess = (low + high) / 2
-    if grid.weight_up_to(row, guess) >= n { high = guess } else { low = guess + 1 }
+fn nth_position(says: [Say], n: i128) -> Position {
+  var total: i128 = 0
+  for say in says {
+    total += say.weight
+    if total >= n { return say.position }
   }
 
-  low
+  panic("some list has a say about each item")
 }
 
-fn weight_at(grid: Grid, row: Row, position: Halves) -> i128 {
-  claim result == weight_on(grid, row, position)
+fn weight_at(grid: Grid, row: Row, wanted: Position) -> i128 {
+  claim if grid.has_span(wanted) { result == weight_on(grid, row, grid.ticks(wanted)) }
 
-  grid.weight_up_to(row, position) - grid.weight_up_to(row, position - 1)
+  var total: i128 = 0
+  for list, weight in grid.weights {
+    if grid.position(row, list) is some(position) and position.gap(wanted) == 0 { total += weight }
+  }
+
+  total
 }
 
-pub spec fn is_middle(grid: Grid, row: Row, middle: Middle) -> Bool {
+// The claims are written in terms of these definitions, which are never compiled.
+
+pub spec data MiddleTicks { low: Int, high: Int }
+
+pub spec fn Middle.fits(self, grid: Grid) -> Bool { grid.has_span(@low) and grid.has_span(@high) }
+
+pub spec fn Middle.in_ticks(self, grid: Grid) -> MiddleTicks {
+  MiddleTicks { low: grid.ticks(@low), high: grid.ticks(@high) }
+}
+
+pub spec fn is_middle(grid: Grid, row: Row, middle: MiddleTicks) -> Bool {
   heard = grid.heard(row)
   is_nth(grid, row, (heard + 1) / 2, middle.low) and is_nth(grid, row, heard / 2 + 1, middle.high)
 }
@@ -96,27 +129,30 @@ pub spec fn is_nth(grid: Grid, row: Row, n: Int, position: Int) -> Bool {
 
 // The weight that a list puts on this position for an item, which is all or none of its own.
 pub spec fn weight_given(grid: Grid, row: Row, list: Int, position: Int) -> Int {
-  if grid.cell(row, list) == position { grid.weight(list) } else { 0 }
+  if grid.counted(row, list) == position { grid.weight(list) } else { 0 }
 }
 
 pub spec fn weight_on(grid: Grid, row: Row, position: Int) -> Int {
   range_list(0, grid.weights.size).sum(list => weight_given(grid, row, list, position))
 }
 
-pub spec fn are_shares(grid: Grid, row: Row, middle: Middle, shares: [Fraction]) -> Bool {
+pub spec fn are_shares(grid: Grid, row: Row, middle: MiddleTicks, shares: [Fraction]) -> Bool {
   at_low = weight_on(grid, row, middle.low)
   at_high = weight_on(grid, row, middle.high)
   shares.size == grid.weights.size and every list, share in shares {
-    share.equals(share_top(grid, row, list, middle, at_low, at_high), 4 * at_low * at_high)
+    share.equals(
+      share_top(grid, row, list, middle, at_low, at_high),
+      4 * grid.half() * at_low * at_high,
+    )
   }
 }
 
-// The list's part of each middle position, over the common denominator 4 × at_low × at_high.
+// The list's part of each middle position, over the common denominator 4 × half × at_low × at_high.
 pub spec fn share_top(
   grid: Grid,
   row: Row,
   list: Int,
-  middle: Middle,
+  middle: MiddleTicks,
   at_low: Int,
   at_high: Int,
 ) -> Int {

@@ -4,7 +4,7 @@
 import ./dispute { distance, is_spread, total_distance }
 import ./fraction { Fraction, same_over, sum_reordered }
 import ./grid { Grid, Row, cell_is_in_range, weight_grows }
-import ./median { Middle, are_shares, is_middle, share_top, weight_given, weight_on }
+import ./median { MiddleTicks, are_shares, is_middle, share_top, weight_given, weight_on }
 import ./outcome { Outcome }
 import ./repair_steps { have_same_majorities, is_repair_of, repair_is_fixed }
 import ./scoring { Method, Score, are_tiers_by_score, is_score, is_share, outscores, row_outscores }
@@ -87,8 +87,8 @@ pub proof fn spread_is_kept(
   claim x.is_same_as(y)
 
   weight_is_kept(ours, order, theirs, row, ours.end())
-  prove every a: Middle {
-    every b: Middle {
+  prove every a: MiddleTicks {
+    every b: MiddleTicks {
       if is_middle(ours, row, a)
           and is_middle(theirs, row, b)
           and x.equals(total_distance(ours, row, a.low + a.high), 4 * ours.heard(row))
@@ -166,7 +166,14 @@ proof fn weight_is_kept(ours: Grid, order: [Int], theirs: Grid, row: Row, limit:
   )
 }
 
-proof fn middle_is_kept(ours: Grid, order: [Int], theirs: Grid, row: Row, a: Middle, b: Middle) {
+proof fn middle_is_kept(
+  ours: Grid,
+  order: [Int],
+  theirs: Grid,
+  row: Row,
+  a: MiddleTicks,
+  b: MiddleTicks,
+) {
   require is_reordered(ours, order, theirs), ours.heard(row) > 0
   require is_middle(ours, row, a), is_middle(theirs, row, b)
 
@@ -209,8 +216,8 @@ proof fn score_is_kept(
   prove x.shares.size == order.size and y.shares.size == order.size
   prove every list, from in order { x.shares[from].is_same_as(y.shares[list]) } by {
     if method is :median {
-      prove every a: Middle {
-        every b: Middle {
+      prove every a: MiddleTicks {
+        every b: MiddleTicks {
           if is_middle(ours, row, a)
               and are_shares(ours, row, a, x.shares)
               and is_middle(theirs, row, b)
@@ -235,7 +242,7 @@ proof fn median_share_is_kept(
   order: [Int],
   theirs: Grid,
   row: Row,
-  middle: Middle,
+  middle: MiddleTicks,
   list: Int,
   xs: [Fraction],
   ys: [Fraction],
@@ -283,7 +290,7 @@ proof fn share_is_kept(
   weight_is_kept(ours, order, theirs, row, ours.end())
   total_is_kept(ours, order, theirs)
   if theirs.cell(row, list) is some(position) {
-    spec (top, bottom) = scoring.earnings(ours.end(), position, method)
+    spec (top, bottom) = scoring.earnings(ours, position, method)
     same_over(x, y, theirs.weight(list) * top * ours.weights.sum(), bottom * ours.heard(row))
   }
 }

@@ -3,8 +3,8 @@
 part proofs/scoring
 
 import ./fraction { Fraction }
-import ./grid { Grid, Halves, Row, past_the_end }
-import ./median { Middle }
+import ./grid { Grid, Position, Row, past_the_end }
+import ./median { MiddleTicks }
 import ./repair { none_empty, times_in }
 
 // A larger offset narrows the lead of a list's first few items. Search engines mostly use 60.
@@ -23,9 +23,9 @@ pub fn score(grid: Grid, row: Row, method: Method) -> Score {
 
   if method is :median {
     middle = median.middle(grid, row)
-    by_median = Score { total: middle.position(), shares: median.shares(grid, row, middle) }
+    by_median = Score { total: middle.value(grid), shares: median.shares(grid, row, middle) }
     proof if grid.heard(row) > 0 {
-      median.shares_add_up(grid, row, middle, by_median.shares, by_median.total)
+      median.shares_add_up(grid, row, middle.in_ticks(grid), by_median.shares, by_median.total)
     }
 
     return by_median
@@ -41,15 +41,15 @@ fn share(grid: Grid, row: Row, list: Size, method: Method, total: i128, heard: i
   proved require method != :median and total == grid.weights.sum() and heard == grid.heard(row)
   claim is_share(grid, row, list, method, result)
 
-  position = grid.rows[row][list] else return Fraction(0)
-  earned = earn(grid.weights[list], position, past_the_end(grid.rows.size), method)
+  position = grid.position(row, list) else return Fraction(0)
+  earned = earn(grid, grid.weights[list], position, method)
   if heard == total { return earned }
 
   // The lists that have a say also speak for those that abstain. Otherwise, to abstain would be to
   // vote against the item.
   scale = Fraction(total, heard)
   scaled = earned.times(scale)
-  spec (top, bottom) = earnings(grid.end(), position, method)
+  spec (top, bottom) = earnings(grid, grid.ticks(position), method)
   proof fraction.product_equals(
     scaled,
     earned,
@@ -62,14 +62,20 @@ fn share(grid: Grid, row: Row, list: Size, method: Method, total: i128, heard: i
   scaled
 }
 
-fn earn(weight: i128, position: Halves, end: Halves, method: Method) -> Fraction {
-  claim result.equals(weight * earnings(end, position, method).0, earnings(end, position, method).1)
+fn earn(grid: Grid, weight: i128, position: Position, method: Method) -> Fraction {
+  spec each = earnings(grid, grid.ticks(position), method)
 
-  if position == end { return Fraction(0) }
+  claim if grid.has_span(position) { result.equals(weight * each.0, each.1) }
+
+  // The position that's counted is `counted / whole`, and n + 1 is `end / whole`.
+  whole = 2 * i128(position.span)
+  counted = i128(position.halves) * grid.field
+  end = i128(past_the_end(grid.rows.size)) * position.span
+  if counted == end { return Fraction(0) }
   if method is :reciprocal_rank(offset) {
-    Fraction(2 * weight, 2 * i128(offset) + position)
+    Fraction(weight * whole, offset * whole + counted)
   } else {
-    Fraction(weight * (end - position), 2)
+    Fraction(weight * (end - counted), whole)
   }
 }
 
@@ -126,9 +132,9 @@ pub spec fn is_score(grid: Grid, row: Row, method: Method, score: Score) -> Bool
   opaque
 
   if method is :median {
-    (grid.heard(row) == 0 or score.total.is_sum_of(score.shares)) and any middle: Middle {
+    (grid.heard(row) == 0 or score.total.is_sum_of(score.shares)) and any middle: MiddleTicks {
       median.is_middle(grid, row, middle)
-        and score.total.equals(middle.low + middle.high, 4)
+        and score.total.equals(middle.low + middle.high, 4 * grid.half())
         and median.are_shares(grid, row, middle, score.shares)
     }
   } else {
@@ -141,16 +147,17 @@ pub spec fn is_score(grid: Grid, row: Row, method: Method, score: Score) -> Bool
 // What a position earns, times the list's weight, times all the weight over the weight that's
 // heard.
 pub spec fn is_share(grid: Grid, row: Row, list: Int, method: Method, share: Fraction) -> Bool {
-  position = grid.cell(row, list) else return share.top() == 0
-  (top, bottom) = earnings(grid.end(), position, method)
+  position = grid.counted(row, list) else return share.top() == 0
+  (top, bottom) = earnings(grid, position, method)
   share.equals(grid.weight(list) * top * grid.weights.sum(), bottom * grid.heard(row))
 }
 
-pub spec fn earnings(end: Int, halves: Int, method: Method) -> (Int, Int) {
+pub spec fn earnings(grid: Grid, ticks: Int, method: Method) -> (Int, Int) {
+  whole = 2 * grid.half()
   if method is :reciprocal_rank(offset) {
-    if halves == end { (0, 1) } else { (2, 2 * offset + halves) }
+    if ticks == grid.end() { (0, 1) } else { (whole, offset * whole + ticks) }
   } else {
-    (end - halves, 2)
+    (grid.end() - ticks, whole)
   }
 }
 

@@ -3,7 +3,7 @@ part of dispute
 proof fn mean_is_spread(
   grid: Grid,
   row: Row,
-  middle: Middle,
+  middle: MiddleTicks,
   distances: [Fraction],
   total: Fraction,
   scale: Fraction,
@@ -25,7 +25,7 @@ proof fn mean_is_spread(
   low_middle_will_do(grid, row, middle)
 }
 
-proof fn low_middle_will_do(grid: Grid, row: Row, middle: Middle) {
+proof fn low_middle_will_do(grid: Grid, row: Row, middle: MiddleTicks) {
   require is_middle(grid, row, middle), grid.heard(row) > 0
 
   claim total_distance(grid, row, middle.low + middle.high)

@@ -1,6 +1,6 @@
 part of median
 
-pub proof fn middle_has_weight(grid: Grid, row: Row, middle: Middle) {
+pub proof fn middle_has_weight(grid: Grid, row: Row, middle: MiddleTicks) {
   require is_middle(grid, row, middle), grid.heard(row) > 0
 
   claim weight_on(grid, row, middle.low) > 0 and weight_on(grid, row, middle.high) > 0
@@ -18,7 +18,7 @@ proof fn weight_steps(grid: Grid, row: Row, position: Int) {
 pub proof fn shares_add_up(
   grid: Grid,
   row: Row,
-  middle: Middle,
+  middle: MiddleTicks,
   shares: [Fraction],
   total: Fraction,
 ) {
@@ -36,7 +36,14 @@ pub proof fn shares_add_up(
   fraction.sum_over(shares, tops, 4 * at_low * at_high, total)
 }
 
-proof fn tops_add_up(grid: Grid, row: Row, middle: Middle, at_low: Int, at_high: Int, lists: Int) {
+proof fn tops_add_up(
+  grid: Grid,
+  row: Row,
+  middle: MiddleTicks,
+  at_low: Int,
+  at_high: Int,
+  lists: Int,
+) {
   require lists >= 0
   decreases lists
 

@@ -1,7 +1,7 @@
 part of outcome
 
 import ../fraction { Fraction, sum_bottom, sum_top }
-import ../median { Middle, is_middle }
+import ../median { MiddleTicks, is_middle }
 
 proof fn pair_is_fair(
   grid: Grid,
@@ -48,8 +48,8 @@ proof fn better_median(grid: Grid, a: Row, b: Row, of_a: Score, of_b: Score) {
 
   claim outscores(of_a.total, of_b.total, :median)
 
-  prove every x: Middle {
-    every y: Middle {
+  prove every x: MiddleTicks {
+    every y: MiddleTicks {
       if is_middle(grid, a, x)
           and is_middle(grid, b, y)
           and of_a.total.equals(x.low + x.high, 4)
@@ -120,8 +120,8 @@ proof fn better_share(
   if weight == 0 {
     prove of_a.top() == 0 and of_b.top() == 0
   } else if grid.cell(a, list) is some(higher) and grid.cell(b, list) is some(lower) {
-    spec (a_top, a_bottom) = earnings(grid.end(), higher, method)
-    spec (b_top, b_bottom) = earnings(grid.end(), lower, method)
+    spec (a_top, a_bottom) = earnings(grid, higher, method)
+    spec (b_top, b_bottom) = earnings(grid, lower, method)
     prove b_top * a_bottom < a_top * b_bottom
     fraction.compare_as(
       of_b,
