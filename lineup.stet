@@ -23,6 +23,7 @@ pub type LeftOut =
   | no_credit  // They earn nothing from it, and count as one position past the last item.
   | abstain    // It has no opinion, so they're judged by the other lists alone.
   | refuse     // It's a mistake.
+  | stretch    // It has no opinion, and the items that it names are spread over the whole field.
 
 // `list` is an index into the rankings.
 pub type Problem<Id: Owned> = repeated(list: Size, id: Id) | left_out(list: Size, id: Id)
@@ -83,7 +84,12 @@ pub fn line_up<T: Owned + Copy, Id: Owned + Copy + Key + Ordered>(
       list => candidate.mentions[list]?.position else fallbacks[list],
     )
   )
-  Lineup { candidates, grid: Grid(rankings.map(ranking => ranking.weight), rows) }
+  var grid = Grid(rankings.map(ranking => ranking.weight), rows)
+  if left_out == :stretch {
+    grid = grid.stretched(rankings.map(ranking => named_count(ranking)))
+  }
+
+  Lineup { candidates, grid }
 }
 
 fn find_candidates<T: Owned + Copy, Id: Owned + Copy + Key + Ordered>(
@@ -223,18 +229,23 @@ fn add_mentions<T: Owned + Copy, Id: Owned + Copy + Key>(
   }
 }
 
+// A list that's switched off names nothing.
+fn named_count<T: Owned>(ranking: Ranking<T>) -> Size {
+  if ranking.weight == 0 { 0 } else { ranking.tiers.sum(tier => tier.size) }
+}
+
 // The position that a list gives to the items that it doesn't name, if it gives them one.
 fn left_out_position<T: Owned>(
   ranking: Ranking<T>,
   item_count: Size,
   left_out: LeftOut,
 ) -> Halves? {
-  named = ranking.tiers.sum(tier => tier.size)
+  named = named_count(ranking)
   if ranking.weight == 0 or named == item_count { return none }
   match left_out {
     :tied_last => shared_position(named, item_count - named)
     :no_credit => past_the_end(item_count)
-    :abstain | :refuse => none
+    :abstain | :refuse | :stretch => none
   }
 }
 

@@ -11,6 +11,7 @@ fn second_column(left_out: LeftOut) -> List<Halves?> {
 expect second_column(:tied_last) == [some(4), some(7), some(2), some(7)]
 expect second_column(:no_credit) == [some(4), some(10), some(2), some(10)]
 expect second_column(:abstain) == [some(4), none, some(2), none]
+expect second_column(:stretch) == [some(4), none, some(2), none]
 expect second_column(:refuse) fails :left_out(1, 'b')
 
 test "tied items share the mean of their positions, and an empty tier takes up none" {

@@ -53,15 +53,20 @@ pub spec fn Vote.named_halves(self, id: Id) -> Int? {
   size_of(@tiers[..at]) + 1 + size_of(@tiers[..at + 1])
 }
 
-// Twice the position that's counted for an item, when there are n items in all.
+// Twice an item's position before any stretching, when there are n items in all.
 pub spec fn Vote.halves(self, id: Id, n: Int, left_out: LeftOut) -> Int? {
   if @weight <= 0 { return none }
   if @named_halves(id) is some(halves) { return halves }
   match left_out {
     :tied_last => size_of(@tiers) + 1 + n
     :no_credit => 2 * (n + 1)
-    :abstain | :refuse => none
+    :abstain | :refuse | :stretch => none
   }
+}
+
+// The number of items that the list names.
+pub spec fn Vote.named(self) -> Int {
+  if @weight > 0 { size_of(@tiers) } else { 0 }
 }
 
 // Whether the list puts a strictly above b. This goes by its tiers, and not by any position.
@@ -141,11 +146,16 @@ pub spec fn Poll.has_items<Id: Owned + Ordered>(self, ids: [Id]) -> Bool {
   }) and every id: Id { ids.has(id) == @names(id) }
 }
 
-// The grid has each list's weight, and the position that it gives to each of the items.
+// The grid has each list's weight, and the position that it gives to each of the items. Under
+// `:stretch`, a list that names m of the n items is stretched by (n + 1) / (m + 1).
 pub spec fn Poll.has_grid(self, ids: [Id], grid: Grid) -> Bool {
   grid.rows.size == ids.size
     and grid.weights.size == @votes.size
     and (every list, vote in @votes { grid.weights[list] == vote.weight })
+    and grid.field == (if @left_out == :stretch { ids.size + 1 } else { 1 })
+    and (every list, vote in @votes {
+      grid.spans[list] == if @left_out == :stretch { vote.named() + 1 } else { 1 }
+    })
     and every row, id in ids {
       every list, vote in @votes { grid.cell(row, list) == vote.halves(id, ids.size, @left_out) }
     }

@@ -40,7 +40,7 @@ fn combine(lists: [Ranking<Text>], method: Method, left_out: LeftOut, repair: Bo
 
 test "the order of many lists changes only the order of the contributions" (seed: u32) {
   var rng = random.new(seed)
-  left_out = LeftOut.all[rng.below(4)]
+  left_out = LeftOut.all[rng.below(LeftOut.all.size)]
   lists = crowd(left_out, edit rng)
   var order = List.filled_by(lists.size, list => list)
   rng.shuffle(edit order)
@@ -100,9 +100,21 @@ test "each list's whole weight counts toward the points" (seed: u32) {
   }
 }
 
+test "each stretched list's positions average the middle of the field" (seed: u32) {
+  var rng = random.new(seed)
+  lists = crowd(:stretch, edit rng)
+  entries = combine(lists, methods[rng.below(3)], :stretch, repair: false).entries()
+  for at, list in lists {
+    named = if list.weight == 0 { 0 } else { list.tiers.sum(tier => tier.size) }
+    counted = entries.filter_map(entry => entry.contributions[at].position)
+    expect counted.size == named
+    expect Fraction.sum(counted) == Fraction(named * (entries.size + 1), 2)
+  }
+}
+
 test "repair gives the order that NOTES.md describes, by every method and policy" (seed: u32) {
   var rng = random.new(seed)
-  left_out = LeftOut.all[rng.below(4)]
+  left_out = LeftOut.all[rng.below(LeftOut.all.size)]
   lists = crowd(left_out, edit rng)
   wins = majorities(lists, left_out)
   for method in methods {
@@ -136,7 +148,7 @@ fn majorities(lists: [Ranking<Text>], left_out: LeftOut) -> Set<(Text, Text)> {
 
 fn is_above(a: Int?, b: Int?, left_out: LeftOut) -> Bool {
   upper = a else return false
-  lower = b else return left_out != :abstain
+  lower = b else return left_out is not :abstain | :stretch
   upper < lower
 }
 

@@ -1,7 +1,7 @@
 // Cases that were worked out by hand.
 
 import consensus { Fraction, LeftOut, Ranking }
-import ./letters { Letters, combined, order, ranking, rankings, scores, shares }
+import ./letters { combined, disputes, order, ranking, rankings, scores, shares }
 
 test "points are weighted, and tied items share theirs" {
   result = combined([ranking("a b c", 2), ranking("bc a", 3)], :points)
@@ -76,10 +76,6 @@ test "the largest weights lose nothing" {
   lists = [ranking("a b", most), ranking("b a", most), ranking("b a", 1)]
   expect scores(combined(lists, :points)) == "b=27670116110564327423 a=27670116110564327422"
   expect scores(combined(lists, :median)) == "b=1 a=2"
-}
-
-fn disputes(result: Letters, count: Size) -> Text {
-  result.most_disputed(count).map(entry => "{entry.id}={entry.spread}").join(" ")
 }
 
 test "the most disputed items come first, and those that all agree on are left out" {

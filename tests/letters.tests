@@ -1,6 +1,6 @@
 // Writes rankings of letters as text, where "a bc d" puts a first, b and c in a tie, and d last.
 
-import consensus { Consensus, LeftOut, Method, Ranking }
+import consensus { Consensus, Contribution, LeftOut, Method, Ranking }
 
 pub type Letters = Consensus<Char, Char>
 
@@ -27,7 +27,21 @@ pub fn scores(result: Letters) -> Text {
 }
 
 pub fn shares(result: Letters, letter: Char) -> Text {
+  contributions(result, letter).map(from => "{from.share}").join(" ")
+}
+
+// A list that has no say is written as "-".
+pub fn positions(result: Letters, letter: Char) -> Text {
+  contributions(result, letter)
+    .map(from => if from.position is some(position) { "{position}" } else { "-" })
+    .join(" ")
+}
+
+pub fn disputes(result: Letters, count: Size) -> Text {
+  result.most_disputed(count).map(entry => "{entry.id}={entry.spread}").join(" ")
+}
+
+fn contributions(result: Letters, letter: Char) -> List<Contribution<Char>> {
   entries = result.entries()
-  entry = entries.first_where(entry => entry.id == letter) else panic("no such letter")
-  entry.contributions.map(contribution => "{contribution.share}").join(" ")
+  entries.first_where(entry => entry.id == letter)?.contributions else panic("no such letter")
 }

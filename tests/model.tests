@@ -6,7 +6,7 @@ import consensus { LeftOut, Method, Ranking }
 pub const alphabet: List<Char> = ['a', 'b', 'c', 'd', 'e']
 
 // Every denominator that can arise divides this.
-pub const unit = 720_720 * 360_360
+pub const unit = 720_720 * 360_360 * 3 * 5 * 7 * 17 * 19
 
 // A lower level is better, equal levels tie, and level 4 is left out.
 pub type Level = Int where 0 <= it <= 4
@@ -18,7 +18,7 @@ pub fn Ballot.level(self, letter: Char) -> Level { @levels[Int(letter) - Int('a'
 pub fn Ballot.names(self, letter: Char) -> Bool { @level(letter) < 4 }
 
 pub fn Ballot.prefers(self, upper: Char, lower: Char, left_out: LeftOut) -> Bool {
-  @level(upper) < @level(lower) and (@names(lower) or left_out != :abstain)
+  @level(upper) < @level(lower) and (@names(lower) or left_out is not :abstain | :stretch)
 }
 
 pub fn as_rankings(poll: [Ballot]) -> List<Ranking<Char>> {
@@ -48,7 +48,11 @@ fn positions(poll: [Ballot], item: Char, left_out: LeftOut) -> List<Int> {
     if voter.names(item) or left_out == :tied_last {
       first = all.count(other => voter.level(other) < voter.level(item)) + 1
       last = all.count(other => voter.level(other) <= voter.level(item))
-      found.push((first + last) * unit / 2)
+      position = (first + last) * unit / 2
+      named = all.count(other => voter.names(other))
+      found.push(
+        if left_out == :stretch { position * (all.size + 1) / (named + 1) } else { position }
+      )
     } else if left_out == :no_credit {
       found.push((all.size + 1) * unit)
     }
@@ -64,7 +68,7 @@ pub fn score(poll: [Ballot], item: Char, method: Method, left_out: LeftOut) -> I
     :points => given.sum(position => end - position) / given.size * voters(poll).size
     :reciprocal_rank(offset) => {
       earning = given.filter(position => position < end)
-      earned = earning.sum(position => 2 * unit / (2 * offset + 2 * position / unit))
+      earned = earning.sum(position => Int(i128(unit) * unit / (offset * unit + position)))
       earned / given.size * voters(poll).size
     }
     :median => median(given)

@@ -6,7 +6,7 @@ import ./letters { Letters, combined, repaired }
 import ./model { Ballot, Poll, as_rankings }
 
 const methods: List<Method> = [:points, :reciprocal_rank(0), :reciprocal_rank(3), :median]
-const policies: List<LeftOut> = [:tied_last, :no_credit, :abstain]
+const policies: List<LeftOut> = [:tied_last, :no_credit, :abstain, :stretch]
 
 fn place(result: Letters, letter: Char) -> Int {
   entries = result.entries()
