@@ -33,11 +33,14 @@ pub data Position { halves: Halves, span: Span }
 
 pub fn Grid.new(take weights: List<Weight>, take rows: List<List<Halves?>>) -> Grid {
   spans = List.filled(weights.size, Span(1))
+
+  // allow(slow-guard): It's one pass over the cells.
   Grid { weights, rows, field: 1, spans }
 }
 
 // Spreads each list over all the rows. `named` has the number of items that each list names.
 pub fn Grid.stretched(take self, named: [Size]) -> Grid {
+  // allow(slow-guard): It's one pass over the cells.
   Grid { ..self, field: @rows.size + 1, spans: named.map(count => Span(count + 1)) }
 }
 

@@ -13,6 +13,11 @@ fn main() {
   run("500 shuffles of 500", shuffles(500, 500, 500, edit rng))
   run("20,000 shuffles of 10", shuffles(20_000, 10, 10, edit rng))
   items_pass_two_ties()
+  uneven = List.filled_by(5, list => shuffles(1, 30_000, 5_000 * (list + 1), edit rng)[0])
+  run("5 piles of 5,000 to 25,000", uneven, [:stretch])
+  conference("close reviewers", piles(5, 30, 200, edit rng))
+  conference("reviewers who guess", piles(5, 30, 1_000_000, edit rng))
+  conference("piles of 5, which leave large ties", piles(5, 5, 1_000_000, edit rng))
 }
 
 // Each list names `named` of the items.
@@ -45,16 +50,47 @@ fn narrow_majority(items: Size, edit rng: random.Rng) -> List<Ranking<Int>> {
   rankings
 }
 
-fn run(shape: Str, rankings: [Ranking<Int>]) {
+// Deals 1,500 items into 300 piles. A reviewer misjudges each item by up to `error` places.
+fn piles(least: Size, most: Size, error: Size, edit rng: random.Rng) -> List<Ranking<Int>> {
+  var rankings = List<Ranking<Int>>(), deck = List<Int>()
+  for _ in 0..300 {
+    size = least + rng.below(most - least + 1)
+    if deck.size < size {
+      deck = numbers(0, 1_500)
+      rng.shuffle(edit deck)
+    }
+
+    judged = deck.split_off(deck.size - size).map(item => (item + rng.below(error + 1), item))
+    rankings.push(Ranking.of(judged.sorted().map(((_, item)) => item)))
+  }
+
+  rankings
+}
+
+fn conference(shape: Str, rankings: [Ranking<Int>]) {
   methods: List<Method> = [:points, :reciprocal_rank(60), :median]
-  policies: List<LeftOut> = [:no_credit, :abstain]
+  for method in methods {
+    started = Clock.monotonic()
+    result = tasks.isolated(tasks.Limits { cpu: :total(2s) }, () => {
+      consensus.combine(rankings, item => item, method, :stretch, repair: true)
+    })
+
+    elapsed = Clock.monotonic() - started
+    check(rankings, result)
+    check_reversed(rankings, method, :stretch, result)
+    Console.print("a conference with {shape}, {method}: {elapsed.ms()} ms")
+  }
+}
+
+fn run(shape: Str, rankings: [Ranking<Int>], policies: List<LeftOut> = [:no_credit, :abstain]) {
+  methods: List<Method> = [:points, :reciprocal_rank(60), :median]
   for method in methods {
     for left_out in policies {
       started = Clock.monotonic()
       result = consensus.combine(rankings, item => item, method, left_out, repair: true)
       elapsed = Clock.monotonic() - started
       check(rankings, result)
-      if left_out == :abstain { check_reversed(rankings, method, left_out, result) }
+      if left_out != :no_credit { check_reversed(rankings, method, left_out, result) }
       Console.print("{shape}, {method}, {left_out}: {elapsed.ms()} ms, {result.tiers.size} tiers")
     }
   }
