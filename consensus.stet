@@ -10,6 +10,7 @@ import ./grid { Row }
 import ./lineup { Lineup, Mention }
 import ./outcome { Outcome }
 import ./poll { Poll, poll_of }
+import ./quorum
 import ./reordering { is_order }
 import ./scoring { Score, outscores }
 
@@ -18,11 +19,18 @@ pub type Weight = grid.Weight
 pub type Ranking<T: Owned> = lineup.Ranking<T>
 pub type LeftOut = lineup.LeftOut
 pub type Problem<Id: Owned> = lineup.Problem<Id>
+pub type MinLists = quorum.MinLists
+pub type SetAside<T: Owned, Id: Owned> = quorum.SetAside<T, Id>
 pub type Offset = scoring.Offset
 pub type Method = scoring.Method
 
-// The combined ranking, best first. The entries in a tier are tied, and no tier is empty.
-pub data Consensus<T: Owned, Id: Owned> { tiers: List<List<Entry<T, Id>>> }
+pub data Consensus<T: Owned, Id: Owned> {
+  // The combined ranking, best first. The entries in a tier are tied, and no tier is empty.
+  tiers: List<List<Entry<T, Id>>>,
+
+  // The items that too few lists name to be ranked, in order of identity.
+  set_aside: List<SetAside<T, Id>> = [],
+}
 
 pub data Entry<T: Owned, Id: Owned> {
   id: Id,
@@ -40,13 +48,30 @@ pub data Contribution<T: Owned> {
 }
 
 // Combines the rankings. Items with the same identity are the same item. With `repair`, neighbors
-// are then swapped until none sits directly above one that a weighted majority prefers.
+// are then swapped until none sits directly above one that a weighted majority prefers. An item
+// that fewer than `min_lists` lists name is set aside, and struck from the lists first.
 pub fn combine<T: Owned + Copy, Id: Owned + Copy + Key + Ordered>(
   rankings: [Ranking<T>],
   identity: fn(T) -> Id,
   method: Method,
   left_out: LeftOut,
   repair: Bool = false,
+  min_lists: MinLists = 1,
+) -> Consensus<T, Id> fails Problem<Id> {
+  if min_lists <= 1 { return rank(rankings, identity, method, left_out, repair) }
+
+  set_aside = quorum.find_set_aside(rankings, identity, min_lists)
+  kept = quorum.strike_out(rankings, identity, set_aside)
+  Consensus { ..rank(kept, identity, method, left_out, repair), set_aside }
+}
+
+// Ranks every item that the lists name.
+fn rank<T: Owned + Copy, Id: Owned + Copy + Key + Ordered>(
+  rankings: [Ranking<T>],
+  identity: fn(T) -> Id,
+  method: Method,
+  left_out: LeftOut,
+  repair: Bool,
 ) -> Consensus<T, Id> fails Problem<Id> {
   spec poll = poll_of(rankings, identity, left_out)
 

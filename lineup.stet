@@ -92,7 +92,7 @@ pub fn line_up<T: Owned + Copy, Id: Owned + Copy + Key + Ordered>(
   Lineup { candidates, grid }
 }
 
-fn find_candidates<T: Owned + Copy, Id: Owned + Copy + Key + Ordered>(
+pub fn find_candidates<T: Owned + Copy, Id: Owned + Copy + Key + Ordered>(
   rankings: [Ranking<T>],
   identity: fn(T) -> Id,
 ) -> List<Candidate<T, Id>> {

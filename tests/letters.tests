@@ -1,6 +1,6 @@
 // Writes rankings of letters as text, where "a bc d" puts a first, b and c in a tie, and d last.
 
-import consensus { Consensus, Contribution, LeftOut, Method, Ranking }
+import consensus { Consensus, Contribution, LeftOut, Method, MinLists, Ranking }
 
 pub type Letters = Consensus<Char, Char>
 
@@ -10,12 +10,22 @@ pub fn ranking(text: Str, weight: consensus.Weight = 1) -> Ranking<Char> {
 
 pub fn rankings(texts: [Str]) -> List<Ranking<Char>> { texts.map(text => ranking(text)) }
 
-pub fn combined(lists: [Ranking<Char>], method: Method, left_out: LeftOut = :refuse) -> Letters {
-  consensus.combine(lists, letter => letter, method, left_out)
+pub fn combined(
+  lists: [Ranking<Char>],
+  method: Method,
+  left_out: LeftOut = :refuse,
+  min_lists: MinLists = 1,
+) -> Letters {
+  consensus.combine(lists, letter => letter, method, left_out, min_lists: min_lists)
 }
 
-pub fn repaired(lists: [Ranking<Char>], method: Method, left_out: LeftOut = :refuse) -> Letters {
-  consensus.combine(lists, letter => letter, method, left_out, repair: true)
+pub fn repaired(
+  lists: [Ranking<Char>],
+  method: Method,
+  left_out: LeftOut = :refuse,
+  min_lists: MinLists = 1,
+) -> Letters {
+  consensus.combine(lists, letter => letter, method, left_out, repair: true, min_lists: min_lists)
 }
 
 pub fn order(result: Letters) -> Text {
