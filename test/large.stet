@@ -70,15 +70,26 @@ fn piles(least: Size, most: Size, error: Size, edit rng: random.Rng) -> List<Ran
 fn conference(shape: Str, rankings: [Ranking<Int>]) {
   methods: List<Method> = [:points, :reciprocal_rank(60), :median]
   for method in methods {
-    started = Clock.monotonic()
-    result = tasks.isolated(tasks.Limits { cpu: :total(2s) }, () => {
-      consensus.combine(rankings, item => item, method, :stretch, repair: true)
-    })
+    for min_lists in [1, 4] {
+      started = Clock.monotonic()
+      result = tasks.isolated(tasks.Limits { cpu: :total(2s) }, () => {
+        consensus.combine(
+          rankings,
+          item => item,
+          method,
+          :stretch,
+          repair: true,
+          min_lists: min_lists,
+        )
+      })
 
-    elapsed = Clock.monotonic() - started
-    check(rankings, result)
-    check_reversed(rankings, method, :stretch, result)
-    Console.print("a conference with {shape}, {method}: {elapsed.ms()} ms")
+      elapsed = Clock.monotonic() - started
+      check(rankings, result)
+      if min_lists == 1 { check_reversed(rankings, method, :stretch, result) }
+      Console.print(
+        "a conference with {shape}, {method}: {elapsed.ms()} ms, {result.set_aside.size} set aside"
+      )
+    }
   }
 }
 
@@ -99,9 +110,8 @@ fn run(shape: Str, rankings: [Ranking<Int>], policies: List<LeftOut> = [:no_cred
 fn check(rankings: [Ranking<Int>], result: Consensus<Int, Int>) {
   named = Set.of(rankings.flat_map(ranking => ranking.tiers.flat_map(tier => copy tier)))
   entries = result.entries()
-  if entries.map(entry => entry.id).sorted() != named.keys().sorted() {
-    panic("an item was lost or repeated")
-  }
+  ids = entries.map(entry => entry.id) + result.set_aside.map(item => item.id)
+  if ids.sorted() != named.keys().sorted() { panic("an item was lost or repeated") }
 
   disputed = result.most_disputed(entries.size)
   for at in 1..disputed.size {

@@ -1,7 +1,7 @@
 // The rules on more than model.tests can hold: up to 40 items and 12 lists, with weights of any
 // size. What's expected is worked out here from the lists, with no help from the package.
 
-import consensus { Consensus, Entry, Fraction, LeftOut, Method, Ranking, Weight }
+import consensus { Consensus, Entry, Fraction, LeftOut, Method, Ranking, SetAside, Weight }
 import random
 
 type Words = Consensus<Text, Text>
@@ -122,6 +122,44 @@ test "repair gives the order that NOTES.md describes, by every method and policy
     expect by_score.all(tier => tier.is_sorted())
     expect combine(lists, method, left_out, repair: true).ids() == plain_repair(by_score, wins)
   }
+}
+
+test "min_lists ranks the lists as they'd be with the rare items struck out" (
+  seed: u32,
+  repair: Bool,
+) {
+  var rng = random.new(seed)
+  left_out = LeftOut.all[rng.below(LeftOut.all.size)]
+  method = methods[rng.below(3)]
+  var lists = crowd(left_out, edit rng)
+  min_lists = rng.below(lists.size + 2)
+  if left_out == :refuse and min_lists > 1 { lists[0].tiers[0].push("a stray entry") }
+
+  words = Set.of(lists.flat_map(list => list.tiers.flat_map(tier => copy tier))).keys().sorted()
+  rare = words
+    .map(id => SetAside<Text, Text> { id, copies: lists.map(list => copy_in(list, id)) })
+    .filter(item => 0 < item.copies.count(found => found is not none) < min_lists)
+  var struck = copy lists
+  for edit list in struck {
+    for edit tier in list.tiers { tier.retain(word => not rare.any(item => item.id == word)) }
+  }
+
+  result = consensus.combine(lists, word => word, method, left_out, repair, min_lists)
+  expect result.set_aside == rare
+  expect result.tiers == combine(struck, method, left_out, repair).tiers
+
+  var reversed =
+    consensus.combine(lists.reversed(), word => word, method, left_out, repair, min_lists)
+  for edit item in reversed.set_aside { item.copies.reverse() }
+  for edit tier in reversed.tiers {
+    for edit entry in tier { entry.contributions.reverse() }
+  }
+
+  expect reversed == result
+}
+
+fn copy_in(list: Ranking<Text>, word: Text) -> Text? {
+  if list.weight > 0 and level(list, word) is not none { word } else { none }
 }
 
 fn level(list: Ranking<Text>, word: Text) -> Int? { list.tiers.find_where(tier => tier.has(word)) }

@@ -11,6 +11,7 @@ pub const unit = 720_720 * 360_360 * 3 * 5 * 7 * 17 * 19
 // A lower level is better, equal levels tie, and level 4 is left out.
 pub type Level = Int where 0 <= it <= 4
 pub type Copies = Int where 0 <= it <= 3
+pub type MinLists = Int where 0 <= it <= 6
 pub data Ballot { levels: [Level; 5], copies: Copies }
 pub type Poll = List<Ballot> where it.size <= 5
 
@@ -34,6 +35,21 @@ pub fn voters(poll: [Ballot]) -> List<Ballot> {
 
 pub fn items(poll: [Ballot]) -> List<Char> {
   alphabet.filter(letter => voters(poll).any(voter => voter.names(letter)))
+}
+
+// This counts lists, and not their copies.
+pub fn set_aside(poll: [Ballot], min_lists: Int) -> List<Char> {
+  items(poll)
+    .filter(item => poll.count(ballot => ballot.copies > 0 and ballot.names(item)) < min_lists)
+}
+
+pub fn struck_out(poll: [Ballot], min_lists: Int) -> List<Ballot> {
+  var left = copy poll
+  for letter in set_aside(poll, min_lists) {
+    for edit ballot in left { ballot.levels[Int(letter) - Int('a')] = 4 }
+  }
+
+  left
 }
 
 pub fn is_refused(poll: [Ballot], left_out: LeftOut) -> Bool {

@@ -3,7 +3,7 @@
 import consensus { Fraction, LeftOut, Method }
 import random
 import ./letters { Letters, combined, repaired }
-import ./model { Ballot, Poll, as_rankings }
+import ./model { Ballot, MinLists, Poll, as_rankings }
 
 const methods: List<Method> = [:points, :reciprocal_rank(0), :reciprocal_rank(3), :median]
 const policies: List<LeftOut> = [:tied_last, :no_credit, :abstain, :stretch]
@@ -13,22 +13,29 @@ fn place(result: Letters, letter: Char) -> Int {
   entries.first_where(entry => entry.id == letter)?.place else panic("no such letter")
 }
 
-test "scores, ties and spreads agree with the model" (poll: Poll) {
+test "scores, ties and spreads agree with the model" (poll: Poll, least: MinLists) {
   for method in methods {
     for left_out in LeftOut.all {
-      if model.is_refused(poll, left_out) {
-        expect combined(as_rankings(poll), method, left_out) fails :left_out(_, _)
-        continue
-      }
-
-      result = combined(as_rankings(poll), method, left_out)
-      expect result.ids() == model.tiers(poll, method, left_out)
-      for entry in result.entries() {
-        expect entry.score == Fraction(model.score(poll, entry.id, method, left_out), model.unit)
-        expect entry.spread == Fraction(model.spread(poll, entry.id, left_out), model.unit)
-        expect Fraction.sum(entry.contributions.map(from => from.share)) == entry.score
-      }
+      expect_as_modeled(poll, method, left_out, 1)
+      expect_as_modeled(poll, method, left_out, least)
     }
+  }
+}
+
+fn expect_as_modeled(poll: [Ballot], method: Method, left_out: LeftOut, min_lists: MinLists) {
+  left = model.struck_out(poll, min_lists)
+  if model.is_refused(left, left_out) {
+    expect combined(as_rankings(poll), method, left_out, min_lists) fails :left_out(_, _)
+    return
+  }
+
+  result = combined(as_rankings(poll), method, left_out, min_lists)
+  expect result.set_aside.map(item => item.id) == model.set_aside(poll, min_lists)
+  expect result.ids() == model.tiers(left, method, left_out)
+  for entry in result.entries() {
+    expect entry.score == Fraction(model.score(left, entry.id, method, left_out), model.unit)
+    expect entry.spread == Fraction(model.spread(left, entry.id, left_out), model.unit)
+    expect Fraction.sum(entry.contributions.map(from => from.share)) == entry.score
   }
 }
 
