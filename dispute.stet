@@ -3,8 +3,8 @@
 part proofs/dispute
 
 import ./fraction { Fraction }
-import ./grid { Grid, Row, cell_is_in_range, weight_grows }
-import ./median { MiddleTicks, is_middle }
+import ./grid { Grid, Position, Row, cell_is_in_range, gap_follows_ticks, weight_grows }
+import ./median { Middle, MiddleTicks, is_middle }
 
 // The weighted mean distance between the lists' positions for an item and their median. It doesn't
 // depend on the method, and is 0 only if all the lists that have a say agree.
@@ -22,7 +22,7 @@ pub fn spread(grid: Grid, row: Row) -> Fraction {
   total = Fraction.sum(distances)
   scale = Fraction(grid.field, 2 * heard * middle.low.span)
   mean = total.times(scale)
-  proof mean_is_spread(grid, row, middle.in_ticks(grid), distances, total, scale, mean)
+  proof mean_is_spread(grid, row, middle, distances, total, scale, mean)
   mean
 }
 

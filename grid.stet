@@ -59,6 +59,7 @@ pub fn Grid.position(self, row: Row, list: Size) -> Position? {
 pub fn Grid.value(self, position: Position) -> Fraction {
   claim if @has_span(position) { result.equals(@ticks(position), 2 * @half()) }
 
+  proof if @has_span(position) { ticks_are_exact(self, position) }
   Fraction(i128(position.halves) * @field, 2 * position.span)
 }
 
@@ -83,6 +84,7 @@ pub fn Grid.heard_weight(self, row: Row) -> i128 {
   for list, cell in @rows[row] {
     invariant total == @weight_within(list, row, @end())
 
+    proof cell_is_in_range(self, row, list)
     if cell is not none { total += @weights[list] }
   }
 
@@ -129,6 +131,8 @@ pub spec fn Grid.majority_prefers(self, a: Int, b: Int) -> Bool {
 // Claims measure the positions that are counted in ticks, which are so fine that each position is a
 // whole number of them, however its list is stretched. This many make half a position.
 pub spec fn Grid.half(self) -> Int {
+  opaque
+
   claim result > 0
 
   factorial(@rows.size + 1)

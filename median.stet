@@ -3,7 +3,7 @@
 part proofs/median
 
 import ./fraction { Fraction }
-import ./grid { Grid, Position, Row, Weight }
+import ./grid { Grid, Position, Row, Weight, cell_is_in_range, gap_follows_ticks, ticks_are_exact }
 
 // Write each list's position out as many times as its weight, in order. These are the two in the
 // middle, or the same one twice.
@@ -17,7 +17,11 @@ pub fn middle(grid: Grid, row: Row) -> Middle {
 
   says = says_in_order(grid, row)
   heard = grid.heard_weight(row)
-  Middle { low: nth_position(says, (heard + 1) / 2), high: nth_position(says, heard / 2 + 1) }
+  low = nth_position(says, (heard + 1) / 2)
+  high = nth_position(says, heard / 2 + 1)
+  proof nth_is_found(grid, row, says, (heard + 1) / 2, low)
+  proof nth_is_found(grid, row, says, heard / 2 + 1, high)
+  Middle { low, high }
 }
 
 // Halfway between the two.
@@ -27,7 +31,9 @@ pub fn Middle.value(self, grid: Grid) -> Fraction {
   }
 
   both = i128(@low.halves) * @high.span + i128(@high.halves) * @low.span
-  Fraction(both * grid.field, 4 * i128(@low.span) * @high.span)
+  value = Fraction(both * grid.field, 4 * i128(@low.span) * @high.span)
+  proof if @fits(grid) { value_is_halfway(grid, @low, @high, value) }
+  value
 }
 
 // Each of the two middle positions is half of the median, and the lists that gave it share that
@@ -58,35 +64,51 @@ fn share(
   }
 
   position = grid.position(row, list) else return Fraction(0)
+  proof if middle.fits(grid) {
+    gap_follows_ticks(grid, position, middle.low)
+    gap_follows_ticks(grid, position, middle.high)
+  }
+
   is_low = position.gap(middle.low) == 0
   is_high = position.gap(middle.high) == 0
   if not is_low and not is_high { return Fraction(0) }
 
   weighted = i128(grid.weights[list]) * position.halves * grid.field
-  if is_low and is_high {
-    Fraction(weighted, 2 * at_low * position.span)
-  } else if is_low {
-    Fraction(weighted, 4 * at_low * position.span)
-  } else {
-    Fraction(weighted, 4 * at_high * position.span)
+  at = if is_low { at_low } else { at_high }
+  parts = if is_low and is_high { 2 } else { 4 }
+  given = Fraction(weighted, parts * at * position.span)
+  proof if middle.fits(grid) {
+    part_is_exact(grid, grid.weights[list], position, parts * at, given)
   }
+
+  given
 }
 
 // Best first.
 fn says_in_order(grid: Grid, row: Row) -> List<Say> {
+  claim is_permutation(result, says_of(grid, row, grid.weights.size)) and is_in_order(grid, result)
+
   var says = List<Say>()
   for list, weight in grid.weights {
+    invariant says == says_of(grid, row, list)
+
     if grid.position(row, list) is some(position) { says.push(Say { position, weight }) }
   }
 
+  proof says_are_ordered(grid, says)
   says.sort_with((a, b) => a.position.gap(b.position) < 0)
+  proof says_are_ordered(grid, says)
   says
 }
 
 // The first position by which the lists' weights add up to n.
 fn nth_position(says: [Say], n: i128) -> Position {
+  claim is_reached_at(says, n, result)
+
   var total: i128 = 0
-  for say in says {
+  for at, say in says {
+    invariant total == says[..at].sum(earlier => earlier.weight) and (at == 0 or total < n)
+
     total += say.weight
     if total >= n { return say.position }
   }
@@ -99,7 +121,13 @@ fn weight_at(grid: Grid, row: Row, wanted: Position) -> i128 {
 
   var total: i128 = 0
   for list, weight in grid.weights {
-    if grid.position(row, list) is some(position) and position.gap(wanted) == 0 { total += weight }
+    invariant if grid.has_span(wanted) {
+      total == range_list(0, list).sum(at => weight_given(grid, row, at, grid.ticks(wanted)))
+    }
+
+    position = grid.position(row, list) else continue
+    proof if grid.has_span(wanted) { gap_follows_ticks(grid, position, wanted) }
+    if position.gap(wanted) == 0 { total += weight }
   }
 
   total

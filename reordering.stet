@@ -22,8 +22,12 @@ pub spec fn is_reordered(ours: Grid, order: [Int], theirs: Grid) -> Bool {
     and theirs.weights.size == ours.weights.size
     and theirs.rows.size == ours.rows.size
     and (every list, from in order { theirs.weight(list) == ours.weight(from) })
+    and theirs.half() == ours.half()
     and every row: Row {
-      every list, from in order { theirs.cell(row, list) == ours.cell(row, from) }
+      every list, from in order {
+        theirs.cell(row, list) == ours.cell(row, from)
+          and theirs.counted(row, list) == ours.counted(row, from)
+      }
     }
 }
 
@@ -91,8 +95,11 @@ pub proof fn spread_is_kept(
     every b: MiddleTicks {
       if is_middle(ours, row, a)
           and is_middle(theirs, row, b)
-          and x.equals(total_distance(ours, row, a.low + a.high), 4 * ours.heard(row))
-          and y.equals(total_distance(theirs, row, b.low + b.high), 4 * theirs.heard(row)) {
+          and x.equals(total_distance(ours, row, a.low + a.high), 4 * ours.half() * ours.heard(row))
+          and y.equals(
+            total_distance(theirs, row, b.low + b.high),
+            4 * theirs.half() * theirs.heard(row),
+          ) {
         x.is_same_as(y)
       }
     }
@@ -104,7 +111,7 @@ pub proof fn spread_is_kept(
       list => distance(ours, row, list, center),
       list => distance(theirs, row, list, center),
     )
-    same_over(x, y, total_distance(ours, row, center), 4 * ours.heard(row))
+    same_over(x, y, total_distance(ours, row, center), 4 * ours.half() * ours.heard(row))
   }
 }
 
@@ -153,12 +160,12 @@ proof fn weight_is_kept(ours: Grid, order: [Int], theirs: Grid, row: Row, limit:
 
   sum_is_kept(
     order,
-    list => if ours.cell(row, list) is some(position) and position <= limit {
+    list => if ours.counted(row, list) is some(position) and position <= limit {
       ours.weight(list)
     } else {
       0
     },
-    list => if theirs.cell(row, list) is some(position) and position <= limit {
+    list => if theirs.counted(row, list) is some(position) and position <= limit {
       theirs.weight(list)
     } else {
       0
@@ -269,7 +276,7 @@ proof fn median_share_is_kept(
   spec at_high = weight_on(ours, row, middle.high)
   spec top = share_top(ours, row, order[list], middle, at_low, at_high)
   prove share_top(theirs, row, list, middle, at_low, at_high) == top
-  same_over(xs[order[list]], ys[list], top, 4 * at_low * at_high)
+  same_over(xs[order[list]], ys[list], top, 4 * ours.half() * at_low * at_high)
 }
 
 proof fn share_is_kept(
@@ -289,7 +296,7 @@ proof fn share_is_kept(
 
   weight_is_kept(ours, order, theirs, row, ours.end())
   total_is_kept(ours, order, theirs)
-  if theirs.cell(row, list) is some(position) {
+  if theirs.counted(row, list) is some(position) {
     spec (top, bottom) = scoring.earnings(ours, position, method)
     same_over(x, y, theirs.weight(list) * top * ours.weights.sum(), bottom * ours.heard(row))
   }

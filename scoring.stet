@@ -3,7 +3,7 @@
 part proofs/scoring
 
 import ./fraction { Fraction }
-import ./grid { Grid, Position, Row, past_the_end }
+import ./grid { Grid, Position, Row, past_the_end, ticks_are_exact }
 import ./median { MiddleTicks }
 import ./repair { none_empty, times_in }
 
@@ -71,12 +71,21 @@ fn earn(grid: Grid, weight: i128, position: Position, method: Method) -> Fractio
   whole = 2 * i128(position.span)
   counted = i128(position.halves) * grid.field
   end = i128(past_the_end(grid.rows.size)) * position.span
-  if counted == end { return Fraction(0) }
-  if method is :reciprocal_rank(offset) {
-    Fraction(weight * whole, offset * whole + counted)
+  (top, bottom) = if counted == end {
+    (i128(0), i128(1))
+  } else if method is :reciprocal_rank(offset) {
+    (whole, offset * whole + counted)
   } else {
-    Fraction(weight * (end - counted), whole)
+    (end - counted, whole)
   }
+
+  earned = Fraction(weight * top, bottom)
+  proof if grid.has_span(position) {
+    earnings_are_exact(grid, position, method, top, bottom)
+    fraction.also_equals(earned, weight * top, bottom, weight * each.0, each.1)
+  }
+
+  earned
 }
 
 fn is_better(a: Fraction, b: Fraction, method: Method) -> Bool {

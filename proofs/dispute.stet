@@ -3,26 +3,83 @@ part of dispute
 proof fn mean_is_spread(
   grid: Grid,
   row: Row,
-  middle: MiddleTicks,
+  middle: Middle,
   distances: [Fraction],
   total: Fraction,
   scale: Fraction,
   mean: Fraction,
 ) {
-  require is_middle(grid, row, middle), grid.heard(row) > 0, distances.size == grid.weights.size
-  require every list, term in distances {
-    term.equals(distance(grid, row, list, 2 * middle.low), 2)
-  }
+  spec low = middle.low
 
-  require total.is_sum_of(distances), scale.equals(1, 2 * grid.heard(row))
+  require middle.fits(grid), is_middle(grid, row, middle.in_ticks(grid)), grid.heard(row) > 0
+  require distances.size == grid.weights.size
+  require every list, term in distances { is_gap(grid, row, list, low, term) }
+  require total.is_sum_of(distances), scale.equals(grid.field, 2 * grid.heard(row) * low.span)
   require mean.equals(total.top() * scale.top(), total.bottom() * scale.bottom())
 
   claim is_spread(grid, row, mean)
 
-  spec tops = range_list(0, distances.size).map(list => distance(grid, row, list, 2 * middle.low))
-  fraction.sum_over(distances, tops, 2, total)
-  fraction.product_equals(mean, total, scale, tops.sum(), 2, 1, 2 * grid.heard(row))
-  low_middle_will_do(grid, row, middle)
+  spec center = 2 * grid.ticks(low)
+  spec bottom = 2 * grid.field * grid.half()
+  spec tops =
+    range_list(0, distances.size).map(list => low.span * distance(grid, row, list, center))
+  prove every list, term in distances { term.equals(tops[list], bottom) } by {
+    gap_is_distance(grid, row, list, low, term)
+  }
+
+  fraction.sum_over(distances, tops, bottom, total)
+  spec sum = total_distance(grid, row, center)
+  sum_scaled(
+    range_list(0, distances.size),
+    low.span,
+    list => distance(grid, row, list, center),
+    list => low.span * distance(grid, row, list, center),
+  )
+  prove tops.sum() == low.span * sum
+  spec heard = grid.heard(row)
+  fraction.product_equals(
+    mean,
+    total,
+    scale,
+    low.span * sum,
+    bottom,
+    grid.field,
+    2 * heard * low.span,
+  )
+  fraction.also_equals(
+    mean,
+    low.span * sum * grid.field,
+    bottom * (2 * heard * low.span),
+    sum,
+    4 * grid.half() * heard,
+  )
+  low_middle_will_do(grid, row, middle.in_ticks(grid))
+}
+
+// This is what `spread` works out for one list.
+spec fn is_gap(grid: Grid, row: Row, list: Int, low: Position, term: Fraction) -> Bool {
+  halves = grid.cell(row, list) else return term.top() == 0
+  position = Position { halves, span: grid.spans[list] }
+  term.equals(grid.weight(list) * position.gap(low).abs(), position.span)
+}
+
+proof fn gap_is_distance(grid: Grid, row: Row, list: Int, low: Position, term: Fraction) {
+  require grid.has_span(low), is_gap(grid, row, list, low, term)
+
+  spec top = low.span * distance(grid, row, list, 2 * grid.ticks(low))
+  spec bottom = 2 * grid.field * grid.half()
+
+  claim term.equals(top, bottom)
+
+  if grid.cell(row, list) is some(halves) {
+    spec position = Position { halves, span: grid.spans[list] }
+    spec gap = position.gap(low).abs()
+    spec ticks = (grid.ticks(position) - grid.ticks(low)).abs()
+    gap_follows_ticks(grid, position, low)
+    prove ticks * (position.span * low.span) == gap * (grid.field * grid.half())
+    prove distance(grid, row, list, 2 * grid.ticks(low)) == grid.weight(list) * 2 * ticks
+    fraction.also_equals(term, grid.weight(list) * gap, position.span, top, bottom)
+  }
 }
 
 proof fn low_middle_will_do(grid: Grid, row: Row, middle: MiddleTicks) {

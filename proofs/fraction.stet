@@ -7,6 +7,12 @@ proof fn equal_through(a: Int, b: Int, c: Int, d: Int, e: Int, f: Int) {
   claim a * f == e * b
 }
 
+pub proof fn also_equals(x: Fraction, a: Int, b: Int, c: Int, d: Int) {
+  require b > 0, x.equals(a, b), a * d == c * b
+
+  claim x.equals(c, d)
+}
+
 pub proof fn product_equals(
   product: Fraction,
   x: Fraction,

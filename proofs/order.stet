@@ -186,10 +186,10 @@ proof fn entries_match<T: Owned, Id: Owned>(
   prove every list, from in order {
     ours.contributions[from].matches(theirs.contributions[list])
   } by {
-    if a.grid.cell(row, from) is some(halves)
+    if a.grid.counted(row, from) is some(ticks)
         and ours.contributions[from].position is some(p)
         and theirs.contributions[list].position is some(q) {
-      fraction.same_over(p, q, halves, 2)
+      fraction.same_over(p, q, ticks, 2 * a.grid.half())
     }
   }
 }

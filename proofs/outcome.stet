@@ -35,6 +35,23 @@ proof fn all_are_heard(grid: Grid, a: Row, b: Row) {
   claim a < grid.rows.size and b < grid.rows.size
   claim grid.heard(a) == grid.weights.sum() and grid.heard(b) == grid.weights.sum()
   claim grid.weights.sum() > 0
+
+  all_count_it_higher(grid, a, b)
+}
+
+proof fn all_count_it_higher(grid: Grid, a: Row, b: Row) {
+  require grid.all_prefer(a, b)
+
+  claim every list in 0..grid.weights.size {
+    grid.weight(list) == 0
+      or grid.counted(a, list) is some(of_a)
+        and grid.counted(b, list) is some(of_b)
+        and 0 < of_a < of_b <= grid.end()
+  } by {
+    order_is_kept(grid, list, a, b)
+    cell_is_in_range(grid, a, list)
+    cell_is_in_range(grid, b, list)
+  }
 }
 
 proof fn no_majority_objects(grid: Grid, a: Row, b: Row) {
@@ -52,8 +69,8 @@ proof fn better_median(grid: Grid, a: Row, b: Row, of_a: Score, of_b: Score) {
     every y: MiddleTicks {
       if is_middle(grid, a, x)
           and is_middle(grid, b, y)
-          and of_a.total.equals(x.low + x.high, 4)
-          and of_b.total.equals(y.low + y.high, 4) {
+          and of_a.total.equals(x.low + x.high, 4 * grid.half())
+          and of_b.total.equals(y.low + y.high, 4 * grid.half()) {
         of_a.total.is_below(of_b.total)
       }
     }
@@ -61,6 +78,8 @@ proof fn better_median(grid: Grid, a: Row, b: Row, of_a: Score, of_b: Score) {
     all_are_heard(grid, a, b)
     nth_is_better(grid, a, b, (grid.heard(a) + 1) / 2, x.low, y.low)
     nth_is_better(grid, a, b, grid.heard(a) / 2 + 1, x.high, y.high)
+    spec bottom = 4 * grid.half()
+    fraction.compare_as(of_a.total, x.low + x.high, bottom, of_b.total, y.low + y.high, bottom)
   }
 }
 
@@ -71,6 +90,8 @@ proof fn nth_is_better(grid: Grid, a: Row, b: Row, n: Int, of_a: Int, of_b: Int)
     <= grid.weight_within(grid.weights.size, b, of_b)
 
   claim of_a < of_b
+
+  all_count_it_higher(grid, a, b)
 }
 
 proof fn better_earnings(grid: Grid, method: Method, a: Row, b: Row, of_a: Score, of_b: Score) {
@@ -114,12 +135,14 @@ proof fn better_share(
   claim not of_a.is_below(of_b) and (grid.weight(list) == 0 or of_b.is_below(of_a))
 
   all_are_heard(grid, a, b)
+  all_count_it_higher(grid, a, b)
+  cell_is_in_range(grid, a, list)
   cell_is_in_range(grid, b, list)
   spec weight = grid.weight(list)
   spec total = grid.weights.sum()
   if weight == 0 {
     prove of_a.top() == 0 and of_b.top() == 0
-  } else if grid.cell(a, list) is some(higher) and grid.cell(b, list) is some(lower) {
+  } else if grid.counted(a, list) is some(higher) and grid.counted(b, list) is some(lower) {
     spec (a_top, a_bottom) = earnings(grid, higher, method)
     spec (b_top, b_bottom) = earnings(grid, lower, method)
     prove b_top * a_bottom < a_top * b_bottom

@@ -7,6 +7,28 @@ proof fn scores_are_ordered(a: Fraction, b: Fraction, c: Fraction, method: Metho
   claim if outscores(a, c, method) { outscores(a, b, method) or outscores(b, c, method) }
 }
 
+// A position earns the same whether it's measured in ticks or over its own span.
+proof fn earnings_are_exact(grid: Grid, position: Position, method: Method, top: Int, bottom: Int) {
+  spec whole = 2 * position.span
+  spec counted = position.halves * grid.field
+  spec end = 2 * (grid.rows.size + 1) * position.span
+  spec each = earnings(grid, grid.ticks(position), method)
+
+  require grid.has_span(position)
+  require if counted == end {
+    top == 0 and bottom == 1
+  } else if method is :reciprocal_rank(offset) {
+    top == whole and bottom == offset * whole + counted
+  } else {
+    top == end - counted and bottom == whole
+  }
+
+  claim top * each.1 == each.0 * bottom
+
+  ticks_are_exact(grid, position)
+  prove (counted == end) == (grid.ticks(position) == grid.end())
+}
+
 proof fn each_row_once(order: [Row]) {
   require every at in 0..order.size { order[at] == at }
   decreases order.size
