@@ -10,7 +10,7 @@ import ./grid { Row }
 import ./lineup { Lineup, Mention }
 import ./outcome { Outcome }
 import ./poll { Poll, poll_of }
-import ./quorum
+import ./quorum { are_set_aside, are_struck_out }
 import ./reordering { is_order }
 import ./scoring { Score, outscores }
 
@@ -58,29 +58,17 @@ pub fn combine<T: Owned + Copy, Id: Owned + Copy + Key + Ordered>(
   repair: Bool = false,
   min_lists: MinLists = 1,
 ) -> Consensus<T, Id> fails Problem<Id> {
-  if min_lists <= 1 { return rank(rankings, identity, method, left_out, repair) }
-
-  set_aside = quorum.find_set_aside(rankings, identity, min_lists)
-  kept = quorum.strike_out(rankings, identity, set_aside)
-  Consensus { ..rank(kept, identity, method, left_out, repair), set_aside }
-}
-
-// Ranks every item that the lists name.
-fn rank<T: Owned + Copy, Id: Owned + Copy + Key + Ordered>(
-  rankings: [Ranking<T>],
-  identity: fn(T) -> Id,
-  method: Method,
-  left_out: LeftOut,
-  repair: Bool,
-) -> Consensus<T, Id> fails Problem<Id> {
-  spec poll = poll_of(rankings, identity, left_out)
+  spec poll = poll_of(rankings, identity, left_out).with_min_lists(min_lists)
 
   // A call fails exactly when a list is at fault, and says which.
   claim succeeds == poll.is_acceptable()
   claim if fails problem { poll.has_first_problem(problem) }
 
-  // Every item of every list that counts is in the consensus exactly once.
-  claim if succeeds { result.has_each_once(poll) }
+  // Every item of every list that counts is either ranked or set aside, exactly once.
+  claim if succeeds { result.has_each_once(poll) and result.accounts_for_all(poll) }
+  claim if succeeds {
+    are_set_aside(rankings, identity, min_lists, result.set_aside)
+  }
 
   // An item that every list puts strictly above another ends up strictly above it.
   claim if succeeds { result.keeps_agreement(poll) }
@@ -94,7 +82,44 @@ fn rank<T: Owned + Copy, Id: Owned + Copy + Key + Ordered>(
 
   claim if succeeds { result.has_right_places() }
 
-  // The tiers, scores, spreads and contributions come from the caller's own weights and positions.
+  // The tiers, scores, spreads and contributions come from the caller's own weights and positions,
+  // once what's set aside is struck out.
+  claim if succeeds {
+    result.is_of_kept(rankings, identity, method, left_out, repair, min_lists)
+  }
+
+  if min_lists <= 1 {
+    proof quorum.none_is_set_aside(rankings, identity, min_lists)
+    return rank(rankings, identity, method, left_out, repair)
+  }
+
+  set_aside = quorum.find_set_aside(rankings, identity, min_lists)
+  kept = quorum.strike_out(rankings, identity, set_aside)
+  proof quorum.kept_are_struck_out(rankings, identity, min_lists, set_aside, kept)
+  proof quorum.others_are_kept(rankings, identity, left_out, min_lists, kept)
+  ranked = rank(kept, identity, method, left_out, repair)
+  proof rules_outlast_striking(poll, poll_of(kept, identity, left_out), method, repair, ranked)
+  proof quorum.each_is_set_aside_once(rankings, identity, left_out, min_lists, set_aside)
+  Consensus { ..ranked, set_aside }
+}
+
+// Ranks every item that the lists name.
+fn rank<T: Owned + Copy, Id: Owned + Copy + Key + Ordered>(
+  rankings: [Ranking<T>],
+  identity: fn(T) -> Id,
+  method: Method,
+  left_out: LeftOut,
+  repair: Bool,
+) -> Consensus<T, Id> fails Problem<Id> {
+  spec poll = poll_of(rankings, identity, left_out)
+
+  claim succeeds == poll.is_acceptable()
+  claim if fails problem { poll.has_first_problem(problem) }
+  claim if succeeds {
+    result.keeps_rules(poll, method, repair) and result.set_aside.is_empty()
+  }
+
+  claim if succeeds { result.has_right_places() }
   claim if succeeds { result.is_of(rankings, identity, method, left_out, repair) }
 
   lined_up = lineup.line_up(rankings, identity, left_out)
@@ -105,7 +130,7 @@ fn rank<T: Owned + Copy, Id: Owned + Copy + Key + Ordered>(
 }
 
 // The order in which the lists are supplied makes no difference, except to the order of each
-// entry's contributions, and to which list a failure names.
+// item's contributions or copies, and to which list a failure names.
 pub proof fn order_is_ignored<T: Owned + Copy, Id: Owned + Copy + Key + Ordered>(
   rankings: [Ranking<T>],
   order: [Int],
@@ -114,22 +139,25 @@ pub proof fn order_is_ignored<T: Owned + Copy, Id: Owned + Copy + Key + Ordered>
   method: Method,
   left_out: LeftOut,
   repair: Bool,
+  min_lists: MinLists,
 ) {
   require is_order(order, rankings.size), shuffled.size == rankings.size
   require every list, from in order { identical(shuffled[list], rankings[from]) }
 
-  claim poll_of(rankings, identity, left_out).is_acceptable()
-    == poll_of(shuffled, identity, left_out).is_acceptable()
-  claim if combine(rankings, identity, method, left_out, repair) returns ours {
-    if combine(shuffled, identity, method, left_out, repair) returns theirs {
+  claim poll_of(rankings, identity, left_out).with_min_lists(min_lists).is_acceptable()
+    == poll_of(shuffled, identity, left_out).with_min_lists(min_lists).is_acceptable()
+  claim if combine(rankings, identity, method, left_out, repair, min_lists) returns ours {
+    if combine(shuffled, identity, method, left_out, repair, min_lists) returns theirs {
       ours.matches(order, theirs)
     }
   }
 
-  polls_match(rankings, order, shuffled, identity, left_out)
-  if combine(rankings, identity, method, left_out, repair) returns ours {
-    if combine(shuffled, identity, method, left_out, repair) returns theirs {
-      results_match(rankings, order, shuffled, identity, method, left_out, repair, ours, theirs)
+  polls_match(rankings, order, shuffled, identity, left_out, min_lists)
+  if combine(rankings, identity, method, left_out, repair, min_lists) returns ours {
+    if combine(shuffled, identity, method, left_out, repair, min_lists) returns theirs {
+      results_match(
+        rankings, order, shuffled, identity, method, left_out, repair, min_lists, ours, theirs,
+      )
     }
   }
 }
@@ -140,7 +168,7 @@ fn report<T: Owned + Copy, Id: Owned + Copy>(
 ) -> Consensus<T, Id> {
   // What was proved of the outcome carries over, since each entry stands where its row does.
   claim result.reports(lined_up, decided)
-  claim result.has_right_places()
+  claim result.has_right_places() and result.set_aside.is_empty()
 
   var tiers = List<List<Entry<T, Id>>>(), place: Size = 1
   for tier in decided.tiers {
@@ -269,7 +297,13 @@ pub fn Entry.items<T: Owned + Copy, Id: Owned>(self) -> List<T> {
 // The claims are written in terms of these definitions, which are never compiled.
 
 spec fn Consensus.has_each_once(self, poll: Poll<Id>) -> Bool {
-  (every tier in @tiers { tier.size > 0 }) and every id: Id { @times(id) == Int(poll.names(id)) }
+  (every tier in @tiers { tier.size > 0 }) and every id: Id { @times(id) == Int(poll.ranks(id)) }
+}
+
+spec fn Consensus.accounts_for_all(self, poll: Poll<Id>) -> Bool {
+  every id: Id {
+    @times(id) + @set_aside.count(item => identical(item.id, id)) == Int(poll.names(id))
+  }
 }
 
 spec fn Consensus.times(self, id: Id) -> Int {
@@ -356,6 +390,22 @@ spec fn Consensus.has_right_places(self) -> Bool {
   }
 }
 
+spec fn Consensus.is_of_kept<T: Owned, Id: Owned + Ordered>(
+  self,
+  rankings: [Ranking<T>],
+  identity: fn(T) -> Id,
+  method: Method,
+  left_out: LeftOut,
+  repair: Bool,
+  min_lists: Int,
+) -> Bool {
+  if min_lists <= 1 { return @is_of(rankings, identity, method, left_out, repair) }
+  any kept: List<Ranking<T>> {
+    are_struck_out(rankings, identity, min_lists, kept)
+      and @is_of(kept, identity, method, left_out, repair)
+  }
+}
+
 spec fn Consensus.is_of<T: Owned, Id: Owned + Ordered>(
   self,
   rankings: [Ranking<T>],
@@ -373,9 +423,13 @@ spec fn Consensus.is_of<T: Owned, Id: Owned + Ordered>(
   }
 }
 
-// The other is the same, except that its contribution at each index is this one's at
+// The other is the same, except that its contribution or copy at each index is this one's at
 // `order[index]`.
 internal spec fn Consensus.matches(self, order: [Int], other: Consensus<T, Id>) -> Bool {
+  @tiers_match(order, other) and quorum.are_reordered(@set_aside, order, other.set_aside)
+}
+
+spec fn Consensus.tiers_match(self, order: [Int], other: Consensus<T, Id>) -> Bool {
   other.tiers.size == @tiers.size and every i, tier in @tiers {
     other.tiers[i].size == tier.size
       and every at, entry in tier { entry.matches(order, other.tiers[i][at]) }

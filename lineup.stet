@@ -317,6 +317,20 @@ spec fn is_mention<T: Owned, Id: Owned>(
   }
 }
 
+// This is the list's own copy of the item, or none if it doesn't name it.
+pub spec fn is_copy<T: Owned, Id: Owned>(
+  ranking: Ranking<T>,
+  identity: fn(T) -> Id,
+  id: Id,
+  found: T?,
+) -> Bool {
+  times = vote_of(ranking, identity).times(id)
+  item = found else return times == 0
+  times == 1
+    and identical(id_of(item, identity), some(id))
+    and any tier in ranking.tiers { tier.has(item) }
+}
+
 spec fn is_from<T: Owned, Id: Owned>(
   ranking: Ranking<T>,
   identity: fn(T) -> Id,

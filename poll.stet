@@ -10,7 +10,7 @@ import ./lineup { LeftOut, Problem, Ranking }
 pub spec data Vote<Id: Owned> { tiers: List<Tier<Id>>, weight: Int }
 pub spec data Tier<Id: Owned> { ids: List<Id?> }
 
-pub spec data Poll<Id: Owned> { votes: List<Vote<Id>>, left_out: LeftOut }
+pub spec data Poll<Id: Owned> { votes: List<Vote<Id>>, left_out: LeftOut, min_lists: Int }
 
 // This is none only if the caller's function panics or never ends.
 pub fn id_of<T: Owned, Id: Owned>(item: T, identity: fn(T) -> Id) -> Id? { identity(item) }
@@ -22,13 +22,22 @@ pub spec fn vote_of<T: Owned, Id: Owned>(ranking: Ranking<T>, identity: fn(T) ->
   }
 }
 
+pub spec fn votes_of<T: Owned, Id: Owned>(
+  rankings: [Ranking<T>],
+  identity: fn(T) -> Id,
+) -> [Vote<Id>] {
+  rankings.map(ranking => vote_of(ranking, identity))
+}
+
 pub spec fn poll_of<T: Owned, Id: Owned>(
   rankings: [Ranking<T>],
   identity: fn(T) -> Id,
   left_out: LeftOut,
 ) -> Poll<Id> {
-  Poll { votes: rankings.map(ranking => vote_of(ranking, identity)), left_out }
+  Poll { votes: votes_of(rankings, identity), left_out, min_lists: 1 }
 }
+
+pub spec fn Poll.with_min_lists(self, min_lists: Int) -> Poll<Id> { Poll { ..self, min_lists } }
 
 pub spec fn times_among<Id: Owned>(tiers: [Tier<Id>], id: Id) -> Int {
   tiers.sum(tier => tier.ids.count_of(some(id)))
@@ -80,6 +89,17 @@ pub spec fn Poll.names(self, id: Id) -> Bool {
   any vote in @votes { vote.times(id) > 0 }
 }
 
+// The number of lists that name an item, whatever their weights.
+pub spec fn readers<Id: Owned>(votes: [Vote<Id>], id: Id) -> Int {
+  opaque
+
+  votes.count(vote => vote.times(id) > 0)
+}
+
+pub spec fn Poll.ranks(self, id: Id) -> Bool {
+  @names(id) and (@min_lists <= 1 or readers(@votes, id) >= @min_lists)
+}
+
 // Some list is switched on, and every such list puts a strictly above b.
 pub spec fn Poll.all_prefer(self, a: Id, b: Id) -> Bool {
   opaque
@@ -110,11 +130,16 @@ pub spec fn Vote.repeats(self) -> Bool {
   any id: Id { @times(id) > 1 }
 }
 
-// The list names all that any list does, or is switched off.
+// The list names every item that's ranked, or is switched off.
 pub spec fn Poll.is_complete(self, vote: Vote<Id>) -> Bool {
   vote.weight <= 0 or every id: Id {
-    if @names(id) { vote.times(id) > 0 }
+    if @ranks(id) { vote.times(id) > 0 }
   }
+}
+
+// Every item has an identity, and no list names one twice.
+pub spec fn Poll.is_readable(self) -> Bool {
+  every vote in @votes { vote.is_known() and not vote.repeats() }
 }
 
 pub spec fn Poll.is_acceptable(self) -> Bool {
@@ -133,7 +158,7 @@ pub spec fn Poll.has_first_problem(self, problem: Problem<Id>) -> Bool {
       and @left_out == :refuse
       and @votes[list].weight > 0
       and @votes[list].times(id) == 0
-      and @names(id)
+      and @ranks(id)
       and (every at in 0..list { @is_complete(@votes[at]) })
       and every vote in @votes { not vote.repeats() }
   }

@@ -1,7 +1,7 @@
 // A generic function is proved only for Int, and for the types that it's given. This has the claims
 // proved for records that are identified by a text too. Importers can't see this file.
 
-import ./consensus { Consensus, Entry, LeftOut, Method, Ranking }
+import ./consensus { Consensus, Entry, LeftOut, Method, MinLists, Ranking }
 import ./poll { poll_of }
 import ./reordering { is_order }
 
@@ -15,19 +15,29 @@ pub fn combine_in_two_orders(
   method: Method,
   left_out: LeftOut,
   repair: Bool,
+  min_lists: MinLists,
 ) -> (Consensus<Page, Text>?, Consensus<Page, Text>?) {
   proved require is_order(order, rankings.size) and shuffled.size == rankings.size
   proved require every list, from in order { identical(shuffled[list], rankings[from]) }
-  claim (result.0 is not none) == poll_of(rankings, identity, left_out).is_acceptable()
+  claim (result.0 is not none)
+    == poll_of(rankings, identity, left_out).with_min_lists(min_lists).is_acceptable()
   claim (result.0 is none) == (result.1 is none)
   claim if result.0 is some(ours) and result.1 is some(theirs) { ours.matches(order, theirs) }
 
-  first = some(consensus.combine(rankings, identity, method, left_out, repair)) catch _ { none }
-  second = some(consensus.combine(shuffled, identity, method, left_out, repair)) catch _ { none }
-  proof consensus.polls_match(rankings, order, shuffled, identity, left_out)
+  first = some(consensus.combine(rankings, identity, method, left_out, repair, min_lists)) catch _ {
+    none
+  }
+
+  second = some(
+    consensus.combine(shuffled, identity, method, left_out, repair, min_lists)
+  ) catch _ {
+    none
+  }
+
+  proof consensus.polls_match(rankings, order, shuffled, identity, left_out, min_lists)
   proof if first is some(ours) and second is some(theirs) {
     consensus.results_match(
-      rankings, order, shuffled, identity, method, left_out, repair, ours, theirs,
+      rankings, order, shuffled, identity, method, left_out, repair, min_lists, ours, theirs,
     )
   }
 

@@ -115,7 +115,7 @@ pub proof fn spread_is_kept(
   }
 }
 
-proof fn sum_is_kept(order: [Int], ours: fn(Int) -> Int, theirs: fn(Int) -> Int) {
+pub proof fn sum_is_kept(order: [Int], ours: fn(Int) -> Int, theirs: fn(Int) -> Int) {
   require is_order(order, order.size), every list, from in order { theirs(list) == ours(from) }
 
   claim range_list(0, order.size).sum(theirs) == range_list(0, order.size).sum(ours)

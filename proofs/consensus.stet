@@ -4,6 +4,33 @@ import ../lineup { ids_of }
 import ../poll { grid_agrees }
 import ../repair { times_in }
 
+spec fn Consensus.keeps_rules(self, poll: Poll<Id>, method: Method, repair: Bool) -> Bool {
+  @has_each_once(poll)
+    and @keeps_agreement(poll)
+    and @only_majorities_pass(poll, method)
+    and if repair { @satisfies_majorities(poll) } else { @follows_scores(method) }
+}
+
+// `left` is the poll with what's set aside struck out.
+proof fn rules_outlast_striking<T: Owned, Id: Owned>(
+  poll: Poll<Id>,
+  left: Poll<Id>,
+  method: Method,
+  repair: Bool,
+  ranked: Consensus<T, Id>,
+) {
+  require ranked.keeps_rules(left, method, repair), quorum.agree_on_ranked(poll, left)
+
+  claim ranked.keeps_rules(poll, method, repair)
+
+  prove every tier in ranked.tiers {
+    every entry in tier { poll.ranks(entry.id) }
+  } by {
+    prove tier.count(other => identical(other.id, entry.id)) > 0
+    prove ranked.times(entry.id) > 0
+  }
+}
+
 proof fn rules_carry_over<T: Owned, Id: Owned + Ordered>(
   poll: Poll<Id>,
   lined_up: Lineup<T, Id>,
@@ -14,7 +41,7 @@ proof fn rules_carry_over<T: Owned, Id: Owned + Ordered>(
   spec ids = ids_of(lined_up.candidates)
   spec grid = lined_up.grid
 
-  require poll.is_acceptable(), poll.has_items(ids), poll.has_grid(ids, grid)
+  require poll.is_acceptable(), poll.min_lists == 1, poll.has_items(ids), poll.has_grid(ids, grid)
   require combined.reports(lined_up, decided)
   require decided.scores.size == ids.size
 

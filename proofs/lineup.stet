@@ -116,16 +116,16 @@ proof fn fallback_fits<T: Owned, Id: Owned + Ordered>(
 }
 
 // A list that names an item once has only one copy of it.
-pub proof fn mention_is_fixed<T: Owned, Id: Owned>(
+pub proof fn copy_is_fixed<T: Owned, Id: Owned>(
   ranking: Ranking<T>,
   identity: fn(T) -> Id,
   id: Id,
-  a: Mention<T>?,
-  b: Mention<T>?,
+  a: T?,
+  b: T?,
 ) {
-  require is_mention(ranking, identity, id, a), is_mention(ranking, identity, id, b)
+  require is_copy(ranking, identity, id, a), is_copy(ranking, identity, id, b)
 
-  claim identical(a?.item, b?.item)
+  claim identical(a, b)
 
   spec vote = vote_of(ranking, identity)
   if a is some(x) and b is some(y) {
@@ -133,7 +133,7 @@ pub proof fn mention_is_fixed<T: Owned, Id: Owned>(
       every j, lower in ranking.tiers {
         every k, first in upper {
           every l, second in lower {
-            if identical(first, x.item) and identical(second, y.item) { i == j and k == l }
+            if identical(first, x) and identical(second, y) { i == j and k == l }
           }
         }
       }
