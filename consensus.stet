@@ -2,10 +2,10 @@
 
 pub module
 
-part proofs/consensus, proofs/order
+part proofs/consensus, proofs/order, proofs/positions
 
 import ./dispute
-import ./fraction
+import ./fraction { sum_bottom, sum_top }
 import ./grid { Row }
 import ./lineup { Lineup, Mention }
 import ./outcome { Outcome }
@@ -82,6 +82,11 @@ pub fn combine<T: Owned + Copy, Id: Owned + Copy + Key + Ordered>(
 
   claim if succeeds { result.has_right_places() }
 
+  // No pile has a head start.
+  claim if succeeds and left_out == :stretch {
+    every list in 0..rankings.size { result.averages_the_middle(list) }
+  }
+
   // The tiers, scores, spreads and contributions come from the caller's own weights and positions,
   // once what's set aside is struck out.
   claim if succeeds {
@@ -121,11 +126,15 @@ fn rank<T: Owned + Copy, Id: Owned + Copy + Key + Ordered>(
 
   claim if succeeds { result.has_right_places() }
   claim if succeeds { result.is_of(rankings, identity, method, left_out, repair) }
+  claim if succeeds and left_out == :stretch {
+    every list in 0..rankings.size { result.averages_the_middle(list) }
+  }
 
   lined_up = lineup.line_up(rankings, identity, left_out)
   decided = outcome.decide(lined_up.grid, method, repair)
   combined = report(lined_up, decided)
   proof rules_carry_over(poll, lined_up, method, decided, combined)
+  proof positions_carry_over(poll, lined_up, decided, combined)
   combined
 }
 
@@ -390,6 +399,30 @@ spec fn Consensus.has_right_places(self) -> Bool {
   }
 }
 
+// The positions that a list counts average (n + 1) / 2.
+spec fn Consensus.averages_the_middle(self, list: Int) -> Bool {
+  entries = @tiers.flat_map(tier => tier)
+  counted = entries.filter_map(entry => entry.position_in(list))
+  2 * sum_top(counted) == counted.size * (entries.size + 1) * sum_bottom(counted)
+}
+
+spec fn Entry.position_in(self, list: Int) -> Fraction? {
+  from = try @contributions.get(list)
+  from.position
+}
+
+// Each contribution shows the position that README.md gives.
+spec fn Consensus.has_positions(self, poll: Poll<Id>) -> Bool {
+  opaque
+
+  entries = @tiers.flat_map(tier => tier)
+  every entry in entries {
+    every list, vote in poll.votes {
+      vote.counts(entry.id, entries.size, poll.left_out, entry.position_in(list))
+    }
+  }
+}
+
 spec fn Consensus.is_of_kept<T: Owned, Id: Owned + Ordered>(
   self,
   rankings: [Ranking<T>],
@@ -414,7 +447,7 @@ spec fn Consensus.is_of<T: Owned, Id: Owned + Ordered>(
   left_out: LeftOut,
   repair: Bool,
 ) -> Bool {
-  any lined_up: Lineup<T, Id> {
+  @has_positions(poll_of(rankings, identity, left_out)) and any lined_up: Lineup<T, Id> {
     any decided: Outcome {
       lined_up.is_of(rankings, identity, left_out)
         and decided.is_of(lined_up.grid, method, repair)

@@ -3,6 +3,7 @@
 
 part proofs/poll
 
+import ./fraction { Fraction }
 import ./grid { Grid, Row, cell_is_in_range }
 import ./lineup { LeftOut, Problem, Ranking }
 
@@ -76,6 +77,17 @@ pub spec fn Vote.halves(self, id: Id, n: Int, left_out: LeftOut) -> Int? {
 // The number of items that the list names.
 pub spec fn Vote.named(self) -> Int {
   if @weight > 0 { size_of(@tiers) } else { 0 }
+}
+
+// Whether this is the position that the list counts for an item, when there are n items in all.
+pub spec fn Vote.counts(self, id: Id, n: Int, left_out: LeftOut, position: Fraction?) -> Bool {
+  halves = @halves(id, n, left_out) else return position is none
+  counted = position else return false
+  if left_out == :stretch {
+    counted.equals(halves * (n + 1), 2 * (@named() + 1))
+  } else {
+    counted.equals(halves, 2)
+  }
 }
 
 // Whether the list puts a strictly above b. This goes by its tiers, and not by any position.

@@ -100,6 +100,14 @@ proof fn tops_add(terms: [Fraction], tops: [Int], bottom: Int) {
   }
 }
 
+pub proof fn term_adds(terms: [Fraction], top: Int, term: Fraction, more: Int, bottom: Int) {
+  require sum_top(terms) * bottom == top * sum_bottom(terms), term.equals(more, bottom)
+
+  claim sum_top(terms + [term]) * bottom == (top + more) * sum_bottom(terms + [term])
+
+  prove identical((terms + [term])[..terms.size], terms)
+}
+
 pub proof fn same_over(x: Fraction, y: Fraction, top: Int, bottom: Int) {
   require bottom > 0, x.equals(top, bottom), y.equals(top, bottom)
 

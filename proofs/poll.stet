@@ -137,3 +137,47 @@ pub proof fn item_is_heard<Id: Owned + Ordered>(poll: Poll<Id>, ids: [Id], grid:
     )
   }
 }
+
+pub spec fn ids_in<Id: Owned>(tiers: [Tier<Id>]) -> [Id?] { tiers.flat_map(tier => tier.ids) }
+
+pub spec fn Vote.halves_or_zero(self, id: Id?) -> Int {
+  known = id else return 0
+  @named_halves(known) else 0
+}
+
+// However they're tied, the first m positions add up to m × (m + 1) / 2.
+pub proof fn halves_add_up<Id: Owned>(vote: Vote<Id>, levels: Int) {
+  require vote.weight > 0, vote.is_known(), not vote.repeats(), 0 <= levels <= vote.tiers.size
+  decreases levels
+
+  spec done = vote.tiers[..levels]
+
+  claim ids_in(done).sum(id => vote.halves_or_zero(id)) == size_of(done) * (size_of(done) + 1)
+  claim ids_in(done).size == size_of(done)
+  claim every id: Id { ids_in(done).count_of(some(id)) == times_among(done, id) }
+  claim every id in ids_in(done) { id is not none }
+
+  if levels > 0 {
+    spec above = vote.tiers[..levels - 1]
+    spec ids = vote.tiers[levels - 1].ids
+    spec halves = 2 * size_of(above) + ids.size + 1
+    halves_add_up(vote, levels - 1)
+    tier_is_placed(vote.tiers, levels - 1)
+    prove identical(ids_in(done), ids_in(above) + ids)
+    prove every id in ids { vote.halves_or_zero(id) == halves } by {
+      if id is some(known) { level_is_only(vote, levels - 1, known) }
+    }
+
+    sum_bounds(ids, id => vote.halves_or_zero(id), halves, halves)
+  }
+}
+
+proof fn level_is_only<Id: Owned>(vote: Vote<Id>, level: Int, id: Id) {
+  require vote.weight > 0, vote.times(id) <= 1
+  require 0 <= level < vote.tiers.size, vote.tiers[level].ids.has(some(id))
+
+  claim vote.level(id) == level
+
+  prove times_among(vote.tiers[..level + 1], id) <= vote.times(id)
+  prove times_among(vote.tiers[..level], id) == 0
+}
