@@ -69,6 +69,7 @@ pub fn line_up<T: Owned + Copy, Id: Owned + Copy + Key + Ordered>(
     }
 
     if left_out == :refuse and ranking.weight > 0 {
+      proof mentions_are_times(rankings, identity, candidates, list)
       if candidates.first_where(candidate => candidate.mentions[list] is none) is some(absent) {
         fail Problem<Id>.left_out(list, absent.id)
       }
@@ -89,6 +90,7 @@ pub fn line_up<T: Owned + Copy, Id: Owned + Copy + Key + Ordered>(
     grid = grid.stretched(rankings.map(ranking => named_count(ranking)))
   }
 
+  proof grid_is_of_poll(rankings, identity, left_out, candidates, fallbacks, grid)
   Lineup { candidates, grid }
 }
 

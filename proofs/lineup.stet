@@ -115,6 +115,59 @@ proof fn fallback_fits<T: Owned, Id: Owned + Ordered>(
   if vote.weight > 0 { leaves_room(poll, ids, list) }
 }
 
+proof fn mentions_are_times<T: Owned, Id: Owned + Ordered>(
+  rankings: [Ranking<T>],
+  identity: fn(T) -> Id,
+  candidates: [Candidate<T, Id>],
+  list: Int,
+) {
+  require are_candidates(rankings, identity, candidates), 0 <= list < rankings.size
+
+  spec poll = poll_of(rankings, identity, :refuse)
+
+  claim every candidate in candidates {
+    poll.ranks(candidate.id)
+      and (candidate.mentions[list] is none) == (poll.votes[list].times(candidate.id) == 0)
+  }
+
+  claim if every candidate in candidates { candidate.mentions[list] is not none } {
+    poll.is_complete(poll.votes[list])
+  }
+
+  candidates_are_items(rankings, identity, :refuse, candidates)
+}
+
+proof fn grid_is_of_poll<T: Owned, Id: Owned + Ordered>(
+  rankings: [Ranking<T>],
+  identity: fn(T) -> Id,
+  left_out: LeftOut,
+  candidates: [Candidate<T, Id>],
+  fallbacks: [Halves?],
+  grid: Grid,
+) {
+  spec poll = poll_of(rankings, identity, left_out)
+  spec ids = ids_of(candidates)
+
+  require are_candidates(rankings, identity, candidates), fallbacks.size == rankings.size
+  require every list, vote in poll.votes { is_fallback(vote, ids, left_out, fallbacks[list]) }
+  require grid.rows.size == candidates.size
+  require every row, candidate in candidates {
+    every list in 0..rankings.size {
+      grid.cell(row, list) == (candidate.mentions[list]?.position else fallbacks[list])
+    }
+  }
+
+  claim every row, id in ids {
+    every list, vote in poll.votes { grid.cell(row, list) == vote.halves(id, ids.size, left_out) }
+  } by {
+    prove is_mention(rankings[list], identity, id, candidates[row].mentions[list])
+  }
+
+  claim every list, ranking in rankings {
+    size_of(poll.votes[list].tiers) == ranking.tiers.sum(tier => tier.size)
+  }
+}
+
 // A list that names an item once has only one copy of it.
 pub proof fn copy_is_fixed<T: Owned, Id: Owned>(
   ranking: Ranking<T>,
