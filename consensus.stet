@@ -93,14 +93,10 @@ pub fn combine<T: Owned + Copy, Id: Owned + Copy + Key + Ordered>(
     result.is_of_kept(rankings, identity, method, left_out, repair, min_lists)
   }
 
-  if min_lists <= 1 {
-    proof quorum.none_is_set_aside(rankings, identity, min_lists)
-    return rank(rankings, identity, method, left_out, repair)
-  }
+  if min_lists <= 1 { return rank(rankings, identity, method, left_out, repair) }
 
   set_aside = quorum.find_set_aside(rankings, identity, min_lists)
   kept = quorum.strike_out(rankings, identity, set_aside)
-  proof quorum.kept_are_struck_out(rankings, identity, min_lists, set_aside, kept)
   proof quorum.others_are_kept(rankings, identity, left_out, min_lists, kept)
   ranked = rank(kept, identity, method, left_out, repair)
   proof rules_outlast_striking(poll, poll_of(kept, identity, left_out), method, repair, ranked)

@@ -19,6 +19,8 @@ pub fn middle(grid: Grid, row: Row) -> Middle {
   heard = grid.heard_weight(row)
   low = nth_position(says, (heard + 1) / 2)
   high = nth_position(says, heard / 2 + 1)
+
+  // The sorted says carry the same weight up to each position as the grid does.
   proof nth_is_found(grid, row, says, (heard + 1) / 2, low)
   proof nth_is_found(grid, row, says, heard / 2 + 1, high)
   Middle { low, high }
@@ -107,6 +109,7 @@ fn nth_position(says: [Say], n: i128) -> Position {
 
   var total: i128 = 0
   for at, say in says {
+    // The says before this one didn't reach n.
     invariant total == says[..at].sum(earlier => earlier.weight) and (at == 0 or total < n)
 
     total += say.weight

@@ -2,7 +2,7 @@
 
 part proofs/outcome
 
-import ./grid { Grid, Row, cell_is_in_range, order_is_kept }
+import ./grid { Grid, Row, cell_is_in_range }
 import ./repair { is_settled, none_empty, reads_settled, times_in }
 import ./repair_steps { is_repair_of }
 import ./scoring {

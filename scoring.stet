@@ -80,10 +80,7 @@ fn earn(grid: Grid, weight: i128, position: Position, method: Method) -> Fractio
   }
 
   earned = Fraction(weight * top, bottom)
-  proof if grid.has_span(position) {
-    earnings_are_exact(grid, position, method, top, bottom)
-    fraction.also_equals(earned, weight * top, bottom, weight * each.0, each.1)
-  }
+  proof if grid.has_span(position) { earnings_are_exact(grid, position, method, top, bottom) }
 
   earned
 }

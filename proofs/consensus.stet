@@ -27,7 +27,6 @@ proof fn rules_outlast_striking<T: Owned, Id: Owned>(
     every entry in tier { poll.ranks(entry.id) }
   } by {
     prove tier.count(other => identical(other.id, entry.id)) > 0
-    prove ranked.times(entry.id) > 0
   }
 }
 

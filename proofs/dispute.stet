@@ -29,13 +29,6 @@ proof fn mean_is_spread(
 
   fraction.sum_over(distances, tops, bottom, total)
   spec sum = total_distance(grid, row, center)
-  sum_scaled(
-    range_list(0, distances.size),
-    low.span,
-    list => distance(grid, row, list, center),
-    list => low.span * distance(grid, row, list, center),
-  )
-  prove tops.sum() == low.span * sum
   spec heard = grid.heard(row)
   fraction.product_equals(
     mean,
@@ -78,7 +71,6 @@ proof fn gap_is_distance(grid: Grid, row: Row, list: Int, low: Position, term: F
     gap_follows_ticks(grid, position, low)
     prove ticks * (position.span * low.span) == gap * (grid.field * grid.half())
     prove distance(grid, row, list, 2 * grid.ticks(low)) == grid.weight(list) * 2 * ticks
-    fraction.also_equals(term, grid.weight(list) * gap, position.span, top, bottom)
   }
 }
 

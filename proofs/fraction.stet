@@ -104,8 +104,6 @@ pub proof fn term_adds(terms: [Fraction], top: Int, term: Fraction, more: Int, b
   require sum_top(terms) * bottom == top * sum_bottom(terms), term.equals(more, bottom)
 
   claim sum_top(terms + [term]) * bottom == (top + more) * sum_bottom(terms + [term])
-
-  prove identical((terms + [term])[..terms.size], terms)
 }
 
 pub proof fn same_over(x: Fraction, y: Fraction, top: Int, bottom: Int) {

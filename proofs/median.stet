@@ -63,8 +63,6 @@ proof fn nth_is_found(grid: Grid, row: Row, says: [Say], n: Int, position: Posit
   spec ticks = grid.ticks(position)
   says_have_the_weight(grid, row, lists, ticks - 1)
   says_have_the_weight(grid, row, lists, ticks)
-  prove said_within(grid, says, ticks - 1) == grid.weight_within(lists, row, ticks - 1)
-  prove said_within(grid, says, ticks) == grid.weight_within(lists, row, ticks)
   prove every at in 0..says.size {
     if says[at].position == position {
       said_within(grid, says, ticks - 1) <= says[..at].sum(say => say.weight)

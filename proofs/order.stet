@@ -126,14 +126,11 @@ proof fn set_asides_match<T: Owned, Id: Owned + Ordered>(
   spec xs = ours.map(item => item.id)
   spec ys = theirs.map(item => item.id)
   readers_match(rankings, order, shuffled, identity)
-  prove every id: Id { xs.has(id) == ys.has(id) }
   same_members_sorted(xs, ys, (a, b) => a < b)
-  prove theirs.size == ours.size
   prove every at, item in ours {
     identical(item.id, theirs[at].id)
       and every list, from in order { identical(item.copies[from], theirs[at].copies[list]) }
   } by {
-    prove identical(xs[at], ys[at])
     prove every list, from in order { identical(item.copies[from], theirs[at].copies[list]) } by {
       lineup.copy_is_fixed(
         rankings[from],
@@ -162,7 +159,6 @@ proof fn kept_lists_match<T: Owned, Id: Owned>(
   claim is_shuffled(a, order, b)
 
   readers_match(rankings, order, shuffled, identity)
-  prove a.size == rankings.size and b.size == rankings.size
   prove every list, from in order { identical(b[list], a[from]) } by {
     if rankings[from].weight > 0 {
       prove every level, tier in rankings[from].tiers {
@@ -329,13 +325,5 @@ proof fn entries_match<T: Owned, Id: Owned>(
   claim ours.matches(order, theirs)
 
   spread_is_kept(a.grid, order, b.grid, row, ours.spread, theirs.spread)
-  prove every list, from in order {
-    ours.contributions[from].matches(theirs.contributions[list])
-  } by {
-    if a.grid.counted(row, from) is some(ticks)
-        and ours.contributions[from].position is some(p)
-        and theirs.contributions[list].position is some(q) {
-      fraction.same_over(p, q, ticks, 2 * a.grid.half())
-    }
-  }
+  prove every list, from in order { ours.contributions[from].matches(theirs.contributions[list]) }
 }

@@ -20,7 +20,6 @@ proof fn pair_is_fair(
   prove if repair.is_at_or_above(by_score, a, b) { not row_outscores(scores, method, b, a) }
 
   if grid.all_prefer(b, a) {
-    no_majority_objects(grid, b, a)
     if method is :median {
       better_median(grid, b, a, scores[b], scores[a])
     } else {
@@ -48,16 +47,8 @@ proof fn all_count_it_higher(grid: Grid, a: Row, b: Row) {
         and grid.counted(b, list) is some(of_b)
         and 0 < of_a < of_b <= grid.end()
   } by {
-    order_is_kept(grid, list, a, b)
-    cell_is_in_range(grid, a, list)
     cell_is_in_range(grid, b, list)
   }
-}
-
-proof fn no_majority_objects(grid: Grid, a: Row, b: Row) {
-  require grid.all_prefer(a, b)
-
-  claim not grid.majority_prefers(b, a)
 }
 
 proof fn better_median(grid: Grid, a: Row, b: Row, of_a: Score, of_b: Score) {
@@ -78,8 +69,6 @@ proof fn better_median(grid: Grid, a: Row, b: Row, of_a: Score, of_b: Score) {
     all_are_heard(grid, a, b)
     nth_is_better(grid, a, b, (grid.heard(a) + 1) / 2, x.low, y.low)
     nth_is_better(grid, a, b, grid.heard(a) / 2 + 1, x.high, y.high)
-    spec bottom = 4 * grid.half()
-    fraction.compare_as(of_a.total, x.low + x.high, bottom, of_b.total, y.low + y.high, bottom)
   }
 }
 

@@ -112,8 +112,6 @@ pub proof fn items_are_fixed<Id: Owned + Ordered>(
     every id: Id { ours.names(id) == theirs.names(id) }
 
   claim identical(xs, ys)
-
-  prove every id in xs { ys.has(id) }
 }
 
 pub proof fn item_is_heard<Id: Owned + Ordered>(poll: Poll<Id>, ids: [Id], grid: Grid, row: Row) {
@@ -162,8 +160,6 @@ pub proof fn halves_add_up<Id: Owned>(vote: Vote<Id>, levels: Int) {
     spec ids = vote.tiers[levels - 1].ids
     spec halves = 2 * size_of(above) + ids.size + 1
     halves_add_up(vote, levels - 1)
-    tier_is_placed(vote.tiers, levels - 1)
-    prove identical(ids_in(done), ids_in(above) + ids)
     prove every id in ids { vote.halves_or_zero(id) == halves } by {
       if id is some(known) { level_is_only(vote, levels - 1, known) }
     }
@@ -177,7 +173,4 @@ proof fn level_is_only<Id: Owned>(vote: Vote<Id>, level: Int, id: Id) {
   require 0 <= level < vote.tiers.size, vote.tiers[level].ids.has(some(id))
 
   claim vote.level(id) == level
-
-  prove times_among(vote.tiers[..level + 1], id) <= vote.times(id)
-  prove times_among(vote.tiers[..level], id) == 0
 }

@@ -27,12 +27,9 @@ proof fn positions_carry_over<T: Owned, Id: Owned + Ordered>(
   entries_are_flat(combined.tiers)
   prove every id: Id {
     entries.map(entry => entry.id).count_of(id) == ids.count_of(id)
-  } by {
-    prove ids.count_of(id) <= 1
   }
 
   prove is_permutation(entries.map(entry => entry.id), ids)
-  prove entries.size == ids.size
   prove every level, tier in combined.tiers {
     every at, entry in tier {
       every list, vote in poll.votes {
@@ -41,14 +38,7 @@ proof fn positions_carry_over<T: Owned, Id: Owned + Ordered>(
     }
   } by {
     spec row = decided.tiers[level][at]
-    prove reports_row(lined_up, row, decided.scores[row], entry)
     position_is_counted(poll, lined_up, row, list, entry.contributions[list])
-  }
-
-  prove every entry in entries {
-    every list, vote in poll.votes {
-      vote.counts(entry.id, entries.size, poll.left_out, entry.position_in(list))
-    }
   }
 
   if poll.left_out == :stretch {
@@ -121,11 +111,9 @@ proof fn pile_is_centered<T: Owned, Id: Owned>(vote: Vote<Id>, list: Int, entrie
   if vote.weight > 0 {
     spec m = vote.named()
     halves_add_up(vote, vote.tiers.size)
-    prove identical(vote.tiers[..vote.tiers.size], vote.tiers)
     prove every id: Id? { named.count_of(id) == ids_in(vote.tiers).count_of(id) }
     prove is_permutation(named, ids_in(vote.tiers))
     permutation_sum(named, ids_in(vote.tiers), id => vote.halves_or_zero(id))
-    prove counted.size == m
     prove (m + 1) * (2 * sum_top(counted)) == (m + 1) * (m * (n + 1) * sum_bottom(counted))
   } else {
     prove named.size == 0
@@ -178,8 +166,6 @@ proof fn positions_add_up<T: Owned, Id: Owned>(
         halves * (n + 1),
         2 * (vote.named() + 1),
       )
-    } else {
-      prove identical(counted, earlier)
     }
   }
 }

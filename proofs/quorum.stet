@@ -42,16 +42,6 @@ proof fn rare_are_set_aside<T: Owned, Id: Owned + Ordered>(
   }
 }
 
-pub proof fn none_is_set_aside<T: Owned, Id: Owned + Ordered>(
-  rankings: [Ranking<T>],
-  identity: fn(T) -> Id,
-  min_lists: Int,
-) {
-  require min_lists <= 1
-
-  claim are_set_aside(rankings, identity, min_lists, [])
-}
-
 pub proof fn each_is_set_aside_once<T: Owned, Id: Owned + Ordered>(
   rankings: [Ranking<T>],
   identity: fn(T) -> Id,
@@ -70,42 +60,6 @@ pub proof fn each_is_set_aside_once<T: Owned, Id: Owned + Ordered>(
     prove set_aside.count(item => identical(item.id, id)) <= 1
     prove (set_aside.count(item => identical(item.id, id)) > 0)
       == set_aside.map(item => item.id).has(id)
-  }
-}
-
-pub proof fn kept_are_struck_out<T: Owned, Id: Owned + Ordered>(
-  rankings: [Ranking<T>],
-  identity: fn(T) -> Id,
-  min_lists: Int,
-  set_aside: [SetAside<T, Id>],
-  kept: [Ranking<T>],
-) {
-  spec ids = set_aside.map(item => item.id)
-
-  require are_set_aside(rankings, identity, min_lists, set_aside), kept.size == rankings.size
-  require every list, ranking in rankings {
-    is_without(ranking, identity, id => is_among(id, ids), kept[list])
-  }
-
-  claim are_struck_out(rankings, identity, min_lists, kept)
-
-  prove every list, ranking in rankings {
-    is_without(ranking, identity, id => is_rare(rankings, identity, min_lists, id), kept[list])
-  } by {
-    if ranking.weight > 0 {
-      prove every level, tier in ranking.tiers {
-        identical(
-          kept[list].tiers[level],
-          tier.filter(item => not is_rare(rankings, identity, min_lists, id_of(item, identity))),
-        )
-      } by {
-        filter_same(
-          tier,
-          item => not is_among(id_of(item, identity), ids),
-          item => not is_rare(rankings, identity, min_lists, id_of(item, identity)),
-        )
-      }
-    }
   }
 }
 
@@ -129,11 +83,8 @@ pub proof fn others_are_kept<T: Owned, Id: Owned>(
 
   claim agree_on_ranked(poll, left)
 
-  prove kept.size == rankings.size
   prove every id: Id {
     is_rare(rankings, identity, min_lists, some(id)) == (poll.names(id) and not poll.ranks(id))
-  } by {
-    named_is_read(poll, id)
   }
 
   prove every list in 0..rankings.size {
@@ -190,12 +141,6 @@ proof fn faults_are_kept<Id: Owned>(poll: Poll<Id>, left: Poll<Id>) {
   claim every problem: Problem<Id> {
     left.has_first_problem(problem) == poll.has_first_problem(problem)
   }
-
-  prove every id: Id { left.ranks(id) == poll.ranks(id) }
-  prove left.is_readable()
-  prove every list, vote in poll.votes {
-    left.is_complete(left.votes[list]) == poll.is_complete(vote)
-  }
 }
 
 proof fn pair_is_kept<Id: Owned>(poll: Poll<Id>, ranked: Poll<Id>, a: Id, b: Id) {
@@ -210,7 +155,6 @@ proof fn pair_is_kept<Id: Owned>(poll: Poll<Id>, ranked: Poll<Id>, a: Id, b: Id)
   claim ranked.majority_prefers(a, b) == poll.majority_prefers(a, b)
 
   prove ranked.support(a, b) == poll.support(a, b)
-  prove ranked.support(b, a) == poll.support(b, a)
 }
 
 proof fn vote_is_kept<T: Owned, Id: Owned>(
@@ -248,16 +192,9 @@ proof fn vote_is_kept<T: Owned, Id: Owned>(
             tier.ids.count_of(some(id))
           }
       }
-
-      if not is_rare(rankings, identity, min_lists, some(id)) {
-        prove every level, tier in before.tiers {
-          after.tiers[level].ids.has(some(id)) == tier.ids.has(some(id))
-        }
-      }
     }
   }
 
-  prove after.tiers.size == before.tiers.size
   if before.weight > 0 {
     prove every level, tier in before.tiers {
       identical(
