@@ -35,12 +35,46 @@ Most disputed: Otters
 ```
 The herons have more points, but three of the five votes prefer the otters, so repair swapped them. demo/main.stet is a longer example.
 
+## A panel or a search?
+**For a panel** whose reviewers each read a pile, use `:stretch`. A proposal that isn't in a pile wasn't judged, and a short pile shouldn't be a prize. Add `min_lists`, so that a proposal can't win on one review.
+
+**For a search,** use `:no_credit`, usually with `:reciprocal_rank(60)`. Each method looked at everything and returned its best, so leaving a page out counts against it.
+
+```stet
+import rank/consensus { Ranking }
+
+fn main() {
+  reviewers = ["Ana", "Ben", "Cho"]
+  piles = [
+    Ranking.of(["Moths", "Otters", "Herons", "Newts"], weight: 3),  // Ana chairs the panel.
+    Ranking.of(["Herons", "Otters", "Voles"]),
+    Ranking.of(["Newts", "Herons"]),
+  ]
+
+  result = consensus.combine(piles, title => title, :points, :stretch, min_lists: 2)
+  for entry in result.entries() { Console.print("{entry.place}. {entry.id}: {entry.score}") }
+  for item in result.set_aside {
+    for list, own in item.copies {
+      if own is not none { Console.print("Set aside: {item.id}, read by {reviewers[list]}") }
+    }
+  }
+}
+```
+```text
+1. Otters: 155/12
+2. Herons: 10
+3. Newts: 85/12
+Set aside: Moths, read by Ana
+Set aside: Voles, read by Ben
+```
+Ana put the moths first, but nobody else read them. That leaves three proposals, so Ben's and Cho's piles of two count as positions 4/3 and 8/3.
+
 ## What you pass in
-`combine(rankings, identity, method, left_out, repair: false)`
+`combine(rankings, identity, method, left_out, repair: false, min_lists: 1)`
 
-A weight is a whole number, and is 1 unless you give one. A weight of 3 counts as three copies of the list, and 0 switches it off. An identity can be a whole number, a text or any other key that can be sorted, but not a float. A list that names an item twice fails with `:repeated(list, id)`.
+A weight is a whole number, and is 1 unless you give one. A weight of 3 counts as three copies of the list, except toward `min_lists`, and 0 switches it off. An identity can be a whole number, a text or any other key that can be sorted, but not a float. A list that names an item twice fails with `:repeated(list, id)`.
 
-Positions start at 1, and tied items share the mean of theirs, so a tie for second and third is 2.5. Below, n is the number of different items in all the lists.
+Positions start at 1, and tied items share the mean of theirs, so a tie for second and third is 2.5. Below, n is the number of different items that are ranked.
 
 | Method | An item's score |
 |-|-|
@@ -53,7 +87,10 @@ Positions start at 1, and tied items share the mean of theirs, so a tie for seco
 | `:tied_last` | The items that it leaves out tie for all the positions that remain. |
 | `:no_credit` | The item earns nothing from that list, and its position counts as n + 1. |
 | `:abstain` | That list has no say about the item. A sum is scaled up to the weight of all the lists, so an item that just one list names, in first place, beats or ties every other. |
+| `:stretch` | Like `:abstain`, but each list is spread over the whole field. If it names m items, its position p counts as p × (n + 1) / (m + 1), after ties have shared theirs. So a complete list is unchanged, and a list of one puts its item in the middle. |
 | `:refuse` | The call fails with `:left_out(list, id)`. |
+
+An item that fewer than `min_lists` lists name is set aside, whatever their weights. It's a whole number that can't be negative, and 0 acts as 1. Those items are struck from the lists before anything is counted, so positions close up, n and m shrink, and `:refuse` doesn't fail over them. Naming one twice still fails. If every item is set aside, the ranking is empty.
 
 With `repair: true`, neighbors are swapped while more weight puts the lower one above the upper than the other way round. A tie is split if only some of its items should move. Scores don't change, so they may then be out of order.
 
@@ -68,35 +105,40 @@ A `Consensus` has `tiers`, best first, each a list of tied entries. `entries()` 
 | `contributions` | For each list, in your order: its `item`, the `position` that was counted, and its `share`. The shares add up to the score. A median is shared by the lists in the middle. |
 | `spread` | The weighted mean distance of its positions from their median. |
 
-Time and memory grow with items × lists. Five lists of 100,000 items took under a second and 300 MB. Reciprocal ranks grow a little faster with hundreds of lists, since their fractions get long.
+`set_aside` has the items that weren't ranked, in order of identity. A `SetAside` has its `id`, and `copies`, with each list's own copy or none, in your order.
+
+Time and memory grow with items × lists. Five lists of 100,000 items took under a second and 300 MB, and 300 piles of 5 to 30 among 1,500 items took about 0.2 seconds with `:stretch` and repair. Reciprocal ranks grow a little faster with hundreds of lists, since their fractions get long.
 
 Repair also takes time for each pair of items that it swaps, and for each pair in neighboring ties. That's quadratic: 30,000 items that all had far to move took 8 seconds. But each time it splits a tie, it compares the pieces with their neighbors again. So it's cubic if two large ties clash and come apart an item at a time, and 4,000 items that were arranged to do that took 10 seconds. If the lists come from someone you don't trust, limit their size, or call `combine` inside `tasks.isolated` with a limit on CPU time.
 
 ## What's proved
-These are proved of `combine`, from your own lists to the entries that it returns, for every method and policy:
-- An item that every list puts strictly above another ends up strictly above it, with or without repair.
-- The order of the lists makes no difference to whether the call fails, to the tiers and the order within them, or to any place, score or spread. Each list keeps its contribution.
+These are proved of `combine`, from your own lists to the entries that it returns, for every method, policy and `min_lists`:
+- An item that every list puts strictly above another ends up strictly above it if both are ranked, with or without repair.
+- The order of the lists makes no difference to whether the call fails, to the tiers and the order within them, to any place, score or spread, or to what's set aside. Each list keeps its contribution and its copies.
 - After repair, no item sits directly above one that a weighted majority prefers. That holds between all the items of two neighboring tiers, and from left to right within a tier.
 - Without repair, one item is above another exactly when its score is better. With repair, it gets past a better score only if a weighted majority prefers it to that item.
 - Repair gives exactly the order that NOTES.md describes, including where it splits a tie. It always ends, even if majorities go round in a circle.
-- Each item that a list names appears exactly once, and nothing else does. A list of weight 0 names nothing.
+- Each item that a list names is either ranked or set aside, exactly once, and nothing else appears. It's set aside exactly when fewer than `min_lists` lists name it. A list of weight 0 names nothing.
+- What's set aside is in order of identity, with each list's own copy. The ranking is that of the lists with those items struck out.
+- Under `:stretch`, the positions that a list counts average exactly (n + 1) / 2.
 - Each place, score, spread, position and share is exactly what this page says, and the shares add up to the score. A contribution's item is that list's own copy.
-- A call fails exactly when a list names an item twice, or leaves one out under `:refuse`. The failure names the first such list, and a repeated item comes before a left-out one.
+- A call fails exactly when a list names an item twice, or under `:refuse` leaves out one that's ranked. The failure names the first such list, and a repeated item comes before a left-out one.
 
 `Ranking.of` is proved to keep your items, their order and the weight. `entries()` and `ids()` are proved to give just what's in the tiers, in the same order, and `items()` to give each list's copy once.
 
 `most_disputed` is proved to return only entries whose spread isn't 0, each once, and as many as there are, up to your count. The widest come first, and none that's left out is wider than one that's listed. That last sentence supposes that any two of the spreads can be compared without running out of memory.
 
-The claims are in consensus.stet. poll.stet defines what the lists say, and repair_steps.stet what repair does.
+The claims are in consensus.stet. poll.stet defines what the lists say, quorum.stet what is set aside, and repair_steps.stet what repair does.
 
 ### Where the proofs stop
 - They cover calls that return or fail. That a call never panics or runs out of memory isn't proved, and nor is that anything but repair ends.
 - They're checked for Int items with Int identities, and for one record type with Text identities (proved.stet), with any identity function that changes nothing and uses no port. Other types run the same code, but have no proof of their own.
 - They speak of a fraction's value. That it's in lowest terms, so that `==` agrees, is only tested.
-- Three things are checked on every call, and the proofs rely on them: that the sort put the scores in order and kept the order of ties, that reducing a fraction left no remainder, and that each position is in range. If one were false, the call would panic.
+- Three things are checked on every call, and the proofs rely on them: that the sort put the scores in order and kept the order of ties, that reducing a fraction left no remainder, and that each position and each list's size is in range. If one were false, the call would panic.
 
 ## What's only tested
 - How `most_disputed` chooses among entries with equal spreads, and orders them. It's compared with a plain version on generated lists.
+- How long a call takes. test/large.stet holds a conference under `:stretch` to two seconds.
 - The order of `items()`, and how a fraction or a failure is printed or a fraction becomes a float.
 
 The proved rules are tested too. tests/model.tests is a plain model for up to five items. tests/crowds.tests goes up to 40 items and 12 lists, with weights of any size, and has a plain version of repair. test/large.stet runs large inputs of several shapes, and checks that reversing the lists changes nothing. It and repair.tests limit the work that repair does when items rise among large ties.
