@@ -69,7 +69,7 @@ pub fn line_up<T: Owned + Copy, Id: Owned + Copy + Key + Ordered>(
     }
 
     if left_out == :refuse and ranking.weight > 0 {
-      // This spares the prover a long search.
+      // This shortens the prover's search, which is long here.
       proof mentions_are_times(rankings, identity, candidates, list)
       if candidates.first_where(candidate => candidate.mentions[list] is none) is some(absent) {
         fail Problem<Id>.left_out(list, absent.id)
