@@ -1,16 +1,18 @@
 # Notes
 
 ## Open questions about the spec
-None.
+- Should a withdrawal be able to reorder a repaired consensus? The ticket says that the ranking closes up, but that can break rule 3. By points with repair, `a b c` of weight 5, `b c a` of weight 3 and `c a b` of weight 3 give a, b, c. Without b, a would sit directly above c, which 6 of the 11 prefer. Rule 3 outranks the ticket, so `without` repairs again and gives c, a. The price is that two readers can see a pair in different orders, and that withdrawing in two steps can give a different order than in one.
 
 ## Rules that must always hold
 1. An item that every list puts strictly above another never ends up below it.
 2. The order in which I supply the lists makes no difference.
-3. After repair, no item sits directly above one that a weighted majority prefers.
+3. After repair, no item sits directly above one that a weighted majority prefers, even once items are withdrawn.
 4. Repair puts an item above one with a better score only if a weighted majority prefers it.
-5. Every item of every list that counts is either ranked or set aside, exactly once, and the ranking is just what the lists would give with those set aside struck out.
+5. Every item of every list that counts is either ranked or set aside, exactly once, unless it's withdrawn. Before any withdrawal, the ranking is just what the lists would give with those set aside struck out.
 6. Scores are exact: items tie only if their scores are equal, and the lists' contributions add up to the score.
-7. Under `:stretch`, the positions that a list counts for the items that it names average exactly (n + 1) / 2, so no pile has a head start.
+7. Under `:stretch`, the positions that a list counts for the items that it names average exactly (n + 1) / 2, so no pile has a head start. Withdrawn items still count in that.
+8. Withdrawing never changes the score, spread or contributions of an item that remains.
+9. No withdrawn item appears. Every other item appears exactly once, ranked if it was ranked, and set aside if it was set aside.
 
 They hold for every method and policy, and any `min_lists`.
 
@@ -33,3 +35,4 @@ They hold for every method and policy, and any `min_lists`.
 - An empty tier is ignored, and no lists or no items give an empty consensus. The ranking is empty too if every item is set aside.
 - A list of weight 0 isn't read, so it can't cause a failure. Its contributions have no item and no position.
 - If several lists are at fault, the failure names the first. A repeated item is reported before a left-out one, and even if it would be set aside. `:refuse` fails only over an item that's ranked.
+- A withdrawal keeps the order and the ties of what remains, unless the consensus was repaired and that would break rule 3. Repair then starts from the closed-up ranking, and not from the scores. Where it would pick a tie's lowest identity, it picks the first that's listed.
