@@ -13,6 +13,7 @@ import ./poll { Poll, poll_of }
 import ./quorum { are_set_aside, are_struck_out }
 import ./reordering { is_order }
 import ./scoring { Score, outscores }
+import ./withdrawal
 
 pub type Fraction = fraction.Fraction
 pub type Weight = grid.Weight
@@ -287,6 +288,20 @@ pub fn Consensus.most_disputed<T: Owned + Copy, Id: Owned + Copy>(
   listed = disputed.first_items(count).map(entry => copy entry)
   proof first_are_widest(self, disputed, listed)
   listed
+}
+
+// A new consensus without the items that have these identities. Nothing is scored again: the
+// ranking closes up, and places are counted afresh. An identity that isn't there is ignored.
+pub fn Consensus.without<T: Owned + Copy, Id: Owned + Copy + Key>(
+  self,
+  ids: [Id],
+) -> Consensus<T, Id> {
+  withdrawn = Set.of(ids)
+  tiers = withdrawal.close_up(@tiers, withdrawn)
+  Consensus {
+    tiers: withdrawal.with_places(tiers),
+    set_aside: @set_aside.filter(item => not withdrawn.has(item.id)),
+  }
 }
 
 // The copies of this item that the lists supplied. There's at least one. They can differ in all but
