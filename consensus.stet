@@ -31,6 +31,9 @@ pub data Consensus<T: Owned, Id: Owned> {
 
   // The items that too few lists name to be ranked, in order of identity.
   set_aside: List<SetAside<T, Id>> = [],
+
+  // Whether repair was asked for, in which case `without` keeps the ranking repaired.
+  is_repaired: Bool = false,
 }
 
 pub data Entry<T: Owned, Id: Owned> {
@@ -46,6 +49,7 @@ pub data Contribution<T: Owned> {
   item: T?,             // The list's own copy, or none if it left the item out.
   position: Fraction?,  // The position that was counted, or none if the list had no say.
   share: Fraction,      // An entry's shares add up to its score.
+  weight: Weight = 1,   // The list's weight.
 }
 
 // Combines the rankings. Items with the same identity are the same item. With `repair`, neighbors
@@ -129,7 +133,7 @@ fn rank<T: Owned + Copy, Id: Owned + Copy + Key + Ordered>(
 
   lined_up = lineup.line_up(rankings, identity, left_out)
   decided = outcome.decide(lined_up.grid, method, repair)
-  combined = report(lined_up, decided)
+  combined = report(lined_up, decided, repair)
   proof rules_carry_over(poll, lined_up, method, decided, combined)
   proof positions_carry_over(poll, lined_up, decided, combined)
   combined
@@ -171,6 +175,7 @@ pub proof fn order_is_ignored<T: Owned + Copy, Id: Owned + Copy + Key + Ordered>
 fn report<T: Owned + Copy, Id: Owned + Copy>(
   lined_up: Lineup<T, Id>,
   decided: Outcome,
+  is_repaired: Bool,
 ) -> Consensus<T, Id> {
   // What was proved of the outcome carries over, since each entry stands where its row does.
   claim result.reports(lined_up, decided)
@@ -187,7 +192,7 @@ fn report<T: Owned + Copy, Id: Owned + Copy>(
     place += tier.size
   }
 
-  Consensus { tiers }
+  Consensus { tiers, is_repaired }
 }
 
 fn entry<T: Owned + Copy, Id: Owned + Copy>(
@@ -203,6 +208,7 @@ fn entry<T: Owned + Copy, Id: Owned + Copy>(
     item: candidate.mentions[list]?.item,
     position: lined_up.grid.position(row, list).map(position => lined_up.grid.value(position)),
     share: score.shares[list],
+    weight: lined_up.grid.weights[list],
   })
 
   Entry {
@@ -292,15 +298,18 @@ pub fn Consensus.most_disputed<T: Owned + Copy, Id: Owned + Copy>(
 
 // A new consensus without the items that have these identities. Nothing is scored again: the
 // ranking closes up, and places are counted afresh. An identity that isn't there is ignored.
+// Closing up makes new neighbors, so a ranking that was repaired is repaired again.
 pub fn Consensus.without<T: Owned + Copy, Id: Owned + Copy + Key>(
   self,
   ids: [Id],
 ) -> Consensus<T, Id> {
   withdrawn = Set.of(ids)
-  tiers = withdrawal.close_up(@tiers, withdrawn)
+  closed = withdrawal.close_up(@tiers, withdrawn)
+  tiers = if @is_repaired { withdrawal.repair_again(closed) } else { closed }
   Consensus {
     tiers: withdrawal.with_places(tiers),
     set_aside: @set_aside.filter(item => not withdrawn.has(item.id)),
+    is_repaired: @is_repaired,
   }
 }
 

@@ -158,6 +158,55 @@ test "min_lists ranks the lists as they'd be with the rare items struck out" (
   expect reversed == result
 }
 
+test "a withdrawal closes up, repairs again if need be, and changes nothing else" (
+  seed: u32,
+  repair: Bool,
+) {
+  var rng = random.new(seed)
+  left_out = LeftOut.all[rng.below(LeftOut.all.size)]
+  method = methods[rng.below(3)]
+  lists = crowd(left_out, edit rng)
+  min_lists = rng.below(4)
+  wins = majorities(lists, left_out)
+  var before = consensus.combine(lists, word => word, method, left_out, repair, min_lists)
+  var reversed =
+    consensus.combine(lists.reversed(), word => word, method, left_out, repair, min_lists)
+  for _ in 0..3 {
+    ids = some_words(edit rng)
+    after = before.without(ids)
+    closed = before.ids()
+      .map(tier => tier.filter(id => not ids.has(id)))
+      .filter(tier => not tier.is_empty())
+    expect after.ids() == if repair { plain_repair(closed, wins) } else { closed }
+    expect after.set_aside == before.set_aside.filter(item => not ids.has(item.id))
+    expect_only_places_changed(before, after)
+    expect before.without(ids.reversed() + ids) == after
+    expect after.without([]) == after and after.without(ids) == after
+
+    reversed = reversed.without(ids)
+    expect reversed.ids() == after.ids()
+    before = after
+  }
+}
+
+// They may repeat, or be in no list.
+fn some_words(edit rng: random.Rng) -> List<Text> {
+  var words = List<Text>()
+  for _ in 0..rng.below(16) { words.push("w{rng.below(42)}") }
+  words
+}
+
+fn expect_only_places_changed(before: Words, after: Words) {
+  originals = Map.of(before.entries(), entry => (entry.id, entry))
+  for at, tier in after.tiers {
+    place = 1 + after.tiers[..at].sum(above => above.size)
+    for entry in tier {
+      original = originals.get(entry.id) else panic("it wasn't ranked")
+      expect entry == Entry { ..original, place }
+    }
+  }
+}
+
 fn copy_in(list: Ranking<Text>, word: Text) -> Text? {
   if list.weight > 0 and level(list, word) is not none { word } else { none }
 }

@@ -1,6 +1,6 @@
 // Withdrawals that were worked out by hand.
 
-import consensus { SetAside }
+import consensus { Ranking, SetAside }
 import ./letters {
   Letters, combined, disputes, order, positions, ranking, rankings, repaired, scores, shares,
 }
@@ -75,4 +75,47 @@ test "a withdrawal keeps the order that repair gave" {
 
   result = original.without(['a'])
   expect scores(result) == "b=23/2 c=15/2" and places(result) == [1, 2]
+}
+
+// Majorities prefer a to b, b to c and c to a.
+fn circle() -> List<Ranking<Char>> {
+  [ranking("a b c", 5), ranking("b c a", 3), ranking("c a b", 3)]
+}
+
+test "new neighbors are repaired, but only if repair was asked for" {
+  result = repaired(circle(), :points).without(['b'])
+  expect scores(result) == "c=20 a=24" and places(result) == [1, 2]
+  expect scores(combined(circle(), :points).without(['b'])) == "a=24 c=20"
+}
+
+test "new neighbors are judged by weight, even where a median's shares don't show it" {
+  lists = [ranking("a b c", 3), ranking("b c a", 2), ranking("c a b", 4), ranking("a b c", 2)]
+  original = repaired(lists, :median)
+  expect original.tiers[0][0].contributions.map(from => from.weight) == [3, 2, 4, 2]
+  expect order(original) == "abc" and order(original.without(['b'])) == "ca"
+}
+
+test "piles can make new neighbors clash with no circle" {
+  lists = rankings(["a x y z", "c a", "b", "x y z c"])
+  original = repaired(lists, :points, :stretch).without(['x', 'y', 'z'])
+  expect order(original) == "a b c"
+  expect order(original.without(['b'])) == "c a"
+}
+
+test "a withdrawal can split a tie, and a second one starts from the order that the first gave" {
+  lists = [ranking("a b c e d", 3), ranking("a d e b c", 3), ranking("c d b e a")]
+  original = repaired(lists, :points)
+  expect order(original) == "a d b ce"
+
+  // A majority prefers c to d, but not e to d.
+  expect order(original.without(['b'])) == "a c d e"
+  expect order(original.without(['b']).without(['d'])) == "a c e"
+  expect order(original.without(['b', 'd'])) == "a ce"
+}
+
+test "a withdrawal doesn't fail on a consensus that its caller has cut down" {
+  var result = repaired(circle(), :points)
+  result.tiers[each(0, 2)][0].contributions.truncate(each(0, 1))
+  result.tiers.push([])
+  expect order(result.without(['b'])) == "a c"
 }
