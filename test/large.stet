@@ -89,6 +89,7 @@ fn conference(shape: Str, rankings: [Ranking<Int>]) {
       Console.print(
         "a conference with {shape}, {method}: {elapsed.ms()} ms, {result.set_aside.size} set aside"
       )
+      if method == :points { withdraw_a_tenth(rankings, result) }
     }
   }
 }
@@ -103,14 +104,25 @@ fn run(shape: Str, rankings: [Ranking<Int>], policies: List<LeftOut> = [:no_cred
       check(rankings, result)
       if left_out != :no_credit { check_reversed(rankings, method, left_out, result) }
       Console.print("{shape}, {method}, {left_out}: {elapsed.ms()} ms, {result.tiers.size} tiers")
+      if method == :points { withdraw_a_tenth(rankings, result) }
     }
   }
 }
 
-fn check(rankings: [Ranking<Int>], result: Consensus<Int, Int>) {
+fn withdraw_a_tenth(rankings: [Ranking<Int>], original: Consensus<Int, Int>) {
+  ids = original.ids().flat_map(tier => copy tier) + original.set_aside.map(item => item.id)
+  withdrawn = ids.filter(id => id % 10 == 0)
+  started = Clock.monotonic()
+  result = original.without(withdrawn)
+  elapsed = Clock.monotonic() - started
+  check(rankings, result, withdrawn)
+  Console.print("  without {withdrawn.size} of them: {elapsed.ms()} ms")
+}
+
+fn check(rankings: [Ranking<Int>], result: Consensus<Int, Int>, withdrawn: List<Int> = []) {
   named = Set.of(rankings.flat_map(ranking => ranking.tiers.flat_map(tier => copy tier)))
   entries = result.entries()
-  ids = entries.map(entry => entry.id) + result.set_aside.map(item => item.id)
+  ids = entries.map(entry => entry.id) + result.set_aside.map(item => item.id) + withdrawn
   if ids.sorted() != named.keys().sorted() { panic("an item was lost or repeated") }
 
   disputed = result.most_disputed(entries.size)
