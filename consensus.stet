@@ -2,18 +2,18 @@
 
 pub module
 
-part proofs/consensus, proofs/order, proofs/positions
+part proofs/consensus, proofs/order, proofs/positions, proofs/without
 
 import ./dispute
 import ./fraction { sum_bottom, sum_top }
 import ./grid { Row }
 import ./lineup { Lineup, Mention }
 import ./outcome { Outcome }
-import ./poll { Poll, poll_of }
+import ./poll { Poll, min_lists_leaves_majorities, poll_of }
 import ./quorum { are_set_aside, are_struck_out }
 import ./reordering { is_order }
 import ./scoring { Score, outscores }
-import ./withdrawal
+import ./withdrawal { closed_up, match_but_for_places }
 
 pub type Fraction = fraction.Fraction
 pub type Weight = grid.Weight
@@ -87,6 +87,11 @@ pub fn combine<T: Owned + Copy, Id: Owned + Copy + Key + Ordered>(
 
   claim if succeeds { result.has_right_places() }
 
+  // The result has what `without` needs to keep those rules.
+  claim if succeeds {
+    result.is_repaired == repair and result.shows_majorities(poll)
+  }
+
   // No pile has a head start.
   claim if succeeds and left_out == :stretch {
     every list in 0..rankings.size { result.averages_the_middle(list) }
@@ -98,6 +103,7 @@ pub fn combine<T: Owned + Copy, Id: Owned + Copy + Key + Ordered>(
     result.is_of_kept(rankings, identity, method, left_out, repair, min_lists)
   }
 
+  proof min_lists_leaves_majorities(poll_of(rankings, identity, left_out), min_lists)
   if min_lists <= 1 { return rank(rankings, identity, method, left_out, repair) }
 
   set_aside = quorum.find_set_aside(rankings, identity, min_lists)
@@ -125,7 +131,7 @@ fn rank<T: Owned + Copy, Id: Owned + Copy + Key + Ordered>(
     result.keeps_rules(poll, method, repair) and result.set_aside.is_empty()
   }
 
-  claim if succeeds { result.has_right_places() }
+  claim if succeeds { result.has_right_places() and result.is_repaired == repair }
   claim if succeeds { result.is_of(rankings, identity, method, left_out, repair) }
   claim if succeeds and left_out == :stretch {
     every list in 0..rankings.size { result.averages_the_middle(list) }
@@ -136,6 +142,7 @@ fn rank<T: Owned + Copy, Id: Owned + Copy + Key + Ordered>(
   combined = report(lined_up, decided, repair)
   proof rules_carry_over(poll, lined_up, method, decided, combined)
   proof positions_carry_over(poll, lined_up, decided, combined)
+  proof majorities_carry_over(poll, lined_up, decided, combined)
   combined
 }
 
@@ -180,6 +187,7 @@ fn report<T: Owned + Copy, Id: Owned + Copy>(
   // What was proved of the outcome carries over, since each entry stands where its row does.
   claim result.reports(lined_up, decided)
   claim result.has_right_places() and result.set_aside.is_empty()
+  claim result.is_repaired == is_repaired
 
   var tiers = List<List<Entry<T, Id>>>(), place: Size = 1
   for tier in decided.tiers {
@@ -303,14 +311,50 @@ pub fn Consensus.without<T: Owned + Copy, Id: Owned + Copy + Key>(
   self,
   ids: [Id],
 ) -> Consensus<T, Id> {
+  spec others = closed_up(@tiers, Set.of(ids))
+
+  // An entry that remains keeps its score, spread and contributions.
+  claim result.has_only_entries_of(self)
+
+  // No withdrawn item appears, and every other is ranked or set aside as it was.
+  claim every id: Id {
+    result.times(id) == if ids.has(id) { 0 } else { @times(id) }
+  }
+
+  claim identical(result.set_aside, @set_aside.filter(item => not ids.has(item.id)))
+
+  claim result.has_right_places() and every tier in result.tiers { tier.size > 0 }
+  claim result.is_repaired == @is_repaired
+
+  // The ranking just closes up, unless it was repaired and a majority would then swap neighbors.
+  claim if not @is_repaired { match_but_for_places(result.tiers, others) }
+  claim every poll: Poll<Id> {
+    if @shows_majorities(poll) and satisfy_majorities(others, poll) {
+      match_but_for_places(result.tiers, others)
+    }
+  }
+
+  // The rules on order that `combine` claims still hold, and so they will after another withdrawal.
+  claim every poll: Poll<Id> {
+    every method: Method {
+      if @is_fairly_ordered(poll, method) { result.is_fairly_ordered(poll, method) }
+    }
+  }
+
   withdrawn = Set.of(ids)
   closed = withdrawal.close_up(@tiers, withdrawn)
+  spec before = closed
   tiers = if @is_repaired { withdrawal.repair_again(closed) } else { closed }
-  Consensus {
+  remaining = Consensus {
     tiers: withdrawal.with_places(tiers),
     set_aside: @set_aside.filter(item => not withdrawn.has(item.id)),
     is_repaired: @is_repaired,
   }
+
+  proof withdrawal.closing_keeps_the_rest(@tiers, withdrawn)
+  proof entries_outlast_withdrawal(self, before, tiers, remaining)
+  proof rules_outlast_withdrawal(self, before, tiers, remaining)
+  remaining
 }
 
 // The copies of this item that the lists supplied. There's at least one. They can differ in all but
@@ -349,14 +393,21 @@ spec fn Consensus.keeps_agreement(self, poll: Poll<Id>) -> Bool {
   }
 }
 
-// This holds between all the entries of neighboring tiers, and from left to right within a tier.
 spec fn Consensus.satisfies_majorities(self, poll: Poll<Id>) -> Bool {
-  (every at in 1..@tiers.size {
-    every b in @tiers[at] {
-      every a in @tiers[at - 1] { not poll.majority_prefers(b.id, a.id) }
+  satisfy_majorities(@tiers, poll)
+}
+
+// This holds between all the entries of neighboring tiers, and from left to right within a tier.
+spec fn satisfy_majorities<T: Owned, Id: Owned>(
+  tiers: [List<Entry<T, Id>>],
+  poll: Poll<Id>,
+) -> Bool {
+  (every at in 1..tiers.size {
+    every b in tiers[at] {
+      every a in tiers[at - 1] { not poll.majority_prefers(b.id, a.id) }
     }
   })
-    and every tier in @tiers {
+    and every tier in tiers {
       every at in 1..tier.size { not poll.majority_prefers(tier[at].id, tier[at - 1].id) }
     }
 }
@@ -378,6 +429,44 @@ spec fn Consensus.only_majorities_pass(self, poll: Poll<Id>, method: Method) -> 
         every b in @tiers[j] {
           if outscores(b.score, a.score, method) { poll.majority_prefers(a.id, b.id) }
         }
+      }
+    }
+  }
+}
+
+// The weights and positions in the contributions give the same majorities as the caller's lists.
+spec fn Consensus.shows_majorities(self, poll: Poll<Id>) -> Bool {
+  opaque
+
+  every ours in @tiers {
+    every a in ours {
+      every theirs in @tiers {
+        every b in theirs {
+          withdrawal.weigh_alike(a.contributions, b.contributions)
+            and withdrawal.outvotes(a.contributions, b.contributions)
+              == poll.majority_prefers(a.id, b.id)
+        }
+      }
+    }
+  }
+}
+
+// Rules 1, 3 and 4 of NOTES.md, and what `without` needs to keep them.
+internal spec fn Consensus.is_fairly_ordered(self, poll: Poll<Id>, method: Method) -> Bool {
+  opaque
+
+  (every vote in poll.votes { vote.weight >= 0 })
+    and @shows_majorities(poll)
+    and @keeps_agreement(poll)
+    and @only_majorities_pass(poll, method)
+    and (not @is_repaired or @satisfies_majorities(poll))
+}
+
+spec fn Consensus.has_only_entries_of(self, original: Consensus<T, Id>) -> Bool {
+  every tier in @tiers {
+    every entry in tier {
+      any from in original.tiers {
+        any was in from { identical(entry, Entry { ..was, place: entry.place }) }
       }
     }
   }
@@ -479,7 +568,9 @@ spec fn Consensus.is_of<T: Owned, Id: Owned + Ordered>(
 // The other is the same, except that its contribution or copy at each index is this one's at
 // `order[index]`.
 internal spec fn Consensus.matches(self, order: [Int], other: Consensus<T, Id>) -> Bool {
-  @tiers_match(order, other) and quorum.are_reordered(@set_aside, order, other.set_aside)
+  @tiers_match(order, other)
+    and @is_repaired == other.is_repaired
+    and quorum.are_reordered(@set_aside, order, other.set_aside)
 }
 
 spec fn Consensus.tiers_match(self, order: [Int], other: Consensus<T, Id>) -> Bool {
@@ -504,6 +595,7 @@ spec fn Entry.matches(self, order: [Int], other: Entry<T, Id>) -> Bool {
 spec fn Contribution.matches(self, other: Contribution<T>) -> Bool {
   identical(@item, other.item)
     and @share.is_same_as(other.share)
+    and @weight == other.weight
     and if @position is some(ours) {
       other.position is some(theirs) and ours.is_same_as(theirs)
     } else {
@@ -554,6 +646,7 @@ spec fn reports_cell<T: Owned, Id: Owned>(
   candidate = lined_up.candidates.get(row) else return false
   mention = candidate.mentions.get(list) else return false
   identical(from.item, mention?.item)
+    and from.weight == lined_up.grid.weight(list)
     and if lined_up.grid.counted(row, list) is some(ticks) {
       from.position is some(position) and position.equals(ticks, 2 * lined_up.grid.half())
     } else {

@@ -51,3 +51,25 @@ pub fn most_disputed_pages(pages: Consensus<Page, Text>, count: Size) -> List<En
 pub fn read_pages(pages: Consensus<Page, Text>) -> (List<List<Text>>, List<List<Page>>) {
   (pages.ids(), pages.entries().map(entry => entry.items()))
 }
+
+// What `combine` claims is enough for `without` to keep the rules on order, time after time.
+pub fn combine_and_withdraw_twice(
+  rankings: [Ranking<Page>],
+  identity: fn(Page) -> Text,
+  method: Method,
+  left_out: LeftOut,
+  repair: Bool,
+  min_lists: MinLists,
+  first: [Text],
+  second: [Text],
+) -> Consensus<Page, Text> {
+  spec poll = poll_of(rankings, identity, left_out).with_min_lists(min_lists)
+
+  claim succeeds == poll.is_acceptable()
+  claim if succeeds {
+    result.is_repaired == repair and result.is_fairly_ordered(poll, method)
+  }
+
+  pages = consensus.combine(rankings, identity, method, left_out, repair, min_lists)
+  pages.without(first).without(second)
+}

@@ -1,6 +1,9 @@
 // Takes entries out of a finished ranking. They're borrowed until their new places are known.
 
-import ./consensus { Entry }
+part proofs/withdrawal
+
+import ./consensus { Contribution, Entry }
+import ./fraction { Fraction }
 import ./grid { Grid, Halves, Row, shared_position }
 import ./repair
 import ./scoring { Score }
@@ -9,10 +12,16 @@ pub fn close_up<T: Owned, Id: Owned + Key>(
   tiers: [List<Entry<T, Id>>],
   withdrawn: Set<Id>,
 ) -> List<List<read Entry<T, Id>>> {
+  claim identical(result, closed_up(tiers, withdrawn))
+
   var closed = List<List<read Entry<T, Id>>>()
-  for tier in tiers {
+  for level, tier in tiers {
+    invariant identical(closed, closed_up(tiers[..level], withdrawn))
+
     var left = List<read Entry<T, Id>>()
-    for entry in tier {
+    for at, entry in tier {
+      invariant identical(left, others(tier[..at], withdrawn))
+
       if not withdrawn.has(entry.id) { left.push(entry) }
     }
 
@@ -25,27 +34,55 @@ pub fn close_up<T: Owned, Id: Owned + Key>(
 pub fn repair_again<T: Owned, Id: Owned>(
   tiers: [List<read Entry<T, Id>>],
 ) -> List<List<read Entry<T, Id>>> {
+  proved require every tier in tiers { tier.size > 0 }
+  claim has_same_entries(tiers, result)
+  claim if all_weigh_alike(tiers) { is_mended(tiers, result) }
+
   var entries = List<read Entry<T, Id>>(), rows = List<List<Row>>()
-  for tier in tiers {
+  for level, tier in tiers {
+    invariant stand_for(rows, entries, tiers[..level])
+    invariant every entry in entries { is_among(entry, tiers) }
+
     rows.push(List.filled_by(tier.size, at => Row(entries.size + at)))
     entries.extend(tier)
   }
 
-  repair.repair(grid_of(entries), rows).map(tier => tier.map(row => entries[row]))
+  grid = grid_of(entries)
+  order = repair.repair(grid, rows)
+  repaired = order.map(tier => tier.map(row => entries[row]))
+  proof rows_keep_entries(entries, rows, tiers, order, repaired)
+  proof if all_weigh_alike(tiers) {
+    rows_mend_entries(grid, entries, rows, tiers, order, repaired)
+  }
+
+  repaired
 }
 
 // A grid with a row for each entry, and the same majorities as the one that they came from.
 fn grid_of<T: Owned, Id: Owned>(entries: [read Entry<T, Id>]) -> Grid {
+  claim if entries.all(entry => weigh_alike(entries[0].contributions, entry.contributions)) {
+    has_majorities_of(result, entries)
+  }
+
   first = entries.first() else return Grid([], [])
   weights = first.contributions.map(from => from.weight)
   columns = List.filled_by(weights.size, list => column(entries, list))
-  Grid(weights, List.filled_by(entries.size, row => columns.map(cells => cells[row])))
+  grid = Grid(weights, List.filled_by(entries.size, row => columns.map(cells => cells[row])))
+  proof if entries.all(entry => weigh_alike(entries[0].contributions, entry.contributions)) {
+    columns_give_majorities(entries, columns, grid)
+  }
+
+  grid
 }
 
 // Numbers the entries in the order of one list's positions, which is all that a majority needs.
 fn column<T: Owned, Id: Owned>(entries: [read Entry<T, Id>], list: Size) -> List<Halves?> {
+  claim is_column(entries, list, result)
+
   var heard = List<Row>(), positions = List<Score>()
   for row, entry in entries {
+    invariant are_heard(entries[..row], list, heard, positions)
+
     position = entry.contributions.get(list)?.position else continue
     heard.push(row)
     positions.push(Score { total: position, shares: [] })
@@ -53,21 +90,95 @@ fn column<T: Owned, Id: Owned>(entries: [read Entry<T, Id>], list: Size) -> List
 
   // Positions sort as medians do, lowest first.
   var cells = List<Halves?>.filled(entries.size, none)
-  for level, tier in scoring.tiers_by_score(positions, :median) {
-    for at in tier { cells[heard[at]] = shared_position(level, 1) }
+  tiers = scoring.tiers_by_score(positions, :median)
+  for level, tier in tiers {
+    invariant cells.size == entries.size and are_levels(tiers, heard, cells)
+    invariant every done in tiers[..level] { are_filled(done, heard, cells) }
+
+    for next, at in tier {
+      invariant cells.size == entries.size and are_levels(tiers, heard, cells)
+      invariant every done in tiers[..level] { are_filled(done, heard, cells) }
+      invariant are_filled(tier[..next], heard, cells)
+
+      cells[heard[at]] = shared_position(level, 1)
+    }
   }
 
+  proof levels_are_column(entries, list, heard, positions, tiers, cells)
   cells
 }
 
 pub fn with_places<T: Owned + Copy, Id: Owned + Copy>(
   tiers: [List<read Entry<T, Id>>],
 ) -> List<List<Entry<T, Id>>> {
+  claim match_but_for_places(result, tiers)
+  claim every at, tier in result {
+    every entry in tier { entry.place == 1 + result[..at].sum(above => above.size) }
+  }
+
   var placed = List<List<Entry<T, Id>>>(), place: Size = 1
-  for tier in tiers {
+  for level, tier in tiers {
+    invariant match_but_for_places(placed, tiers[..level])
+    invariant place == 1 + placed.sum(above => above.size)
+    invariant every at, done in placed {
+      every entry in done { entry.place == 1 + placed[..at].sum(above => above.size) }
+    }
+
     placed.push(tier.map(entry => Entry { ..entry, place }))
     place += tier.size
   }
 
   placed
+}
+
+// The claims are written in terms of these definitions, which are never compiled.
+
+pub spec fn closed_up<T: Owned, Id: Owned + Key>(
+  tiers: [List<Entry<T, Id>>],
+  ids: Set<Id>,
+) -> [List<Entry<T, Id>>] {
+  tiers.map(tier => others(tier, ids)).filter(tier => tier.size > 0)
+}
+
+spec fn others<T: Owned, Id: Owned + Key>(
+  tier: [Entry<T, Id>],
+  ids: Set<Id>,
+) -> List<Entry<T, Id>> {
+  tier.filter(entry => not ids.has(entry.id))
+}
+
+pub spec fn match_but_for_places<T: Owned, Id: Owned>(
+  ours: [List<Entry<T, Id>>],
+  theirs: [List<Entry<T, Id>>],
+) -> Bool {
+  ours.size == theirs.size and every level, tier in ours {
+    tier.size == theirs[level].size and every at, entry in tier {
+      identical(entry, Entry { ..theirs[level][at], place: entry.place })
+    }
+  }
+}
+
+// Two entries have contributions from lists of the same weights.
+pub spec fn weigh_alike<T: Owned>(a: [Contribution<T>], b: [Contribution<T>]) -> Bool {
+  opaque
+
+  a.size == b.size and every list, from in a { from.weight == b[list].weight }
+}
+
+// Going by two entries' contributions, a weighted majority prefers the first.
+pub spec fn outvotes<T: Owned>(a: [Contribution<T>], b: [Contribution<T>]) -> Bool {
+  opaque
+
+  support(a, b) > support(b, a)
+}
+
+pub spec fn support<T: Owned>(a: [Contribution<T>], b: [Contribution<T>]) -> Int {
+  range_list(0, a.size)
+    .sum(list => if a.get(list) is some(from) and puts_above(list, a, b) { from.weight } else { 0 })
+}
+
+pub spec fn puts_above<T: Owned>(list: Int, a: [Contribution<T>], b: [Contribution<T>]) -> Bool {
+  a.get(list)?.position is some(of_a)
+    and b.get(list)?.position is some(of_b)
+    and of_a.is_below(of_b)
 }

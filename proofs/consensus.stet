@@ -6,6 +6,7 @@ import ../repair { times_in }
 
 spec fn Consensus.keeps_rules(self, poll: Poll<Id>, method: Method, repair: Bool) -> Bool {
   @has_each_once(poll)
+    and @shows_majorities(poll)
     and @keeps_agreement(poll)
     and @only_majorities_pass(poll, method)
     and if repair { @satisfies_majorities(poll) } else { @follows_scores(method) }

@@ -85,6 +85,7 @@ internal proof fn results_match<T: Owned, Id: Owned + Ordered>(
   require theirs.is_of_kept(shuffled, identity, method, left_out, repair, min_lists)
   require are_set_aside(rankings, identity, min_lists, ours.set_aside)
   require are_set_aside(shuffled, identity, min_lists, theirs.set_aside)
+  require ours.is_repaired == theirs.is_repaired
 
   claim ours.matches(order, theirs)
 

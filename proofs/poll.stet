@@ -174,3 +174,20 @@ proof fn level_is_only<Id: Owned>(vote: Vote<Id>, level: Int, id: Id) {
 
   claim vote.level(id) == level
 }
+
+pub proof fn no_majority_opposes_all<Id: Owned>(poll: Poll<Id>, a: Id, b: Id) {
+  require poll.all_prefer(a, b), every vote in poll.votes { vote.weight >= 0 }
+
+  claim not poll.majority_prefers(b, a)
+
+  prove poll.support(b, a) == 0
+  prove poll.support(a, b) >= 0
+}
+
+pub proof fn min_lists_leaves_majorities<Id: Owned>(poll: Poll<Id>, min_lists: Int) {
+  claim every a: Id {
+    every b: Id {
+      poll.with_min_lists(min_lists).majority_prefers(a, b) == poll.majority_prefers(a, b)
+    }
+  }
+}

@@ -140,3 +140,32 @@ proof fn rise_is_fixed(ours: Grid, theirs: Grid, order: [Row], row: Row) {
 
   claim risen(ours, order, row) == risen(theirs, order, row)
 }
+
+// Repair changes nothing if there's nothing to mend.
+pub proof fn settled_is_left_alone(grid: Grid, start: [List<Row>], end: [List<Row>]) {
+  require is_repair_of(grid, start, end), is_settled(grid, start)
+  require every tier in start { repair.reads_settled(grid, tier) }
+
+  claim end == start
+
+  prove every settled: List<List<Row>> {
+    every run: Run {
+      if run.goes(grid, start, settled) { settled == start }
+    }
+  } by {
+    if run.stages.size > 1 {
+      step_is_needed(grid, run.stages[0].tiers, run.stages[1].tiers)
+    }
+  }
+
+  prove every tier in start { written_out(grid, tier) == tier } by { tie_is_left_alone(grid, tier) }
+}
+
+proof fn tie_is_left_alone(grid: Grid, tier: [Row]) {
+  require repair.reads_settled(grid, tier)
+  decreases tier.size
+
+  claim written_out(grid, tier) == tier
+
+  if tier.size > 0 { tie_is_left_alone(grid, tier[..tier.size - 1]) }
+}

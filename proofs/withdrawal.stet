@@ -1,0 +1,368 @@
+part of withdrawal
+
+import ../repair { none_empty, reads_settled, times_in }
+import ../repair_steps { is_repair_of, settled_is_left_alone }
+
+pub spec fn times<T: Owned, Id: Owned>(tiers: [List<Entry<T, Id>>], id: Id) -> Int {
+  tiers.sum(tier => tier.count(entry => identical(entry.id, id)))
+}
+
+pub spec fn is_among<T: Owned, Id: Owned>(
+  entry: Entry<T, Id>,
+  tiers: [List<Entry<T, Id>>],
+) -> Bool {
+  any tier in tiers { tier.has(entry) }
+}
+
+pub spec fn are_among<T: Owned, Id: Owned>(
+  few: [List<Entry<T, Id>>],
+  all: [List<Entry<T, Id>>],
+) -> Bool {
+  every tier in few {
+    every entry in tier { is_among(entry, all) }
+  }
+}
+
+pub spec fn has_same_entries<T: Owned, Id: Owned>(
+  before: [List<Entry<T, Id>>],
+  after: [List<Entry<T, Id>>],
+) -> Bool {
+  opaque
+
+  are_among(after, before)
+    and (every tier in after { tier.size > 0 })
+    and every id: Id { times(after, id) == times(before, id) }
+}
+
+pub spec fn all_weigh_alike<T: Owned, Id: Owned>(tiers: [List<Entry<T, Id>>]) -> Bool {
+  opaque
+
+  every ours in tiers {
+    every a in ours {
+      every theirs in tiers {
+        every b in theirs { weigh_alike(a.contributions, b.contributions) }
+      }
+    }
+  }
+}
+
+pub spec fn is_at_or_above<T: Owned, Id: Owned>(
+  tiers: [List<Entry<T, Id>>],
+  a: Entry<T, Id>,
+  b: Entry<T, Id>,
+) -> Bool {
+  opaque
+
+  any j in 0..tiers.size {
+    any i in 0..=j { tiers[i].has(a) and tiers[j].has(b) }
+  }
+}
+
+pub spec fn keeps_order<T: Owned, Id: Owned>(
+  before: [List<Entry<T, Id>>],
+  after: [List<Entry<T, Id>>],
+) -> Bool {
+  opaque
+
+  every j in 0..after.size {
+    every i in 0..=j {
+      every a in after[i] {
+        every b in after[j] { is_at_or_above(before, a, b) }
+      }
+    }
+  }
+}
+
+pub spec fn only_majorities_moved<T: Owned, Id: Owned>(
+  before: [List<Entry<T, Id>>],
+  after: [List<Entry<T, Id>>],
+) -> Bool {
+  opaque
+
+  every j in 0..after.size {
+    every i in 0..=j {
+      every a in after[i] {
+        every b in after[j] {
+          is_at_or_above(before, a, b) or outvotes(a.contributions, b.contributions)
+        }
+      }
+    }
+  }
+}
+
+pub spec fn is_settled<T: Owned, Id: Owned>(tiers: [List<Entry<T, Id>>]) -> Bool {
+  opaque
+
+  (every at in 1..tiers.size {
+    every b in tiers[at] {
+      every a in tiers[at - 1] { not outvotes(b.contributions, a.contributions) }
+    }
+  })
+    and every tier in tiers {
+      every at in 1..tier.size {
+        not outvotes(tier[at].contributions, tier[at - 1].contributions)
+      }
+    }
+}
+
+pub spec fn is_mended<T: Owned, Id: Owned>(
+  before: [List<Entry<T, Id>>],
+  after: [List<Entry<T, Id>>],
+) -> Bool {
+  is_settled(after)
+    and only_majorities_moved(before, after)
+    and (not is_settled(before) or identical(after, before))
+}
+
+pub proof fn closing_keeps_the_rest<T: Owned, Id: Owned + Key>(
+  tiers: [List<Entry<T, Id>>],
+  ids: Set<Id>,
+) {
+  decreases tiers.size
+
+  spec closed = closed_up(tiers, ids)
+
+  claim every id: Id {
+    times(closed, id) == if ids.has(id) { 0 } else { times(tiers, id) }
+  }
+
+  claim are_among(closed, tiers)
+  claim keeps_order(tiers, closed)
+
+  if tiers.last() is some(last) {
+    spec rest = tiers[..tiers.size - 1]
+    spec left = others(last, ids)
+    closing_keeps_the_rest(rest, ids)
+    prove identical(
+      closed,
+      if left.size > 0 { closed_up(rest, ids) + [left] } else { closed_up(rest, ids) },
+    )
+    prove every id: Id {
+      left.count(entry => identical(entry.id, id))
+        == if ids.has(id) { 0 } else { last.count(entry => identical(entry.id, id)) }
+    }
+  }
+}
+
+spec fn stand_for<T: Owned, Id: Owned>(
+  rows: [List<Row>],
+  entries: [Entry<T, Id>],
+  tiers: [List<Entry<T, Id>>],
+) -> Bool {
+  rows.size == tiers.size and every level, tier in tiers {
+    rows[level].size == tier.size and every at, entry in tier {
+      rows[level][at] < entries.size and identical(entry, entries[rows[level][at]])
+    }
+  }
+}
+
+spec fn has_majorities_of<T: Owned, Id: Owned>(grid: Grid, entries: [Entry<T, Id>]) -> Bool {
+  every a in 0..entries.size {
+    every b in 0..entries.size {
+      grid.majority_prefers(a, b) == outvotes(entries[a].contributions, entries[b].contributions)
+    }
+  }
+}
+
+spec fn has_id<T: Owned, Id: Owned>(entries: [Entry<T, Id>], row: Row, id: Id) -> Bool {
+  row < entries.size and identical(entries[row].id, id)
+}
+
+proof fn rows_are_flat<T: Owned, Id: Owned>(
+  rows: [List<Row>],
+  entries: [Entry<T, Id>],
+  tiers: [List<Entry<T, Id>>],
+  id: Id,
+) {
+  require stand_for(rows, entries, tiers)
+  decreases rows.size
+
+  spec flat = rows.flat_map(tier => tier)
+
+  claim every row: Row { flat.count_of(row) == times_in(rows, row) }
+  claim flat.sum(row => Int(has_id(entries, row, id))) == times(tiers, id)
+
+  if rows.size > 0 {
+    spec last = rows.size - 1
+    rows_are_flat(rows[..last], entries, tiers[..last], id)
+    prove rows[last].sum(row => Int(has_id(entries, row, id)))
+      == tiers[last].count(entry => identical(entry.id, id))
+  }
+}
+
+proof fn rows_keep_entries<T: Owned, Id: Owned>(
+  entries: [Entry<T, Id>],
+  rows: [List<Row>],
+  before: [List<Entry<T, Id>>],
+  order: [List<Row>],
+  after: [List<Entry<T, Id>>],
+) {
+  require stand_for(rows, entries, before), stand_for(order, entries, after), none_empty(order)
+  require every entry in entries { is_among(entry, before) }
+  require every row: Row { times_in(order, row) == times_in(rows, row) }
+
+  claim has_same_entries(before, after)
+
+  prove every id: Id { times(after, id) == times(before, id) } by {
+    rows_are_flat(rows, entries, before, id)
+    rows_are_flat(order, entries, after, id)
+    prove is_permutation(order.flat_map(tier => tier), rows.flat_map(tier => tier))
+    permutation_sum(
+      order.flat_map(tier => tier),
+      rows.flat_map(tier => tier),
+      row => Int(has_id(entries, row, id)),
+    )
+  }
+}
+
+proof fn rows_mend_entries<T: Owned, Id: Owned>(
+  grid: Grid,
+  entries: [Entry<T, Id>],
+  rows: [List<Row>],
+  before: [List<Entry<T, Id>>],
+  order: [List<Row>],
+  after: [List<Entry<T, Id>>],
+) {
+  require stand_for(rows, entries, before), stand_for(order, entries, after)
+  require has_majorities_of(grid, entries), is_repair_of(grid, rows, order)
+  require repair.is_settled(grid, order), every tier in order { reads_settled(grid, tier) }
+  require repair.only_majorities_moved(grid, rows, order)
+
+  claim is_mended(before, after)
+
+  rows_settle_alike(grid, rows, entries, before)
+  rows_settle_alike(grid, order, entries, after)
+  if is_settled(before) {
+    settled_is_left_alone(grid, rows, order)
+    prove every level, tier in after { identical(tier, before[level]) }
+  }
+
+  prove every a in 0..entries.size {
+    every b in 0..entries.size {
+      if a <= 1 << 56 and b <= 1 << 56 and repair.is_at_or_above(rows, a, b) {
+        is_at_or_above(before, entries[a], entries[b])
+      }
+    }
+  }
+}
+
+proof fn rows_settle_alike<T: Owned, Id: Owned>(
+  grid: Grid,
+  rows: [List<Row>],
+  entries: [Entry<T, Id>],
+  tiers: [List<Entry<T, Id>>],
+) {
+  require stand_for(rows, entries, tiers), has_majorities_of(grid, entries)
+
+  claim is_settled(tiers)
+    == (repair.is_settled(grid, rows) and every tier in rows { reads_settled(grid, tier) })
+}
+
+spec fn is_column<T: Owned, Id: Owned>(
+  entries: [Entry<T, Id>],
+  list: Int,
+  cells: [Halves?],
+) -> Bool {
+  cells.size == entries.size and every a in 0..entries.size {
+    every b in 0..entries.size {
+      (cells[a] is some(of_a) and cells[b] is some(of_b) and of_a < of_b)
+        == puts_above(list, entries[a].contributions, entries[b].contributions)
+    }
+  }
+}
+
+// These are the rows that the list has a say about, and its positions for them.
+spec fn are_heard<T: Owned, Id: Owned>(
+  entries: [Entry<T, Id>],
+  list: Int,
+  heard: [Row],
+  positions: [Score],
+) -> Bool {
+  heard.size == positions.size
+    and (every at, row in heard {
+      row < entries.size
+        and identical(entries[row].contributions.get(list)?.position, some(positions[at].total))
+    })
+    and every row, entry in entries {
+      entry.contributions.get(list)?.position is none or any other in heard { other == row }
+    }
+}
+
+spec fn are_filled(tier: [Row], heard: [Row], cells: [Halves?]) -> Bool {
+  every at in tier {
+    at < heard.size and heard[at] < cells.size and cells[heard[at]] is not none
+  }
+}
+
+spec fn are_levels(tiers: [List<Row>], heard: [Row], cells: [Halves?]) -> Bool {
+  every row, cell in cells {
+    if cell is some(halves) { is_level(tiers, heard, row, halves) }
+  }
+}
+
+spec fn is_level(tiers: [List<Row>], heard: [Row], row: Int, halves: Int) -> Bool {
+  any level in 0..tiers.size {
+    halves == 2 * level + 2 and any at in tiers[level] { at < heard.size and heard[at] == row }
+  }
+}
+
+proof fn levels_are_column<T: Owned, Id: Owned>(
+  entries: [Entry<T, Id>],
+  list: Int,
+  heard: [Row],
+  positions: [Score],
+  tiers: [List<Row>],
+  cells: [Halves?],
+) {
+  require are_heard(entries, list, heard, positions),
+    scoring.are_tiers_by_score(positions, :median, tiers)
+  require cells.size == entries.size, heard.size <= 1 << 56, are_levels(tiers, heard, cells)
+  require every tier in tiers { are_filled(tier, heard, cells) }
+
+  claim is_column(entries, list, cells)
+
+  prove every at, row in heard { cells[row] is not none } by {
+    prove times_in(tiers, at) == 1
+    prove any tier in tiers { tier.has(at) }
+  }
+}
+
+proof fn columns_give_majorities<T: Owned, Id: Owned>(
+  entries: [Entry<T, Id>],
+  columns: [List<Halves?>],
+  grid: Grid,
+) {
+  require entries.size > 0,
+    every entry in entries { weigh_alike(entries[0].contributions, entry.contributions) }
+  require grid.weights.size == entries[0].contributions.size, columns.size == grid.weights.size
+  require every list, from in entries[0].contributions { grid.weights[list] == from.weight }
+  require every list, cells in columns {
+    is_column(entries, list, cells) and every row, cell in cells { grid.cell(row, list) == cell }
+  }
+
+  claim has_majorities_of(grid, entries)
+
+  prove every a in 0..entries.size {
+    every b in 0..entries.size {
+      grid.support(grid.weights.size, a, b)
+        == support(entries[a].contributions, entries[b].contributions)
+    }
+  } by {
+    support_is_shown(grid, a, b, entries[a].contributions, entries[b].contributions)
+  }
+}
+
+pub proof fn support_is_shown<T: Owned>(
+  grid: Grid,
+  a: Int,
+  b: Int,
+  of_a: [Contribution<T>],
+  of_b: [Contribution<T>],
+) {
+  require of_a.size == grid.weights.size
+  require every list, from in of_a {
+    from.weight == grid.weight(list) and puts_above(list, of_a, of_b) == grid.puts_above(list, a, b)
+  }
+
+  claim support(of_a, of_b) == grid.support(grid.weights.size, a, b)
+}
