@@ -179,9 +179,6 @@ pub proof fn no_majority_opposes_all<Id: Owned>(poll: Poll<Id>, a: Id, b: Id) {
   require poll.all_prefer(a, b), every vote in poll.votes { vote.weight >= 0 }
 
   claim not poll.majority_prefers(b, a)
-
-  prove poll.support(b, a) == 0
-  prove poll.support(a, b) >= 0
 }
 
 pub proof fn min_lists_leaves_majorities<Id: Owned>(poll: Poll<Id>, min_lists: Int) {

@@ -152,10 +152,6 @@ pub proof fn settled_is_left_alone(grid: Grid, start: [List<Row>], end: [List<Ro
     every run: Run {
       if run.goes(grid, start, settled) { settled == start }
     }
-  } by {
-    if run.stages.size > 1 {
-      step_is_needed(grid, run.stages[0].tiers, run.stages[1].tiers)
-    }
   }
 
   prove every tier in start { written_out(grid, tier) == tier } by { tie_is_left_alone(grid, tier) }

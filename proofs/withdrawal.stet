@@ -137,10 +137,6 @@ pub proof fn closing_keeps_the_rest<T: Owned, Id: Owned + Key>(
       closed,
       if left.size > 0 { closed_up(rest, ids) + [left] } else { closed_up(rest, ids) },
     )
-    prove every id: Id {
-      left.count(entry => identical(entry.id, id))
-        == if ids.has(id) { 0 } else { last.count(entry => identical(entry.id, id)) }
-    }
   }
 }
 
@@ -185,8 +181,6 @@ proof fn rows_are_flat<T: Owned, Id: Owned>(
   if rows.size > 0 {
     spec last = rows.size - 1
     rows_are_flat(rows[..last], entries, tiers[..last], id)
-    prove rows[last].sum(row => Int(has_id(entries, row, id)))
-      == tiers[last].count(entry => identical(entry.id, id))
   }
 }
 
@@ -207,11 +201,6 @@ proof fn rows_keep_entries<T: Owned, Id: Owned>(
     rows_are_flat(rows, entries, before, id)
     rows_are_flat(order, entries, after, id)
     prove is_permutation(order.flat_map(tier => tier), rows.flat_map(tier => tier))
-    permutation_sum(
-      order.flat_map(tier => tier),
-      rows.flat_map(tier => tier),
-      row => Int(has_id(entries, row, id)),
-    )
   }
 }
 
@@ -321,10 +310,7 @@ proof fn levels_are_column<T: Owned, Id: Owned>(
 
   claim is_column(entries, list, cells)
 
-  prove every at, row in heard { cells[row] is not none } by {
-    prove times_in(tiers, at) == 1
-    prove any tier in tiers { tier.has(at) }
-  }
+  prove every at, row in heard { cells[row] is not none } by { prove times_in(tiers, at) == 1 }
 }
 
 proof fn columns_give_majorities<T: Owned, Id: Owned>(

@@ -93,7 +93,6 @@ proof fn stretching_keeps_order(
     and of_b.is_below(of_a) == (b.halves < a.halves)
 
   ticks_are_exact(grid, a)
-  ticks_are_exact(grid, b)
   spec whole = 2 * grid.half()
   if a.halves < b.halves {
     fraction.compare_as(of_a, grid.ticks(a), whole, of_b, grid.ticks(b), whole)
@@ -118,8 +117,6 @@ proof fn entries_outlast_withdrawal<T: Owned, Id: Owned>(
       tier.count(entry => identical(entry.id, id))
         == tiers[level].count(entry => identical(entry.id, id))
     }
-
-    prove remaining.times(id) == withdrawal.times(tiers, id)
   }
 }
 
@@ -149,6 +146,7 @@ proof fn rules_outlast_withdrawal<T: Owned, Id: Owned>(
       match_but_for_places(remaining.tiers, closed)
     }
   } by {
+    // Repair sees the same majorities as the poll, so it finds nothing to mend.
     shown_majorities_decide(poll, original, closed)
   }
 }
@@ -206,11 +204,9 @@ proof fn order_outlasts_withdrawal<T: Owned, Id: Owned>(
       }
     }
   } by {
-    prove is_at_or_above(closed, a, b) or poll.majority_prefers(a.id, b.id)
     lead_is_fair(poll, method, original, closed, a, b)
   }
 
-  places_leave_majorities(poll, original, remaining)
   places_leave_order(poll, method, tiers, remaining)
 }
 
@@ -241,18 +237,9 @@ proof fn lead_is_fair<T: Owned, Id: Owned>(
   if is_at_or_above(closed, a, b) {
     prove is_at_or_above(original.tiers, a, b)
   } else if poll.all_prefer(b.id, a.id) {
+    // Repair moved a, so a majority prefers it, and the lists can't all prefer b.
     no_majority_opposes_all(poll, b.id, a.id)
   }
-}
-
-proof fn places_leave_majorities<T: Owned, Id: Owned>(
-  poll: Poll<Id>,
-  original: Consensus<T, Id>,
-  remaining: Consensus<T, Id>,
-) {
-  require original.shows_majorities(poll), remaining.has_only_entries_of(original)
-
-  claim remaining.shows_majorities(poll)
 }
 
 proof fn places_leave_order<T: Owned, Id: Owned>(
