@@ -69,6 +69,21 @@ Set aside: Voles, read by Ben
 ```
 Ana put the moths first, but nobody else read them. That leaves three proposals, so Ben's and Cho's piles of two count as positions 4/3 and 8/3.
 
+## Withdrawing an item
+`result.without(ids)` gives a new consensus without those items, and leaves `result` as it was. To go on from the panel above:
+
+```stet
+  remaining = result.without(["Otters", "Moths"])
+  for entry in remaining.entries() { Console.print("{entry.place}. {entry.id}: {entry.score}") }
+```
+```text
+1. Herons: 10
+2. Newts: 85/12
+```
+Nothing is scored again, so each entry keeps its score, spread and contributions. The ranking closes up, places are counted afresh, and the items are gone from `set_aside` and the most disputed too. An identity that isn't there is ignored, and the call never fails. Withdrawn items still count in the positions, so a reader who sees those, or the scores, may be able to tell that something is hidden.
+
+Closing up makes new neighbors. If you asked for repair, and a majority would put two of them the other way, they're repaired too. So with repair, two readers can see a pair in different orders, and withdrawing in two steps can give a different order than in one.
+
 ## What you pass in
 `combine(rankings, identity, method, left_out, repair: false, min_lists: 1)`
 
@@ -95,19 +110,19 @@ An item that fewer than `min_lists` lists name is set aside, whatever their weig
 With `repair: true`, neighbors are swapped while more weight puts the lower one above the upper than the other way round. A tie is split if only some of its items should move. Scores don't change, so they may then be out of order.
 
 ## What you get back
-A `Consensus` has `tiers`, best first, each a list of tied entries. `entries()` gives them as one list, and `ids()` gives the tiers with only the identities. `most_disputed(count)` gives the entries with the widest spread, leaving out those that the lists agree on.
+A `Consensus` has `tiers`, best first, each a list of tied entries. `entries()` gives them as one list, and `ids()` gives the tiers with only the identities. `most_disputed(count)` gives the entries with the widest spread, leaving out those that the lists agree on. `is_repaired` says whether you asked for repair.
 
 | An `Entry` has | |
 |-|-|
 | `id`, `items()` | Its identity, and each list's own copy of the item. |
 | `place` | One more than the number of items above it, so a tie gives 1, 2, 2, 4. |
 | `score` | A `Fraction`, which prints as `23/2`, and has `==`, `is_less_than` and `to_float()`. |
-| `contributions` | For each list, in your order: its `item`, the `position` that was counted, and its `share`. The shares add up to the score. A median is shared by the lists in the middle. |
+| `contributions` | For each list, in your order: its `item`, the `position` that was counted, its `share` and its `weight`. The shares add up to the score. A median is shared by the lists in the middle. |
 | `spread` | The weighted mean distance of its positions from their median. |
 
 `set_aside` has the items that weren't ranked, in order of identity. A `SetAside` has its `id`, and `copies`, with each list's own copy or none, in your order.
 
-Time and memory grow with items × lists. Five lists of 100,000 items took under a second and 300 MB, and 300 piles of 5 to 30 among 1,500 items took about 0.2 seconds with `:stretch` and repair. Reciprocal ranks grow a little faster with hundreds of lists, since their fractions get long.
+Time and memory grow with items × lists. Five lists of 100,000 items took under a second and 300 MB, and 300 piles of 5 to 30 among 1,500 items took about 0.2 seconds with `:stretch` and repair. Reciprocal ranks grow a little faster with hundreds of lists, since their fractions get long. `without` copies the entries that remain, and with repair it also sorts each list's positions and repairs again. On those two results, with repair, it took about 0.6 and 0.02 seconds.
 
 Repair also takes time for each pair of items that it swaps, and for each pair in neighboring ties. That's quadratic: 30,000 items that all had far to move took 8 seconds. But each time it splits a tie, it compares the pieces with their neighbors again. So it's cubic if two large ties clash and come apart an item at a time, and 4,000 items that were arranged to do that took 10 seconds. If the lists come from someone you don't trust, limit their size, or call `combine` inside `tasks.isolated` with a limit on CPU time.
 
@@ -124,11 +139,18 @@ These are proved of `combine`, from your own lists to the entries that it return
 - Each place, score, spread, position and share is exactly what this page says, and the shares add up to the score. A contribution's item is that list's own copy.
 - A call fails exactly when a list names an item twice, or under `:refuse` leaves out one that's ranked. The failure names the first such list, and a repeated item comes before a left-out one.
 
+These are proved of `without`, for any result of `combine`, and again for each further withdrawal:
+- Each entry that remains keeps its score, spread and contributions.
+- No withdrawn item appears. Every other appears exactly once, ranked if it was ranked, and otherwise set aside just as it was.
+- No tier is empty, and each place is one more than the number of items above it.
+- What remains keeps its order and its ties, unless it was repaired and an item would then sit directly above one that a weighted majority prefers. After repair, none does.
+- An item that every list puts strictly above another stays strictly above it, and an item gets past a better score only if a weighted majority prefers it.
+
 `Ranking.of` is proved to keep your items, their order and the weight. `entries()` and `ids()` are proved to give just what's in the tiers, in the same order, and `items()` to give each list's copy once.
 
 `most_disputed` is proved to return only entries whose spread isn't 0, each once, and as many as there are, up to your count. The widest come first, and none that's left out is wider than one that's listed. That last sentence supposes that any two of the spreads can be compared without running out of memory.
 
-The claims are in consensus.stet. poll.stet defines what the lists say, quorum.stet what is set aside, and repair_steps.stet what repair does.
+The claims are in consensus.stet. poll.stet defines what the lists say, quorum.stet what is set aside, repair_steps.stet what repair does, and withdrawal.stet what it is to close up.
 
 ### Where the proofs stop
 - They cover calls that return or fail. That a call never panics or runs out of memory isn't proved, and nor is that anything but repair ends.
@@ -138,6 +160,7 @@ The claims are in consensus.stet. poll.stet defines what the lists say, quorum.s
 
 ## What's only tested
 - How `most_disputed` chooses among entries with equal spreads, and orders them. It's compared with a plain version on generated lists.
+- The exact order when `without` has to repair again, which is compared with a plain version of repair. It's also only tested that the order of the lists makes no difference after a withdrawal, and that the order of the identities, and repeats among them, make none to that repair.
 - How long a call takes. test/large.stet holds a conference under `:stretch` to two seconds.
 - The order of `items()`, and how a fraction or a failure is printed or a fraction becomes a float.
 
