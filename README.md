@@ -127,15 +127,19 @@ Time and memory grow with items × lists. Five lists of 100,000 items took under
 Repair also takes time for each pair of items that it swaps, and for each pair in neighboring ties. That's quadratic: 30,000 items that all had far to move took 8 seconds. But each time it splits a tie, it compares the pieces with their neighbors again. So it's cubic if two large ties clash and come apart an item at a time, and 4,000 items that were arranged to do that took 10 seconds. If the lists come from someone you don't trust, limit their size, or call `combine` inside `tasks.isolated` with a limit on CPU time.
 
 ## What's proved
+Two phrases here have a narrow meaning:
+- **Every list puts A above B** only if each list that's switched on says so. One that leaves both out doesn't, and under `:abstain` or `:stretch`, nor does one that leaves either out. So that rule seldom applies to a panel with piles, where A can end up below B even though everyone who read both prefers A.
+- **A weighted majority prefers A to B** if more weight puts A above B than B above A. Lists that tie the two or have no say aren't counted, so one reviewer can be a majority.
+
 These are proved of `combine`, from your own lists to the entries that it returns, for every method, policy and `min_lists`:
 - An item that every list puts strictly above another ends up strictly above it if both are ranked, with or without repair.
 - The order of the lists makes no difference to whether the call fails, to the tiers and the order within them, to any place, score or spread, or to what's set aside. Each list keeps its contribution and its copies.
-- After repair, no item sits directly above one that a weighted majority prefers. That holds between all the items of two neighboring tiers, and from left to right within a tier.
+- After repair, no item sits directly above one that a weighted majority prefers. That holds between all the items of two neighboring tiers, and between neighbors within a tier.
 - Without repair, one item is above another exactly when its score is better. With repair, it gets past a better score only if a weighted majority prefers it to that item.
 - Repair gives exactly the order that NOTES.md describes, including where it splits a tie. It always ends, even if majorities go round in a circle.
 - Each item that a list names is either ranked or set aside, exactly once, and nothing else appears. It's set aside exactly when fewer than `min_lists` lists name it. A list of weight 0 names nothing.
 - What's set aside is in order of identity, with each list's own copy. The ranking is that of the lists with those items struck out.
-- Under `:stretch`, the positions that a list counts average exactly (n + 1) / 2.
+- Under `:stretch`, each list's positions average exactly (n + 1) / 2.
 - Each place, score, spread, position and share is exactly what this page says, and the shares add up to the score. A contribution's item is that list's own copy.
 - A call fails exactly when a list names an item twice, or under `:refuse` leaves out one that's ranked. The failure names the first such list, and a repeated item comes before a left-out one.
 
@@ -143,24 +147,26 @@ These are proved of `without`, for any result of `combine`, and again for each f
 - Each entry that remains keeps its score, spread and contributions.
 - No withdrawn item appears. Every other appears exactly once, ranked if it was ranked, and otherwise set aside just as it was.
 - No tier is empty, and each place is one more than the number of items above it.
-- What remains keeps its order and its ties, unless it was repaired and an item would then sit directly above one that a weighted majority prefers. After repair, none does.
+- If you didn't ask for repair, what remains keeps its order and its ties.
+- If you did, there's still no item directly above one that a weighted majority prefers. The order and the ties change only if closing up would break that rule.
 - An item that every list puts strictly above another stays strictly above it, and an item gets past a better score only if a weighted majority prefers it.
 
 `Ranking.of` is proved to keep your items, their order and the weight. `entries()` and `ids()` are proved to give just what's in the tiers, in the same order, and `items()` to give each list's copy once.
 
-`most_disputed` is proved to return only entries whose spread isn't 0, each once, and as many as there are, up to your count. The widest come first, and none that's left out is wider than one that's listed. That last sentence supposes that any two of the spreads can be compared without running out of memory.
+`most_disputed` is proved to return only entries whose spread isn't 0, each once, and as many as there are, up to your count. The widest come first, and none that's left out is wider than one that's listed.
 
 The claims are in consensus.stet. poll.stet defines what the lists say, quorum.stet what is set aside, repair_steps.stet what repair does, and withdrawal.stet what it is to close up.
 
 ### Where the proofs stop
-- They cover calls that return or fail. That a call never panics or runs out of memory isn't proved, and nor is that anything but repair ends.
+- They say what a call gives if it returns or fails, and suppose that there's enough memory. It isn't proved that a call never panics, and only repair is proved to end.
 - They're checked for Int items with Int identities, and for one record type with Text identities (proved.stet), with any identity function that changes nothing and uses no port. Other types run the same code, but have no proof of their own.
-- They speak of a fraction's value. That it's in lowest terms, so that `==` agrees, is only tested.
+- They're about a fraction's value. It's only tested that a fraction is in lowest terms, which `==` relies on.
 - Three things are checked on every call, and the proofs rely on them: that the sort put the scores in order and kept the order of ties, that reducing a fraction left no remainder, and that each position and each list's size is in range. If one were false, the call would panic.
 
 ## What's only tested
 - How `most_disputed` chooses among entries with equal spreads, and orders them. It's compared with a plain version on generated lists.
-- The exact order when `without` has to repair again, which is compared with a plain version of repair. It's also only tested that the order of the lists makes no difference after a withdrawal, and that the order of the identities, and repeats among them, make none to that repair.
+- The exact order and ties when `without` has to repair again, and that they don't depend on how you order or repeat the identities. They're compared with a plain version of repair.
+- That the order of the lists still makes no difference after a withdrawal.
 - How long a call takes. test/large.stet holds a conference under `:stretch` to two seconds.
 - The order of `items()`, and how a fraction or a failure is printed or a fraction becomes a float.
 
