@@ -32,6 +32,8 @@ pub fn order(result: Letters) -> Text {
   result.ids().map(tier => tier.map(letter => "{letter}").join("")).join(" ")
 }
 
+pub fn places(result: Letters) -> List<Size> { result.entries().map(entry => entry.place) }
+
 pub fn scores(result: Letters) -> Text {
   result.entries().map(entry => "{entry.id}={entry.score}").join(" ")
 }

@@ -2,10 +2,8 @@
 
 import consensus { Ranking, SetAside }
 import ./letters {
-  Letters, combined, disputes, order, positions, ranking, rankings, repaired, scores, shares,
+  Letters, combined, disputes, order, places, positions, ranking, rankings, repaired, scores, shares,
 }
-
-fn places(result: Letters) -> List<Size> { result.entries().map(entry => entry.place) }
 
 fn panel() -> Letters {
   combined(rankings(["a b c d", "b a d c", "a c b d"]), :points)
