@@ -13,6 +13,7 @@
 7. Under `:stretch`, the positions that a list counts for the items that it names average exactly (n + 1) / 2, so no pile has a head start. Withdrawn items still count in that.
 8. Withdrawing never changes the score, spread or contributions of an item that remains.
 9. No withdrawn item appears. Every other item appears exactly once, ranked if it was ranked, and set aside if it was set aside.
+10. Two ranked items that are alike share a place, with or without repair, and after any withdrawals that leave both. They're alike if each list that's switched on either ties them or leaves both out.
 
 They hold for every method and policy, and any `min_lists`.
 

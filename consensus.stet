@@ -78,6 +78,9 @@ pub fn combine<T: Owned + Copy, Id: Owned + Copy + Key + Ordered>(
   // An item that every list puts strictly above another ends up strictly above it.
   claim if succeeds { result.keeps_agreement(poll) }
 
+  // Items that no list tells apart share a place.
+  claim if succeeds { result.ties_like_items(poll) }
+
   // After repair, no item sits directly above one that a weighted majority prefers.
   claim if succeeds and repair { result.satisfies_majorities(poll) }
 
@@ -393,6 +396,18 @@ spec fn Consensus.keeps_agreement(self, poll: Poll<Id>) -> Bool {
   }
 }
 
+spec fn Consensus.ties_like_items(self, poll: Poll<Id>) -> Bool {
+  opaque
+
+  every i, ours in @tiers {
+    every j, theirs in @tiers {
+      every a in ours {
+        every b in theirs { i == j or not poll.are_alike(a.id, b.id) }
+      }
+    }
+  }
+}
+
 spec fn Consensus.satisfies_majorities(self, poll: Poll<Id>) -> Bool {
   satisfy_majorities(@tiers, poll)
 }
@@ -451,13 +466,14 @@ spec fn Consensus.shows_majorities(self, poll: Poll<Id>) -> Bool {
   }
 }
 
-// Rules 1, 3 and 4 of NOTES.md, and what `without` needs to keep them.
+// Rules 1, 3, 4 and 10 of NOTES.md, and what `without` needs to keep them.
 internal spec fn Consensus.is_fairly_ordered(self, poll: Poll<Id>, method: Method) -> Bool {
   opaque
 
   (every vote in poll.votes { vote.weight >= 0 })
     and @shows_majorities(poll)
     and @keeps_agreement(poll)
+    and @ties_like_items(poll)
     and @only_majorities_pass(poll, method)
     and (not @is_repaired or @satisfies_majorities(poll))
 }

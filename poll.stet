@@ -131,6 +131,13 @@ pub spec fn Poll.majority_prefers(self, a: Id, b: Id) -> Bool {
   @support(a, b) > @support(b, a)
 }
 
+// Each list that's switched on either ties the two items or leaves both out.
+pub spec fn Poll.are_alike(self, a: Id, b: Id) -> Bool {
+  opaque
+
+  every vote in @votes { vote.level(a) == vote.level(b) }
+}
+
 // Every item that has to be read has an identity.
 pub spec fn Vote.is_known(self) -> Bool {
   @weight <= 0 or every tier in @tiers {

@@ -5,6 +5,7 @@ import consensus { Consensus, Entry, Fraction, LeftOut, Method, Ranking, SetAsid
 import random
 
 type Words = Consensus<Text, Text>
+type Pairs = Set<(Text, Text)>
 
 const methods: List<Method> = [:points, :reciprocal_rank(60), :median]
 
@@ -29,6 +30,36 @@ fn crowd(left_out: LeftOut, edit rng: random.Rng) -> List<Ranking<Text>> {
     if left_out != :refuse { named.truncate(rng.below(2 * words.size)) }
     for word in named { tiers[rng.below(levels)].push(word) }
     lists.push(Ranking { tiers, weight: weights[rng.below(weights.size)] })
+  }
+
+  lists
+}
+
+// Words come in bunches that every list grades alike, and bunches in rings. Each list is repeated
+// with its grades moved round each ring, so a ring ties, and no count tells its bunches apart.
+// Repair then often has to cut a tie by identity, which a crowd seldom makes it do.
+fn rings(left_out: LeftOut, edit rng: random.Rng) -> List<Ranking<Text>> {
+  bunch_size = 1 + rng.below(3)
+  ring_size = 2 + rng.below(2)
+  var words = List.filled_by(bunch_size * ring_size * (2 + rng.below(4)), number => "w{number}")
+  rng.shuffle(edit words)
+  var lists: List<Ranking<Text>> = [Ranking.of(words, weight: 0)]
+  for _ in 0..=rng.below(2) {
+    // A word of grade 4 is left out.
+    var grades = List<Int>()
+    for _ in 0..words.size / bunch_size {
+      grades.push(rng.below(if left_out == :refuse { 4 } else { 5 }))
+    }
+
+    for turn in 0..ring_size {
+      var tiers = List.filled(5, List<Text>())
+      for at, word in words {
+        bunch = at / bunch_size
+        tiers[grades[bunch - bunch % ring_size + (bunch + turn) % ring_size]].push(word)
+      }
+
+      lists.push(Ranking { tiers: tiers[..4] })
+    }
   }
 
   lists
@@ -135,7 +166,7 @@ test "min_lists ranks the lists as they'd be with the rare items struck out" (
   min_lists = rng.below(lists.size + 2)
   if left_out == :refuse and min_lists > 1 { lists[0].tiers[0].push("a stray entry") }
 
-  words = Set.of(lists.flat_map(list => list.tiers.flat_map(tier => copy tier))).keys().sorted()
+  words = words_in(lists).sorted()
   rare = words
     .map(id => SetAside<Text, Text> { id, copies: lists.map(list => copy_in(list, id)) })
     .filter(item => 0 < item.copies.count(found => found is not none) < min_lists)
@@ -189,6 +220,30 @@ test "a withdrawal closes up, repairs again if need be, and changes nothing else
   }
 }
 
+test "like items share a place, whatever is asked for and whatever is withdrawn" (seed: u32) {
+  var rng = random.new(seed)
+  left_out = LeftOut.all[rng.below(LeftOut.all.size)]
+  lists = rings(left_out, edit rng)
+  alike = like_pairs(lists)
+  min_lists = rng.below(4)
+  for method in methods {
+    for repair in [false, true] {
+      var result = consensus.combine(lists, word => word, method, left_out, repair, min_lists)
+      for _ in 0..3 {
+        expect parted(result, alike) == []
+        result = result.without(some_words(edit rng))
+      }
+    }
+  }
+}
+
+// Those of the pairs whose words are both ranked, but in different places.
+fn parted(result: Words, pairs: Pairs) -> List<(Text, Text)> {
+  places = Map.of(result.entries(), entry => (entry.id, entry.place))
+  pairs.keys()
+    .filter(((a, b)) => places.has(a) and places.has(b) and places.get(a) != places.get(b))
+}
+
 // They may repeat, or be in no list.
 fn some_words(edit rng: random.Rng) -> List<Text> {
   var words = List<Text>()
@@ -213,11 +268,26 @@ fn copy_in(list: Ranking<Text>, word: Text) -> Text? {
 
 fn level(list: Ranking<Text>, word: Text) -> Int? { list.tiers.find_where(tier => tier.has(word)) }
 
+fn words_in(lists: [Ranking<Text>]) -> List<Text> {
+  Set.of(lists.flat_map(list => list.tiers.flat_map(tier => copy tier))).keys()
+}
+
+// Each pair of words that every list that's switched on either ties or leaves out.
+fn like_pairs(lists: [Ranking<Text>]) -> Pairs {
+  counted = lists.filter(list => list.weight > 0)
+  var alike = Pairs()
+  for _, same in words_in(lists).group_by(word => counted.map(list => level(list, word))) {
+    for a in same { alike.extend(same.map(b => (copy a, copy b))) }
+  }
+
+  alike
+}
+
 // Each pair of words in which a weighted majority prefers the first.
-fn majorities(lists: [Ranking<Text>], left_out: LeftOut) -> Set<(Text, Text)> {
-  words = Set.of(lists.flat_map(list => list.tiers.flat_map(tier => copy tier))).keys()
+fn majorities(lists: [Ranking<Text>], left_out: LeftOut) -> Pairs {
+  words = words_in(lists)
   levels = words.map(word => lists.map(list => level(list, word)))
-  var wins = Set<(Text, Text)>()
+  var wins = Pairs()
   for a in 0..words.size {
     for b in 0..words.size {
       var margin: i128 = 0
@@ -239,7 +309,7 @@ fn is_above(a: Int?, b: Int?, left_out: LeftOut) -> Bool {
   upper < lower
 }
 
-fn plain_repair(by_score: [List<Text>], wins: Set<(Text, Text)>) -> List<List<Text>> {
+fn plain_repair(by_score: [List<Text>], wins: Pairs) -> List<List<Text>> {
   settled = plain_settle(by_score, wins)
 
   // A tie is written out as if its items were tiers of their own.
@@ -247,7 +317,7 @@ fn plain_repair(by_score: [List<Text>], wins: Set<(Text, Text)>) -> List<List<Te
 }
 
 // Mends the first pair of neighboring tiers that breaks the rule, until none does.
-fn plain_settle(start: [List<Text>], wins: Set<(Text, Text)>) -> List<List<Text>> {
+fn plain_settle(start: [List<Text>], wins: Pairs) -> List<List<Text>> {
   var tiers = copy start, at = 1
   while at < tiers.size {
     upper = tiers[at - 1]
