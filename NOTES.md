@@ -26,7 +26,7 @@ They hold for every method and policy, and any `min_lists`.
 - Under `:stretch`, 300 piles of 5 to 30 among 1,500 items take two seconds at most, with repair.
 - Tied entries are listed in order of identity. Repair then reorders them within the tie, so that the entries read as one list keep rule 3 too.
 - Repair works from the top down, and leaves the tiers as they are if they all keep rule 3. It never joins tiers.
-- When repair has to split a tie, it counts how many items of the upper tier each item of the lower one beats, and those whose counts are nearer the highest than the lowest go first. If those counts are all equal, it splits the upper tier in the same way by its losses, and the most beaten go last. If those are all equal too, the lowest identity in the lower tier goes first.
+- When repair has to split a tie, it counts how many items of the upper tier each item of the lower one beats, and those whose counts are nearer the highest than the lowest go first. If those counts are all equal, it splits the upper tier in the same way by its losses, and the most beaten go last. If those are all equal too, the lowest identity in the lower tier goes first, in one tie with every item that's alike with it.
 - Under `:tied_last` and `:no_credit`, a list prefers any item that it names to one that it doesn't, and leaving an item out adds to its spread. Under `:abstain` and `:stretch` it does neither.
 - Under `:stretch`, a list that names m of the n items counts its position p as p × (n + 1) / (m + 1), after tied items have shared theirs. Scores, contributions and spreads all use that. Under the other policies, the last of three is still third.
 - An item that fewer than `min_lists` lists name is set aside. That counts lists, whatever their weights, and 0 acts as 1. Those items are struck from the lists before anything is counted, and are given in order of identity.
@@ -36,4 +36,4 @@ They hold for every method and policy, and any `min_lists`.
 - An empty tier is ignored, and no lists or no items give an empty consensus. The ranking is empty too if every item is set aside.
 - A list of weight 0 isn't read, so it can't cause a failure. Its contributions have no item and no position.
 - If several lists are at fault, the failure names the first. A repeated item is reported before a left-out one, and even if it would be set aside. `:refuse` fails only over an item that's ranked.
-- A withdrawal keeps the order and the ties of what remains, unless the consensus was repaired and that would break rule 3. Repair then starts from the closed-up ranking, and not from the scores. Where it would pick a tie's lowest identity, it picks the first that's listed.
+- A withdrawal keeps the order and the ties of what remains, unless the consensus was repaired and that would break rule 3. Repair then starts from the closed-up ranking, and not from the scores. Where it would pick a tie's lowest identity, it picks the first that's listed, and like items go with that one.

@@ -128,6 +128,13 @@ pub spec fn Grid.majority_prefers(self, a: Int, b: Int) -> Bool {
   @support(@weights.size, a, b) > @support(@weights.size, b, a)
 }
 
+// Each list gives the two the same position, or has no say about either.
+pub spec fn Grid.are_alike(self, a: Int, b: Int) -> Bool {
+  opaque
+
+  every list in 0..@weights.size { @cell(a, list) == @cell(b, list) }
+}
+
 // Claims measure the positions that are counted in ticks, which are so fine that each position is a
 // whole number of them, however its list is stretched. This many make half a position.
 pub spec fn Grid.half(self) -> Int {

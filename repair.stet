@@ -175,8 +175,10 @@ fn split_one(grid: Grid, upper: [Row], lower: [Row]) -> (List<Row>, List<Row>, L
   (sinking, holding) = split_by(upper, lost)
   if not sinking.is_empty() { return (holding, sinking, lower) }
 
-  // The counts can't tell any of them apart, so the order of their identities decides.
-  (upper, lower[..1], lower[1..])
+  // The counts can't tell any of them apart, so the order of their identities decides. But it
+  // mustn't decide between like items, so the first takes those along.
+  leader = grid.rows[lower[0]]
+  (upper, lower.filter(b => grid.rows[b] == leader), lower.filter(b => grid.rows[b] != leader))
 }
 
 // Returns the items whose counts are nearer the highest than the lowest, and then the rest. Taking

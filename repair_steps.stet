@@ -1,5 +1,6 @@
 // The exact order that repair gives, as NOTES.md describes it. `repair` is proved to follow these
-// definitions, which are never compiled. They look at the grid only through its majorities.
+// definitions, which are never compiled. They look at the grid only through its majorities, and
+// which of its items are alike.
 
 part proofs/repair_steps
 
@@ -93,7 +94,10 @@ pub spec fn is_cut(
   } else if not are_equal(lost) {
     first == half(upper, lost, false) and second == half(upper, lost, true) and third == lower
   } else {
-    first == upper and second.size == 1 and second + third == lower
+    lower.first() is some(leader)
+      and first == upper
+      and second == lower.filter(b => grid.are_alike(b, leader))
+      and third == lower.filter(b => not grid.are_alike(b, leader))
   }
 }
 

@@ -146,12 +146,18 @@ test "each stretched list's positions average the middle of the field" (seed: u3
 test "repair gives the order that NOTES.md describes, by every method and policy" (seed: u32) {
   var rng = random.new(seed)
   left_out = LeftOut.all[rng.below(LeftOut.all.size)]
-  lists = crowd(left_out, edit rng)
+  expect_plain_repair(crowd(left_out, edit rng), left_out)
+  expect_plain_repair(rings(left_out, edit rng), left_out)
+}
+
+fn expect_plain_repair(lists: [Ranking<Text>], left_out: LeftOut) {
   wins = majorities(lists, left_out)
+  alike = like_pairs(lists)
   for method in methods {
     by_score = combine(lists, method, left_out, repair: false).ids()
     expect by_score.all(tier => tier.is_sorted())
-    expect combine(lists, method, left_out, repair: true).ids() == plain_repair(by_score, wins)
+    expect combine(lists, method, left_out, repair: true).ids()
+      == plain_repair(by_score, wins, alike)
   }
 }
 
@@ -192,13 +198,15 @@ test "min_lists ranks the lists as they'd be with the rare items struck out" (
 test "a withdrawal closes up, repairs again if need be, and changes nothing else" (
   seed: u32,
   repair: Bool,
+  has_rings: Bool,
 ) {
   var rng = random.new(seed)
   left_out = LeftOut.all[rng.below(LeftOut.all.size)]
   method = methods[rng.below(3)]
-  lists = crowd(left_out, edit rng)
+  lists = if has_rings { rings(left_out, edit rng) } else { crowd(left_out, edit rng) }
   min_lists = rng.below(4)
   wins = majorities(lists, left_out)
+  alike = like_pairs(lists)
   var before = consensus.combine(lists, word => word, method, left_out, repair, min_lists)
   var reversed =
     consensus.combine(lists.reversed(), word => word, method, left_out, repair, min_lists)
@@ -208,7 +216,7 @@ test "a withdrawal closes up, repairs again if need be, and changes nothing else
     closed = before.ids()
       .map(tier => tier.filter(id => not ids.has(id)))
       .filter(tier => not tier.is_empty())
-    expect after.ids() == if repair { plain_repair(closed, wins) } else { closed }
+    expect after.ids() == if repair { plain_repair(closed, wins, alike) } else { closed }
     expect after.set_aside == before.set_aside.filter(item => not ids.has(item.id))
     expect_only_places_changed(before, after)
     expect before.without(ids.reversed() + ids) == after
@@ -309,15 +317,17 @@ fn is_above(a: Int?, b: Int?, left_out: LeftOut) -> Bool {
   upper < lower
 }
 
-fn plain_repair(by_score: [List<Text>], wins: Pairs) -> List<List<Text>> {
-  settled = plain_settle(by_score, wins)
+fn plain_repair(by_score: [List<Text>], wins: Pairs, alike: Pairs) -> List<List<Text>> {
+  settled = plain_settle(by_score, wins, alike)
 
   // A tie is written out as if its items were tiers of their own.
-  settled.map(tie => plain_settle(tie.map(word => List.filled(1, word)), wins).map(one => one[0]))
+  settled.map(
+    tie => plain_settle(tie.map(word => List.filled(1, word)), wins, alike).map(one => one[0])
+  )
 }
 
 // Mends the first pair of neighboring tiers that breaks the rule, until none does.
-fn plain_settle(start: [List<Text>], wins: Pairs) -> List<List<Text>> {
+fn plain_settle(start: [List<Text>], wins: Pairs, alike: Pairs) -> List<List<Text>> {
   var tiers = copy start, at = 1
   while at < tiers.size {
     upper = tiers[at - 1]
@@ -336,7 +346,8 @@ fn plain_settle(start: [List<Text>], wins: Pairs) -> List<List<Text>> {
     } else if lost.min() != lost.max() {
       [half(upper, lost, is_high: false), half(upper, lost, is_high: true), lower]
     } else {
-      [upper, copy lower[..1], copy lower[1..]]
+      ahead = lower.filter(b => alike.has((lower[0], b)))
+      [upper, ahead, lower.filter(b => not ahead.has(b))]
     }
 
     tiers = tiers[..at - 1] + mended + tiers[at + 1..]

@@ -2,7 +2,8 @@
 
 import consensus { Ranking, SetAside }
 import ./letters {
-  Letters, combined, disputes, order, places, positions, ranking, rankings, repaired, scores, shares,
+  Letters, combined, disputes, order, places, positions, ranking, rankings, repaired, scores,
+  shares,
 }
 
 fn panel() -> Letters {
