@@ -13,6 +13,7 @@ fn main() {
   run("500 shuffles of 500", shuffles(500, 500, 500, edit rng))
   run("20,000 shuffles of 10", shuffles(20_000, 10, 10, edit rng))
   items_pass_two_ties()
+  bits_pass_or_fail()
   uneven = List.filled_by(5, list => shuffles(1, 30_000, 5_000 * (list + 1), edit rng)[0])
   run("5 piles of 5,000 to 25,000", uneven, [:stretch])
   conference("close reviewers", piles(5, 30, 200, edit rng))
@@ -180,5 +181,47 @@ fn items_pass_two_ties() {
 
   if repaired != singles + ties { panic("the majority's order is lost") }
 }
+
+// Each list passes the numbers that have one of the five lowest bits.
+fn bits_pass_or_fail() {
+  items = numbers(0, 100_000)
+  lists = List.filled_by(5, bit => Ranking<Int> {
+    tiers: [1, 0].map(wanted => items.filter(item => ((item >> bit) & 1) == wanted)),
+  })
+
+  by_passes = [5, 4, 3, 2, 1, 0].map(count => items.filter(item => passes(item) == count))
+  by_points = combine_in_time(lists, :points, :refuse)
+  if by_points.ids() != by_passes { panic("points don't follow the passes") }
+  if combine_in_time(lists, :reciprocal_rank(60), :refuse).ids() != by_passes {
+    panic("reciprocal ranks don't follow the passes")
+  }
+
+  // A majority prefers the item with more passes, which orders each of the two ties.
+  halves = by_passes.chunks(3).map(tiers => tiers.flat_map(tier => copy tier))
+  if combine_in_time(lists, :median, :refuse).ids() != halves {
+    panic("medians don't follow the passes")
+  }
+
+  others = by_passes.map(tier => tier.filter(item => item != 31))
+  if withdraw_in_time(by_points, 31).ids() != others { panic("a withdrawal moved another item") }
+}
+
+const pass_or_fail_limits = tasks.Limits { cpu: :total(5s) }
+
+fn combine_in_time(
+  lists: [Ranking<Int>],
+  method: Method,
+  left_out: LeftOut,
+) -> Consensus<Int, Int> {
+  tasks.isolated(pass_or_fail_limits, () => {
+    consensus.combine(lists, item => item, method, left_out, repair: true)
+  })
+}
+
+fn withdraw_in_time(original: Consensus<Int, Int>, id: Int) -> Consensus<Int, Int> {
+  tasks.isolated(pass_or_fail_limits, () => original.without([id]))
+}
+
+fn passes(item: Int) -> Int { [0, 1, 2, 3, 4].sum(bit => (item >> bit) & 1) }
 
 fn numbers(from: Size, to: Size) -> List<Int> { List.filled_by(to - from, at => from + at) }
