@@ -1,6 +1,6 @@
 import random
 import tasks
-import ./grid { Halves }
+import ./grid { Halves, Weight }
 
 // A grid with one list for each pair, so that the first of each pair beats the second and no other
 // pair has a majority.
@@ -64,4 +64,28 @@ test "repair takes a few looks at each pair, wherever items rise among large tie
   limits = tasks.Limits { cpu: :total(1us * (positions.size * positions.size) / 10) }
   repaired = tasks.isolated(limits, () => repair(grid, tiers))
   expect repaired.flat_map(tier => tier.map(row => positions[row])).is_sorted()
+}
+
+// Lists with two or three grades sort the items into a few kinds, of which some may be rare. The
+// kinds are dealt into tiers at random, so there are ties to leave, swap, cut and write out.
+test "repair's work for each item is bounded when the lists tell few items apart" (seed: u32) {
+  var rng = random.new(seed)
+  (lists, grades) = if rng.below(2) == 0 { (5, 2) } else { (3, 3) }
+  var weights = List<Weight>(), rows = List.filled(10_000, List<Halves?>())
+  for _ in 0..lists {
+    weights.push(1 + rng.below(3))
+    skew = rng.below(2) * rng.below(30)
+    for edit row in rows { row.push(2 + 2 * min(rng.below(grades + skew), grades - 1)) }
+  }
+
+  var tiers = List.filled(1 + rng.below(8), List<Row>())
+  for _, kind in List.filled_by(rows.size, row => Row(row)).group_by(row => rows[row]) {
+    tiers[rng.below(tiers.size)].extend(kind)
+  }
+
+  start = tiers.filter(tier => not tier.is_empty()).map(tier => tier.sorted())
+  grid = Grid(weights, rows)
+  limits = tasks.Limits { cpu: :total(20us * rows.size) }
+  repaired = tasks.isolated(limits, () => repair(grid, start))
+  expect repaired.sum(tier => tier.size) == rows.size
 }
