@@ -8,6 +8,7 @@
 part proofs/repair
 
 import ./grid { Grid, Row }
+import ./kinds { Kind, any_pair, are_kinds, count_pairs, kinds_of }
 import ./repair_steps {
   Run, Stage, are_equal, clashes, half, is_above_midpoint, is_cut, is_repair_of, is_step,
   is_step_at, leads_to, losses, risen, sweeps, wins, written_out,
@@ -38,35 +39,55 @@ pub fn repair(grid: Grid, tiers: List<List<Row>>) -> List<List<Row>> {
   claim only_majorities_moved(grid, tiers, result)
   claim is_repair_of(grid, tiers, result)
 
-  settle(grid, tiers).map(tier => order_tie(grid, tier))
+  kinds = kinds_of(grid, tiers)
+  settle(grid, kinds, tiers).map(tier => order_tie(grid, kinds, tier))
 }
 
 // Callers often read the result as one list, so a tie is written out in a repaired order too.
-fn order_tie(grid: Grid, tier: [Row]) -> List<Row> {
+//
+// The order so far is kept in blocks. Each item is of the same kind as the last of its own block or
+// of a later one. So an item that's rising need only be compared with the last of each block.
+fn order_tie(grid: Grid, kinds: [Kind], tier: [Row]) -> List<Row> {
+  proved require are_kinds(grid, kinds)
   claim is_permutation(result, tier) and reads_settled(grid, result)
   claim result == written_out(grid, tier)
 
-  var order = copy tier
-  for next in 1..order.size {
-    // The items before `next` are written out, and the rest haven't moved.
-    invariant order
-      == written_out(grid, tier[..min(next, tier.size)]) + tier[min(next, tier.size)..]
+  var blocks = List<Block>(), join_at = 16
+  for row in tier {
+    var at = blocks.size
+    while at > 0 and beats(grid, row, blocks[at - 1].last) { at -= 1 }
+    blocks.insert(at, Block { before: Box.of([]), last: row })
 
-    spec done = written_out(grid, tier[..next])
-    var at = next
-    while at > 0 and beats(grid, order[at], order[at - 1]) {
-      invariant is_permutation(order, tier) and order.size == tier.size and 0 <= at <= next
-      invariant every i in 1..=next { i == at or not grid.majority_prefers(order[i], order[i - 1]) }
-      invariant if 0 < at < next { not grid.majority_prefers(order[at + 1], order[at - 1]) }
-      invariant order == done[..at] + [tier[next]] + done[at..] + tier[next + 1..]
-      invariant risen(grid, done, tier[next]) == risen(grid, done[..at], tier[next]) + done[at..]
-
-      order.swap(at - 1, at)
-      at -= 1
+    // Joining goes over every block, so it waits until there are twice as many as it left.
+    if blocks.size >= join_at {
+      blocks = join_blocks(kinds, blocks)
+      join_at = max(join_at, 2 * blocks.size)
     }
   }
 
-  order
+  blocks.flat_map(block => block.before[..] + [block.last])
+}
+
+// The box keeps a block small, since each one that's passed has to be moved.
+data Block { before: Box<List<Row>>, last: Row }
+
+// Joins each block to the next, unless it's the last to end with an item of its kind.
+fn join_blocks(kinds: [Kind], take blocks: List<Block>) -> List<Block> {
+  var last_of_kind = Map<Kind, Size>()
+  for at, block in blocks { last_of_kind[kinds[block.last]] = at }
+
+  var joined = List<Block>()
+  for at, block in take blocks {
+    if edit joined.last() is some(open) and last_of_kind[kinds[open.last]] >= at {
+      open.before.push(open.last)
+      open.before.extend(block.before)
+      open.last = block.last
+    } else {
+      joined.push(block)
+    }
+  }
+
+  joined
 }
 
 // A tier that has yet to be settled. One that was passed needn't be compared again, which would be
@@ -74,8 +95,8 @@ fn order_tie(grid: Grid, tier: [Row]) -> List<Row> {
 // followed before, and it beats no item of either.
 data Waiting { tier: List<Row>, was_passed: Bool = false }
 
-fn settle(grid: Grid, tiers: List<List<Row>>) -> List<List<Row>> {
-  proved require none_empty(tiers)
+fn settle(grid: Grid, kinds: [Kind], tiers: List<List<Row>>) -> List<List<Row>> {
+  proved require are_kinds(grid, kinds) and none_empty(tiers)
   claim terminates
   claim is_settled(grid, result) and none_empty(result)
   claim every row: Row { times_in(result, row) == times_in(tiers, row) }
@@ -101,14 +122,16 @@ fn settle(grid: Grid, tiers: List<List<Row>>) -> List<List<Row>> {
 
     Waiting { tier: lower, was_passed } = take next
     spec below = tiers_of(waiting.items())
-    if was_passed or settled.is_empty() or not any_beats(grid, lower, settled[settled.size - 1]) {
+    if was_passed
+        or settled.is_empty()
+        or not any_beats(grid, kinds, lower, settled[settled.size - 1]) {
       proof settling_keeps_fit(grid, last_of(settled), lower, was_passed, waiting.items())
       settled.push(lower)
       continue
     }
 
     upper = settled.remove(settled.size - 1)
-    if all_beat(grid, lower, upper) {
+    if all_beat(grid, kinds, lower, upper) {
       proof swap_is_progress(grid, settled, upper, lower, below)
       proof swap_is_allowed(grid, tiers, settled, upper, lower, below)
       proof swap_is_step(grid, tiers, settled, upper, lower, below)
@@ -116,7 +139,7 @@ fn settle(grid: Grid, tiers: List<List<Row>>) -> List<List<Row>> {
       waiting.push_front(Waiting { tier: upper, was_passed: true })
       waiting.push_front(Waiting { tier: lower })
     } else {
-      (first, second, third) = split_one(grid, upper, lower)
+      (first, second, third) = split_one(grid, kinds, upper, lower)
       proof split_is_allowed(grid, tiers, settled, upper, lower, below, first, second, third)
       proof split_is_progress(settled, upper, lower, below, first, second, third)
       proof split_is_step(grid, tiers, settled, upper, lower, below, first, second, third)
@@ -132,25 +155,33 @@ fn settle(grid: Grid, tiers: List<List<Row>>) -> List<List<Row>> {
   settled
 }
 
-fn any_beats(grid: Grid, lower: [Row], upper: [Row]) -> Bool {
+fn any_beats(grid: Grid, kinds: [Kind], lower: [Row], upper: [Row]) -> Bool {
+  proved require are_kinds(grid, kinds)
   claim result == any b in lower {
     any a in upper { grid.majority_prefers(b, a) }
   }
 
-  lower.any(b => upper.any(a => beats(grid, b, a)))
+  any_pair(kinds, lower, upper, (b, a) => beats(grid, b, a))
 }
 
-fn all_beat(grid: Grid, lower: [Row], upper: [Row]) -> Bool {
+fn all_beat(grid: Grid, kinds: [Kind], lower: [Row], upper: [Row]) -> Bool {
+  proved require are_kinds(grid, kinds)
   claim result == every b in lower {
     every a in upper { grid.majority_prefers(b, a) }
   }
 
-  lower.all(b => upper.all(a => beats(grid, b, a)))
+  not any_pair(kinds, lower, upper, (b, a) => not beats(grid, b, a))
 }
 
 // Splits one of two tiers, when some but not all of the pairs between them are the wrong way round.
 // The items that are in the most such pairs go next to the other tier.
-fn split_one(grid: Grid, upper: [Row], lower: [Row]) -> (List<Row>, List<Row>, List<Row>) {
+fn split_one(
+  grid: Grid,
+  kinds: [Kind],
+  upper: [Row],
+  lower: [Row],
+) -> (List<Row>, List<Row>, List<Row>) {
+  proved require are_kinds(grid, kinds)
   proved require any b in lower {
     any a in upper { grid.majority_prefers(b, a) }
   }
@@ -165,12 +196,12 @@ fn split_one(grid: Grid, upper: [Row], lower: [Row]) -> (List<Row>, List<Row>, L
     or result.0 == upper and is_split(lower, result.1, result.2)
   claim is_cut(grid, upper, lower, result.0, result.1, result.2)
 
-  won = lower.map(b => upper.count(a => beats(grid, b, a)))
+  won = count_pairs(kinds, lower, upper, (b, a) => beats(grid, b, a))
   prove won == repair_steps.wins(grid, lower, upper)
   (rising, staying) = split_by(lower, won)
   if not rising.is_empty() { return (upper, rising, staying) }
 
-  lost = upper.map(a => lower.count(b => beats(grid, b, a)))
+  lost = count_pairs(kinds, upper, lower, (a, b) => beats(grid, b, a))
   prove lost == repair_steps.losses(grid, lower, upper)
   (sinking, holding) = split_by(upper, lost)
   if not sinking.is_empty() { return (holding, sinking, lower) }

@@ -24,7 +24,8 @@ test "only the part of a tie that is beaten sinks" {
 test "a tie is cut halfway between its highest and lowest counts" {
   // 3 beats all three of the upper tie, 4 beats one and 5 none, so 3 rises first and alone.
   rising = grid_where(6, [(3, 0), (3, 1), (3, 2), (4, 0)])
-  expect split_one(rising, [0, 1, 2], [3, 4, 5]) == ([0, 1, 2], [3], [4, 5])
+  kinds = kinds_of(rising, [[0, 1, 2], [3, 4, 5]])
+  expect split_one(rising, kinds, [0, 1, 2], [3, 4, 5]) == ([0, 1, 2], [3], [4, 5])
   expect repair(rising, [[0, 1, 2], [3, 4, 5]]) == [[3], [1, 2], [4], [0], [5]]
 }
 
@@ -88,4 +89,31 @@ test "repair's work for each item is bounded when the lists tell few items apart
   limits = tasks.Limits { cpu: :total(20us * rows.size) }
   repaired = tasks.isolated(limits, () => repair(grid, start))
   expect repaired.sum(tier => tier.size) == rows.size
+}
+
+test "letting one item stand for its kind changes no count and no order" (seed: u32) {
+  var rng = random.new(seed), weights = List<Weight>()
+  var rows = List.filled(2 + rng.below(150), List<Halves?>())
+  for _ in 0..=rng.below(5) {
+    weights.push(1 + rng.below(3))
+    grades: List<Halves?> = if rng.below(2) == 0 { [2, 4] } else { [2, 4, 6, none] }
+    for edit row in rows { row.push(grades[rng.below(grades.size)]) }
+  }
+
+  var all = List.filled_by(rows.size, row => Row(row))
+  rng.shuffle(edit all)
+  grid = Grid(weights, rows)
+  kinds = kinds_of(grid, [all])
+  upper = all[..rng.below(all.size)]
+  lower = all[upper.size..]
+  expect count_pairs(kinds, lower, upper, (b, a) => beats(grid, b, a))
+    == lower.map(b => upper.count(a => beats(grid, b, a)))
+
+  var order = List<Row>()
+  for row in all {
+    stop = order.find_last_where(other => not beats(grid, row, other)) else -1
+    order.insert(stop + 1, row)
+  }
+
+  expect order_tie(grid, kinds, all) == order
 }

@@ -14,6 +14,8 @@ fn main() {
   run("20,000 shuffles of 10", shuffles(20_000, 10, 10, edit rng))
   items_pass_two_ties()
   bits_pass_or_fail()
+  pass_or_fail_at_random(50_000, edit rng)
+  pass_or_fail_at_random(10_000, edit rng)
   uneven = List.filled_by(5, list => shuffles(1, 30_000, 5_000 * (list + 1), edit rng)[0])
   run("5 piles of 5,000 to 25,000", uneven, [:stretch])
   conference("close reviewers", piles(5, 30, 200, edit rng))
@@ -190,31 +192,41 @@ fn bits_pass_or_fail() {
   })
 
   by_passes = [5, 4, 3, 2, 1, 0].map(count => items.filter(item => passes(item) == count))
-  by_points = combine_in_time(lists, :points, :refuse)
+  by_points = combine_in_time(lists, :points)
   if by_points.ids() != by_passes { panic("points don't follow the passes") }
-  if combine_in_time(lists, :reciprocal_rank(60), :refuse).ids() != by_passes {
+  if combine_in_time(lists, :reciprocal_rank(60)).ids() != by_passes {
     panic("reciprocal ranks don't follow the passes")
   }
 
   // A majority prefers the item with more passes, which orders each of the two ties.
   halves = by_passes.chunks(3).map(tiers => tiers.flat_map(tier => copy tier))
-  if combine_in_time(lists, :median, :refuse).ids() != halves {
-    panic("medians don't follow the passes")
-  }
+  if combine_in_time(lists, :median).ids() != halves { panic("medians don't follow the passes") }
 
   others = by_passes.map(tier => tier.filter(item => item != 31))
   if withdraw_in_time(by_points, 31).ids() != others { panic("a withdrawal moved another item") }
 }
 
+// Each of five lists passes that many of 100,000 items.
+fn pass_or_fail_at_random(passed: Size, edit rng: random.Rng) {
+  var lists = List<Ranking<Int>>(), items = numbers(0, 100_000)
+  for _ in 0..5 {
+    rng.shuffle(edit items)
+    lists.push(Ranking { tiers: [copy items[..passed], copy items[passed..]] })
+  }
+
+  methods: List<Method> = [:points, :reciprocal_rank(60), :median]
+  for method in methods {
+    result = combine_in_time(lists, method)
+    check(lists, result)
+    check(lists, withdraw_in_time(result, 31), [31])
+  }
+}
+
 const pass_or_fail_limits = tasks.Limits { cpu: :total(5s) }
 
-fn combine_in_time(
-  lists: [Ranking<Int>],
-  method: Method,
-  left_out: LeftOut,
-) -> Consensus<Int, Int> {
+fn combine_in_time(lists: [Ranking<Int>], method: Method) -> Consensus<Int, Int> {
   tasks.isolated(pass_or_fail_limits, () => {
-    consensus.combine(lists, item => item, method, left_out, repair: true)
+    consensus.combine(lists, item => item, method, :refuse, repair: true)
   })
 }
 
