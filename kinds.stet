@@ -1,7 +1,10 @@
-// Sorts the items into kinds, so that repair can let one item stand for all that are alike with it.
-// Five lists that only pass or fail leave 32 kinds at most, however many items there are.
+// Compares items by majority, and whole tiers a kind at a time. Items that are alike are of one
+// kind, and fare the same against any other. Five lists that only pass or fail leave 32 kinds at
+// most, however many items there are.
 
-import ./grid { Grid, Halves, Row }
+part proofs/kinds
+
+import ./grid { Grid, Halves, Row, like_rows_fare_alike }
 
 // A kind goes by its first row.
 pub type Kind = Row
@@ -12,59 +15,133 @@ pub fn kinds_of(grid: Grid, tiers: [List<Row>]) -> List<Kind> {
 
   var kinds = List.filled_by(grid.rows.size, row => Kind(row))
   for tier in tiers {
+    invariant are_kinds(grid, kinds)
+
     if tier.size == 1 { continue }
 
     var found = Map<[Halves?], Kind>()
-    for row in tier { kinds[row] = found.get_or_insert(grid.rows[row], row) }
+    for row in tier {
+      invariant are_kinds(grid, kinds)
+      invariant every cells, kind in found { kind < grid.rows.size and grid.rows[kind] == cells }
+
+      kinds[row] = found.get_or_insert(grid.rows[row], row)
+    }
   }
 
   kinds
 }
 
-// Whether one of our items and one of theirs pass a test that treats each item as it does its kind.
-pub fn any_pair(
-  kinds: [Kind],
-  ours: [Row],
-  theirs: [Row],
-  passes: pure fn(Row, Row) -> Bool,
-) -> Bool {
-  if not are_worth_tallying(kinds, ours, theirs) {
-    return ours.any(a => theirs.any(b => passes(a, b)))
+// Whether more weight puts a above b than puts b above a.
+pub fn beats(grid: Grid, a: Row, b: Row) -> Bool {
+  claim result == grid.majority_prefers(a, b)
+
+  var margin: i128 = 0
+  for list, weight in grid.weights {
+    invariant margin == grid.support(list, a, b) - grid.support(list, b, a)
+
+    if grid.rows[a][list] is some(of_a) and grid.rows[b][list] is some(of_b) {
+      margin += weight * (of_b - of_a).sign()
+    }
   }
 
-  their_kinds = tally(kinds, theirs).keys()
-  tally(kinds, ours).keys().any(a => their_kinds.any(b => passes(a, b)))
+  margin > 0
 }
 
-// For each of our items, the number of theirs that it passes such a test with.
-pub fn count_pairs(
-  kinds: [Kind],
-  ours: [Row],
-  theirs: [Row],
-  passes: pure fn(Row, Row) -> Bool,
-) -> List<Int> {
-  if not are_worth_tallying(kinds, ours, theirs) {
-    return ours.map(a => theirs.count(b => passes(a, b)))
+// How one item may stand to another.
+pub type Relation = beats | loses_to | fails_to_beat
+
+fn holds(grid: Grid, a: Row, relation: Relation, b: Row) -> Bool {
+  claim result == relates(grid, a, relation, b)
+
+  match relation {
+    :beats => beats(grid, a, b)
+    :loses_to => beats(grid, b, a)
+    :fails_to_beat => not beats(grid, a, b)
+  }
+}
+
+// Whether any of our items has that relation to any of theirs.
+pub fn any_pair(grid: Grid, kinds: [Kind], ours: [Row], relation: Relation, theirs: [Row]) -> Bool {
+  proved require are_kinds(grid, kinds)
+  claim result == any a in ours {
+    any b in theirs { relates(grid, a, relation, b) }
   }
 
-  sizes = tally(kinds, theirs).entry_list()
+  if not are_worth_tallying(kinds, ours, theirs) {
+    return ours.any(a => theirs.any(b => holds(grid, a, relation, b)))
+  }
+
+  proof kinds_keep_majorities(grid, kinds)
+  their_kinds = kinds_in(kinds, theirs)
+  kinds_in(kinds, ours).any(a => their_kinds.any(b => holds(grid, a, relation, b)))
+}
+
+// For each of our items, the number of theirs that it has that relation to.
+pub fn count_pairs(
+  grid: Grid,
+  kinds: [Kind],
+  ours: [Row],
+  relation: Relation,
+  theirs: [Row],
+) -> List<Int> {
+  proved require are_kinds(grid, kinds)
+  claim result == ours.map(a => theirs.count(b => relates(grid, a, relation, b)))
+
+  if not are_worth_tallying(kinds, ours, theirs) {
+    return ours.map(a => theirs.count(b => holds(grid, a, relation, b)))
+  }
+
+  proof kinds_keep_majorities(grid, kinds)
+  sizes = tally(kinds, theirs)
   var counts = List<Int>(), known = Map<Kind, Int>()
-  for row in ours {
+  for at, row in ours {
+    invariant counts == ours[..at].map(a => theirs.count(b => relates(grid, a, relation, b)))
+    invariant every kind, count in known {
+      count == theirs.count(b => relates(grid, kind, relation, kind_of(kinds, b)))
+    }
+
     kind = kinds[row]
-    counts.push(known.get_or_insert_by(kind, () => sizes.sum(other => if passes(kind, other.key) {
-      other.value
-    } else {
-      0
-    })))
+    proof tally_counts(kinds, theirs, sizes, b => relates(grid, kind, relation, b))
+    counts.push(known.get_or_insert_by(kind, () => count_tallied(grid, kind, relation, sizes)))
   }
 
   counts
 }
 
+// The number of tallied items that `a` has that relation to.
+fn count_tallied(grid: Grid, a: Row, relation: Relation, sizes: Map<Kind, Int>) -> Int {
+  claim result == sizes.entry_list()
+    .sum(entry => if relates(grid, a, relation, entry.key) { entry.value } else { 0 })
+
+  var count = 0
+  for kind, size in sizes {
+    if holds(grid, a, relation, kind) { count += size }
+  }
+
+  count
+}
+
+// Each kind that a tier has, once.
+fn kinds_in(kinds: [Kind], tier: [Row]) -> List<Kind> {
+  claim every row in tier { result.has(kind_of(kinds, row)) }
+  claim every kind in result {
+    any row in tier { kind_of(kinds, row) == kind }
+  }
+
+  tally(kinds, tier).keys()
+}
+
 // How many items of each kind a tier has.
 fn tally(kinds: [Kind], tier: [Row]) -> Map<Kind, Int> {
+  claim is_tally(kinds, tier, result)
+
   var sizes = Map<Kind, Int>()
-  for row in tier { sizes.get_or_insert(kinds[row], 0) += 1 }
+  for at, row in tier {
+    invariant is_tally(kinds, tier[..at], sizes)
+
+    sizes.get_or_insert(kinds[row], 0) += 1
+  }
+
   sizes
 }
 
@@ -80,4 +157,19 @@ fn mostly_repeats(kinds: [Kind], tier: [Row]) -> Bool {
 
 pub spec fn are_kinds(grid: Grid, kinds: [Kind]) -> Bool {
   every row, kind in kinds { grid.are_alike(row, kind) }
+}
+
+pub spec fn kind_of(kinds: [Kind], row: Row) -> Kind { kinds.get(row) else row }
+
+spec fn is_tally(kinds: [Kind], tier: [Row], sizes: Map<Kind, Int>) -> Bool {
+  (every row in tier { sizes.has(kind_of(kinds, row)) })
+    and every kind, size in sizes { 0 < size == tier.count(row => kind_of(kinds, row) == kind) }
+}
+
+pub spec fn relates(grid: Grid, a: Row, relation: Relation, b: Row) -> Bool {
+  match relation {
+    :beats => grid.majority_prefers(a, b)
+    :loses_to => grid.majority_prefers(b, a)
+    :fails_to_beat => not grid.majority_prefers(a, b)
+  }
 }

@@ -6,7 +6,7 @@ import ./fraction { Fraction, same_over, sum_reordered }
 import ./grid { Grid, Row, cell_is_in_range, weight_grows }
 import ./median { MiddleTicks, are_shares, is_middle, share_top, weight_given, weight_on }
 import ./outcome { Outcome }
-import ./repair_steps { have_same_majorities, is_repair_of, repair_is_fixed }
+import ./repair_steps { have_same_verdicts, is_repair_of, repair_is_fixed }
 import ./scoring { Method, Score, are_tiers_by_score, is_score, is_share, outscores, row_outscores }
 
 // `order` has each number below `count` once.
@@ -59,7 +59,7 @@ pub proof fn outcome_is_kept(
     score_is_kept(ours, order, theirs, row, method, x.scores[row], y.scores[row])
   }
 
-  majorities_are_kept(ours, order, theirs)
+  verdicts_are_kept(ours, order, theirs)
   prove every xs: List<List<Row>> {
     every ys: List<List<Row>> {
       if are_tiers_by_score(x.scores, method, xs) and are_tiers_by_score(y.scores, method, ys) {
@@ -123,10 +123,15 @@ pub proof fn sum_is_kept(order: [Int], ours: fn(Int) -> Int, theirs: fn(Int) -> 
   prove range_list(0, order.size).sum(theirs) == order.sum(ours)
 }
 
-proof fn majorities_are_kept(ours: Grid, order: [Int], theirs: Grid) {
+proof fn verdicts_are_kept(ours: Grid, order: [Int], theirs: Grid) {
   require is_reordered(ours, order, theirs)
 
-  claim have_same_majorities(ours, theirs)
+  claim have_same_verdicts(ours, theirs)
+
+  prove every list in 0..order.size { order.has(list) }
+  prove every a: Row {
+    every b: Row { ours.are_alike(a, b) == theirs.are_alike(a, b) }
+  }
 
   prove every a: Row {
     every b: Row {

@@ -7,27 +7,13 @@
 
 part proofs/repair
 
-import ./grid { Grid, Row }
-import ./kinds { Kind, any_pair, are_kinds, count_pairs, kinds_of }
+import ./grid { Grid, Row, like_rows_are_equal, like_rows_fare_alike }
+import ./kinds {
+  Kind, any_pair, are_kinds, beats, count_pairs, kind_of, kinds_keep_majorities, kinds_of,
+}
 import ./repair_steps {
   Run, Stage, are_equal, clashes, half, is_above_midpoint, is_cut, is_repair_of, is_step,
   is_step_at, leads_to, losses, risen, sweeps, wins, written_out,
-}
-
-// Whether more weight puts a above b than puts b above a.
-fn beats(grid: Grid, a: Row, b: Row) -> Bool {
-  claim result == grid.majority_prefers(a, b)
-
-  var margin: i128 = 0
-  for list, weight in grid.weights {
-    invariant margin == grid.support(list, a, b) - grid.support(list, b, a)
-
-    if grid.rows[a][list] is some(of_a) and grid.rows[b][list] is some(of_b) {
-      margin += weight * (of_b - of_a).sign()
-    }
-  }
-
-  margin > 0
 }
 
 pub fn repair(grid: Grid, tiers: List<List<Row>>) -> List<List<Row>> {
@@ -53,10 +39,21 @@ fn order_tie(grid: Grid, kinds: [Kind], tier: [Row]) -> List<Row> {
   claim result == written_out(grid, tier)
 
   var blocks = List<Block>(), join_at = 16
-  for row in tier {
+  for next, row in tier {
+    invariant rows_of(blocks) == written_out(grid, tier[..next])
+      and lasts_stand_for_all(kinds, blocks)
+
     var at = blocks.size
-    while at > 0 and beats(grid, row, blocks[at - 1].last) { at -= 1 }
-    blocks.insert(at, Block { before: Box.of([]), last: row })
+    while at > 0 and beats(grid, row, blocks[at - 1].last) {
+      invariant 0 <= at <= blocks.size
+      invariant every i in at..blocks.size { grid.majority_prefers(row, blocks[i].last) }
+
+      at -= 1
+    }
+
+    block = Block { before: Box.of([]), last: row }
+    proof rises_by_blocks(grid, kinds, blocks, at, block)
+    blocks.insert(at, block)
 
     // Joining goes over every block, so it waits until there are twice as many as it left.
     if blocks.size >= join_at {
@@ -65,6 +62,7 @@ fn order_tie(grid: Grid, kinds: [Kind], tier: [Row]) -> List<Row> {
     }
   }
 
+  proof written_out_is_settled(grid, tier)
   blocks.flat_map(block => block.before[..] + [block.last])
 }
 
@@ -73,11 +71,23 @@ data Block { before: Box<List<Row>>, last: Row }
 
 // Joins each block to the next, unless it's the last to end with an item of its kind.
 fn join_blocks(kinds: [Kind], take blocks: List<Block>) -> List<Block> {
+  proved require lasts_stand_for_all(kinds, blocks)
+  claim rows_of(result) == rows_of(old blocks) and lasts_stand_for_all(kinds, result)
+
   var last_of_kind = Map<Kind, Size>()
-  for at, block in blocks { last_of_kind[kinds[block.last]] = at }
+  for at, block in blocks {
+    invariant every kind, last in last_of_kind {
+      last < blocks.size and kind_of(kinds, blocks[last].last) == kind
+    }
+
+    last_of_kind[kinds[block.last]] = at
+  }
 
   var joined = List<Block>()
   for at, block in take blocks {
+    invariant rows_of(joined) == rows_of((old blocks)[..at])
+    invariant lasts_stand_for_all(kinds, joined + (old blocks)[at..])
+
     if edit joined.last() is some(open) and last_of_kind[kinds[open.last]] >= at {
       open.before.push(open.last)
       open.before.extend(block.before)
@@ -161,7 +171,7 @@ fn any_beats(grid: Grid, kinds: [Kind], lower: [Row], upper: [Row]) -> Bool {
     any a in upper { grid.majority_prefers(b, a) }
   }
 
-  any_pair(kinds, lower, upper, (b, a) => beats(grid, b, a))
+  any_pair(grid, kinds, lower, :beats, upper)
 }
 
 fn all_beat(grid: Grid, kinds: [Kind], lower: [Row], upper: [Row]) -> Bool {
@@ -170,7 +180,7 @@ fn all_beat(grid: Grid, kinds: [Kind], lower: [Row], upper: [Row]) -> Bool {
     every a in upper { grid.majority_prefers(b, a) }
   }
 
-  not any_pair(kinds, lower, upper, (b, a) => not beats(grid, b, a))
+  not any_pair(grid, kinds, lower, :fails_to_beat, upper)
 }
 
 // Splits one of two tiers, when some but not all of the pairs between them are the wrong way round.
@@ -196,20 +206,40 @@ fn split_one(
     or result.0 == upper and is_split(lower, result.1, result.2)
   claim is_cut(grid, upper, lower, result.0, result.1, result.2)
 
-  won = count_pairs(kinds, lower, upper, (b, a) => beats(grid, b, a))
+  won = count_pairs(grid, kinds, lower, :beats, upper)
   prove won == repair_steps.wins(grid, lower, upper)
   (rising, staying) = split_by(lower, won)
   if not rising.is_empty() { return (upper, rising, staying) }
 
-  lost = count_pairs(kinds, upper, lower, (a, b) => beats(grid, b, a))
+  lost = count_pairs(grid, kinds, upper, :loses_to, lower)
   prove lost == repair_steps.losses(grid, lower, upper)
   (sinking, holding) = split_by(upper, lost)
   if not sinking.is_empty() { return (holding, sinking, lower) }
 
   // The counts can't tell any of them apart, so the order of their identities decides. But it
   // mustn't decide between like items, so the first takes those along.
-  leader = grid.rows[lower[0]]
-  (upper, lower.filter(b => grid.rows[b] == leader), lower.filter(b => grid.rows[b] != leader))
+  proof some_differ_from_first(grid, upper, lower)
+  (leading, others) = split_by_likeness(grid, lower, lower[0])
+  (upper, leading, others)
+}
+
+// Returns the items that are alike with the leader, and then the rest.
+fn split_by_likeness(grid: Grid, tier: [Row], leader: Row) -> (List<Row>, List<Row>) {
+  claim is_split(tier, result.0, result.1)
+  claim result.0 == tier.filter(row => grid.are_alike(row, leader))
+  claim result.1 == tier.filter(row => not grid.are_alike(row, leader))
+
+  var alike = List<Row>(), others = List<Row>()
+  for at, row in tier {
+    invariant is_split(tier[..at], alike, others)
+    invariant alike == tier[..at].filter(done => grid.are_alike(done, leader))
+    invariant others == tier[..at].filter(done => not grid.are_alike(done, leader))
+
+    proof like_rows_are_equal(grid, row, leader)
+    if grid.rows[row] == grid.rows[leader] { alike.push(row) } else { others.push(row) }
+  }
+
+  (alike, others)
 }
 
 // Returns the items whose counts are nearer the highest than the lowest, and then the rest. Taking

@@ -106,7 +106,7 @@ test "letting one item stand for its kind changes no count and no order" (seed: 
   kinds = kinds_of(grid, [all])
   upper = all[..rng.below(all.size)]
   lower = all[upper.size..]
-  expect count_pairs(kinds, lower, upper, (b, a) => beats(grid, b, a))
+  expect count_pairs(grid, kinds, lower, :beats, upper)
     == lower.map(b => upper.count(a => beats(grid, b, a)))
 
   var order = List<Row>()

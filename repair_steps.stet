@@ -10,9 +10,12 @@ import ./repair { is_settled }
 pub spec data Stage { tiers: List<List<Row>> }
 pub spec data Run { stages: List<Stage> }
 
-pub spec fn have_same_majorities(ours: Grid, theirs: Grid) -> Bool {
+pub spec fn have_same_verdicts(ours: Grid, theirs: Grid) -> Bool {
   every a: Row {
-    every b: Row { ours.majority_prefers(a, b) == theirs.majority_prefers(a, b) }
+    every b: Row {
+      ours.majority_prefers(a, b) == theirs.majority_prefers(a, b)
+        and ours.are_alike(a, b) == theirs.are_alike(a, b)
+    }
   }
 }
 

@@ -47,3 +47,19 @@ pub proof fn weight_grows(grid: Grid, lists: Int, row: Row, low: Int, high: Int)
     grid.weight_within(lists, row, low) <= grid.weight_within(lists, row, high)
   }
 }
+
+pub proof fn like_rows_are_equal(grid: Grid, a: Row, b: Row) {
+  claim if a < grid.rows.size and b < grid.rows.size {
+    grid.are_alike(a, b) == (grid.rows[a] == grid.rows[b])
+  }
+}
+
+pub proof fn like_rows_fare_alike(grid: Grid, a: Int, b: Int, rival: Int) {
+  require grid.are_alike(a, b)
+
+  claim grid.majority_prefers(a, rival) == grid.majority_prefers(b, rival)
+  claim grid.majority_prefers(rival, a) == grid.majority_prefers(rival, b)
+
+  prove grid.support(grid.weights.size, a, rival) == grid.support(grid.weights.size, b, rival)
+  prove grid.support(grid.weights.size, rival, a) == grid.support(grid.weights.size, rival, b)
+}

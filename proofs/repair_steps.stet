@@ -8,7 +8,7 @@ pub proof fn repair_is_fixed(
   theirs: Grid,
   ys: [List<Row>],
 ) {
-  require have_same_majorities(ours, theirs),
+  require have_same_verdicts(ours, theirs),
     is_repair_of(ours, start, xs),
     is_repair_of(theirs, start, ys)
 
@@ -39,7 +39,7 @@ proof fn end_is_fixed(
   theirs: Grid,
   ys: [List<Row>],
 ) {
-  require have_same_majorities(ours, theirs)
+  require have_same_verdicts(ours, theirs)
   require leads_to(ours, start, xs),
     is_settled(ours, xs),
     leads_to(theirs, start, ys),
@@ -80,7 +80,7 @@ proof fn runs_agree(
   ys: [List<Row>],
   at: Int,
 ) {
-  require have_same_majorities(ours, theirs), x.goes(ours, start, xs), y.goes(theirs, start, ys)
+  require have_same_verdicts(ours, theirs), x.goes(ours, start, xs), y.goes(theirs, start, ys)
   require 0 <= at < min(x.stages.size, y.stages.size)
   decreases at
 
@@ -99,7 +99,7 @@ proof fn step_is_fixed(
   theirs: Grid,
   ys: [List<Row>],
 ) {
-  require have_same_majorities(ours, theirs), is_step(ours, before, xs), is_step(theirs, before, ys)
+  require have_same_verdicts(ours, theirs), is_step(ours, before, xs), is_step(theirs, before, ys)
 
   claim xs == ys
 
@@ -112,19 +112,24 @@ proof fn step_is_fixed(
     spec upper = before[i - 1]
     spec lower = before[i]
     prove sweeps(ours, lower, upper) == sweeps(theirs, lower, upper)
-    if not sweeps(ours, lower, upper) { counts_are_fixed(ours, theirs, lower, upper) }
+    if not sweeps(ours, lower, upper) { cut_is_fixed(ours, theirs, lower, upper) }
   }
 }
 
-proof fn counts_are_fixed(ours: Grid, theirs: Grid, lower: [Row], upper: [Row]) {
-  require have_same_majorities(ours, theirs)
+proof fn cut_is_fixed(ours: Grid, theirs: Grid, lower: [Row], upper: [Row]) {
+  require have_same_verdicts(ours, theirs)
 
   claim wins(ours, lower, upper) == wins(theirs, lower, upper)
   claim losses(ours, lower, upper) == losses(theirs, lower, upper)
+  claim if lower.first() is some(leader) {
+    lower.filter(b => ours.are_alike(b, leader)) == lower.filter(b => theirs.are_alike(b, leader))
+      and lower.filter(b => not ours.are_alike(b, leader))
+        == lower.filter(b => not theirs.are_alike(b, leader))
+  }
 }
 
 proof fn tie_is_fixed(ours: Grid, theirs: Grid, tier: [Row]) {
-  require have_same_majorities(ours, theirs)
+  require have_same_verdicts(ours, theirs)
   decreases tier.size
 
   claim written_out(ours, tier) == written_out(theirs, tier)
@@ -136,7 +141,7 @@ proof fn tie_is_fixed(ours: Grid, theirs: Grid, tier: [Row]) {
 }
 
 proof fn rise_is_fixed(ours: Grid, theirs: Grid, order: [Row], row: Row) {
-  require have_same_majorities(ours, theirs)
+  require have_same_verdicts(ours, theirs)
 
   claim risen(ours, order, row) == risen(theirs, order, row)
 }
