@@ -9,7 +9,7 @@ import ./fraction { sum_bottom, sum_top }
 import ./grid { Row }
 import ./lineup { Lineup, Mention }
 import ./outcome { Outcome }
-import ./poll { Poll, min_lists_leaves_majorities, poll_of }
+import ./poll { Poll, min_lists_leaves_verdicts, poll_of }
 import ./quorum { are_set_aside, are_struck_out }
 import ./reordering { is_order }
 import ./scoring { Score, outscores }
@@ -92,7 +92,7 @@ pub fn combine<T: Owned + Copy, Id: Owned + Copy + Key + Ordered>(
 
   // The result has what `without` needs to keep those rules.
   claim if succeeds {
-    result.is_repaired == repair and result.shows_majorities(poll)
+    result.is_repaired == repair and result.shows_majorities(poll) and result.shows_likeness(poll)
   }
 
   // No pile has a head start.
@@ -106,7 +106,7 @@ pub fn combine<T: Owned + Copy, Id: Owned + Copy + Key + Ordered>(
     result.is_of_kept(rankings, identity, method, left_out, repair, min_lists)
   }
 
-  proof min_lists_leaves_majorities(poll_of(rankings, identity, left_out), min_lists)
+  proof min_lists_leaves_verdicts(poll_of(rankings, identity, left_out), min_lists)
   if min_lists <= 1 { return rank(rankings, identity, method, left_out, repair) }
 
   set_aside = quorum.find_set_aside(rankings, identity, min_lists)
@@ -146,6 +146,7 @@ fn rank<T: Owned + Copy, Id: Owned + Copy + Key + Ordered>(
   proof rules_carry_over(poll, lined_up, method, decided, combined)
   proof positions_carry_over(poll, lined_up, decided, combined)
   proof majorities_carry_over(poll, lined_up, decided, combined)
+  proof likeness_carries_over(poll, lined_up, decided, combined)
   combined
 }
 
@@ -355,6 +356,7 @@ pub fn Consensus.without<T: Owned + Copy, Id: Owned + Copy + Key>(
   }
 
   proof withdrawal.closing_keeps_the_rest(@tiers, withdrawn)
+  proof if ties_like_entries(@tiers) { withdrawal.closing_parts_no_like_entries(@tiers, withdrawn) }
   proof entries_outlast_withdrawal(self, before, tiers, remaining)
   proof rules_outlast_withdrawal(self, before, tiers, remaining)
   remaining
@@ -466,12 +468,29 @@ spec fn Consensus.shows_majorities(self, poll: Poll<Id>) -> Bool {
   }
 }
 
+// Two entries have the same positions just when the caller's lists make them alike.
+spec fn Consensus.shows_likeness(self, poll: Poll<Id>) -> Bool {
+  opaque
+
+  every ours in @tiers {
+    every a in ours {
+      every theirs in @tiers {
+        every b in theirs {
+          withdrawal.have_same_positions(a.contributions, b.contributions)
+            == poll.are_alike(a.id, b.id)
+        }
+      }
+    }
+  }
+}
+
 // Rules 1, 3, 4 and 10 of NOTES.md, and what `without` needs to keep them.
 internal spec fn Consensus.is_fairly_ordered(self, poll: Poll<Id>, method: Method) -> Bool {
   opaque
 
   (every vote in poll.votes { vote.weight >= 0 })
     and @shows_majorities(poll)
+    and @shows_likeness(poll)
     and @keeps_agreement(poll)
     and @ties_like_items(poll)
     and @only_majorities_pass(poll, method)

@@ -4,7 +4,7 @@ part proofs/outcome
 
 import ./grid { Grid, Row, cell_is_in_range }
 import ./repair { is_settled, none_empty, reads_settled, times_in }
-import ./repair_steps { is_repair_of }
+import ./repair_steps { is_repair_of, repair_parts_no_like_rows, ties_like_rows }
 import ./scoring {
   Method, Score, earnings, follows_scores, is_score, is_share, outscores, row_outscores,
 }
@@ -20,6 +20,11 @@ pub fn decide(grid: Grid, method: Method, should_repair: Bool) -> Outcome {
 
   // An item that every list puts strictly above another is neither below it nor tied with it.
   claim result.keeps_agreement(grid)
+
+  // Like items share a tier. An item that no list has a say about has no score to go by.
+  claim if every row in 0..grid.rows.size { grid.heard(row) > 0 } {
+    ties_like_rows(grid, result.tiers)
+  }
 
   claim if not should_repair { follows_scores(result.scores, method, result.tiers) }
 
@@ -45,6 +50,11 @@ pub fn decide(grid: Grid, method: Method, should_repair: Bool) -> Outcome {
     }
   } by {
     pair_is_fair(grid, method, scores, by_score, a, b)
+  }
+
+  proof if every row in 0..grid.rows.size { grid.heard(row) > 0 } {
+    scores_tie_like_rows(grid, method, scores, by_score)
+    if should_repair { repair_parts_no_like_rows(grid, by_score, tiers) }
   }
 
   Outcome { scores, tiers }

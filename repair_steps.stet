@@ -2,7 +2,7 @@
 // definitions, which are never compiled. They look at the grid only through its majorities, and
 // which of its items are alike.
 
-part proofs/repair_steps
+part proofs/likeness, proofs/repair_steps
 
 import ./grid { Grid, Row }
 import ./repair { is_settled }
@@ -145,5 +145,22 @@ pub spec fn risen(grid: Grid, order: [Row], row: Row) -> [Row] {
     risen(grid, order[..order.size - 1], row) + [last]
   } else {
     order + [row]
+  }
+}
+
+// No two items that are alike are in different tiers.
+pub spec fn ties_like_rows(grid: Grid, tiers: [List<Row>]) -> Bool {
+  opaque
+
+  every i, ours in tiers {
+    every j, theirs in tiers { i == j or are_unlike(grid, ours, theirs) }
+  }
+}
+
+pub spec fn are_unlike(grid: Grid, ours: [Row], theirs: [Row]) -> Bool {
+  opaque
+
+  every a in ours {
+    every b in theirs { not grid.are_alike(a, b) }
   }
 }

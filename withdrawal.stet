@@ -37,6 +37,7 @@ pub fn repair_again<T: Owned, Id: Owned>(
   proved require every tier in tiers { tier.size > 0 }
   claim has_same_entries(tiers, result)
   claim if all_weigh_alike(tiers) { is_mended(tiers, result) }
+  claim if all_weigh_alike(tiers) and ties_like_entries(tiers) { ties_like_entries(result) }
 
   var entries = List<read Entry<T, Id>>(), rows = List<List<Row>>()
   for level, tier in tiers {
@@ -53,15 +54,17 @@ pub fn repair_again<T: Owned, Id: Owned>(
   proof rows_keep_entries(entries, rows, tiers, order, repaired)
   proof if all_weigh_alike(tiers) {
     rows_mend_entries(grid, entries, rows, tiers, order, repaired)
+    rows_part_no_like_entries(grid, entries, rows, tiers, order, repaired)
   }
 
   repaired
 }
 
-// A grid with a row for each entry, and the same majorities as the one that they came from.
+// A grid with a row for each entry. It has the same majorities and like items as the one that they
+// came from.
 fn grid_of<T: Owned, Id: Owned>(entries: [read Entry<T, Id>]) -> Grid {
   claim if entries.all(entry => weigh_alike(entries[0].contributions, entry.contributions)) {
-    has_majorities_of(result, entries)
+    has_majorities_of(result, entries) and has_likeness_of(result, entries)
   }
 
   first = entries.first() else return Grid([], [])
@@ -70,12 +73,13 @@ fn grid_of<T: Owned, Id: Owned>(entries: [read Entry<T, Id>]) -> Grid {
   grid = Grid(weights, List.filled_by(entries.size, row => columns.map(cells => cells[row])))
   proof if entries.all(entry => weigh_alike(entries[0].contributions, entry.contributions)) {
     columns_give_majorities(entries, columns, grid)
+    columns_give_likeness(entries, columns, grid)
   }
 
   grid
 }
 
-// Numbers the entries in the order of one list's positions, which is all that a majority needs.
+// Numbers the entries in the order of one list's positions, which is all that repair needs.
 fn column<T: Owned, Id: Owned>(entries: [read Entry<T, Id>], list: Size) -> List<Halves?> {
   claim is_column(entries, list, result)
 
@@ -181,4 +185,18 @@ pub spec fn puts_above<T: Owned>(list: Int, a: [Contribution<T>], b: [Contributi
   a.get(list)?.position is some(of_a)
     and b.get(list)?.position is some(of_b)
     and of_a.is_below(of_b)
+}
+
+// Going by two entries' contributions, they're alike.
+pub spec fn have_same_positions<T: Owned>(a: [Contribution<T>], b: [Contribution<T>]) -> Bool {
+  opaque
+
+  every list in 0..a.size { puts_level(list, a, b) }
+}
+
+// The list ties the two, or has no say about either.
+pub spec fn puts_level<T: Owned>(list: Int, a: [Contribution<T>], b: [Contribution<T>]) -> Bool {
+  (a.get(list)?.position is none) == (b.get(list)?.position is none)
+    and not puts_above(list, a, b)
+    and not puts_above(list, b, a)
 }

@@ -1,13 +1,16 @@
 part of consensus
 
 import ../lineup { ids_of }
-import ../poll { grid_agrees }
+import ../poll { grid_agrees, grid_shows_likeness }
 import ../repair { times_in }
+import ../repair_steps { ties_like_rows }
 
 spec fn Consensus.keeps_rules(self, poll: Poll<Id>, method: Method, repair: Bool) -> Bool {
   @has_each_once(poll)
     and @shows_majorities(poll)
     and @keeps_agreement(poll)
+    and @shows_likeness(poll)
+    and @ties_like_items(poll)
     and @only_majorities_pass(poll, method)
     and if repair { @satisfies_majorities(poll) } else { @follows_scores(method) }
 }
@@ -77,6 +80,46 @@ proof fn rules_carry_over<T: Owned, Id: Owned + Ordered>(
     prove every id: Id { combined.times(id) == Int(poll.names(id)) } by {
       ids_are_counted(ids, decided.tiers, combined.tiers, id)
     }
+  }
+}
+
+proof fn likeness_carries_over<T: Owned, Id: Owned + Ordered>(
+  poll: Poll<Id>,
+  lined_up: Lineup<T, Id>,
+  decided: Outcome,
+  combined: Consensus<T, Id>,
+) {
+  spec ids = ids_of(lined_up.candidates)
+  spec grid = lined_up.grid
+
+  require poll.is_acceptable(), poll.has_items(ids), poll.has_grid(ids, grid)
+  require combined.reports(lined_up, decided)
+  require every score in decided.scores { score.shares.size == poll.votes.size }
+  require if every row in 0..grid.rows.size { grid.heard(row) > 0 } {
+    ties_like_rows(grid, decided.tiers)
+  }
+
+  claim combined.shows_likeness(poll) and combined.ties_like_items(poll)
+
+  prove every row in 0..grid.rows.size { grid.heard(row) > 0 } by {
+    item_is_heard(poll, ids, grid, row)
+  }
+
+  prove every i, ours in combined.tiers {
+    every x, a in ours {
+      every j, theirs in combined.tiers {
+        every y, b in theirs {
+          withdrawal.have_same_positions(a.contributions, b.contributions)
+              == poll.are_alike(a.id, b.id)
+            and (i == j or not poll.are_alike(a.id, b.id))
+        }
+      }
+    }
+  } by {
+    spec row = decided.tiers[i][x]
+    spec other = decided.tiers[j][y]
+    cells_show_verdict(lined_up, row, other, a.contributions, b.contributions)
+    grid_shows_likeness(poll, ids, grid, row, other)
   }
 }
 

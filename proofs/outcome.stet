@@ -1,7 +1,8 @@
 part of outcome
 
 import ../fraction { Fraction, sum_bottom, sum_top }
-import ../median { MiddleTicks, is_middle }
+import ../grid { weight_grows }
+import ../median { MiddleTicks, is_middle, is_nth }
 
 proof fn pair_is_fair(
   grid: Grid,
@@ -144,4 +145,99 @@ proof fn better_share(
       a_bottom * total,
     )
   }
+}
+
+proof fn scores_tie_like_rows(grid: Grid, method: Method, scores: [Score], tiers: [List<Row>]) {
+  require has_scores(grid, method, scores), follows_scores(scores, method, tiers)
+  require every row in 0..grid.rows.size { grid.heard(row) > 0 }
+
+  claim ties_like_rows(grid, tiers)
+
+  prove every a: Row {
+    every b: Row {
+      if a < scores.size and b < scores.size and grid.are_alike(a, b) {
+        not row_outscores(scores, method, a, b) and not row_outscores(scores, method, b, a)
+      }
+    }
+  } by {
+    if method is :median {
+      same_median(grid, a, b, scores[a], scores[b])
+    } else {
+      same_earnings(grid, method, a, b, scores[a], scores[b])
+    }
+  }
+}
+
+proof fn same_weight_within(grid: Grid, a: Row, b: Row, limit: Int) {
+  require grid.are_alike(a, b)
+
+  claim grid.weight_within(grid.weights.size, a, limit)
+    == grid.weight_within(grid.weights.size, b, limit)
+
+  prove every list in 0..grid.weights.size { grid.counted(a, list) == grid.counted(b, list) }
+}
+
+proof fn same_median(grid: Grid, a: Row, b: Row, of_a: Score, of_b: Score) {
+  require grid.are_alike(a, b), grid.heard(a) > 0
+  require is_score(grid, a, :median, of_a), is_score(grid, b, :median, of_b)
+
+  claim of_a.total.is_same_as(of_b.total)
+
+  same_weight_within(grid, a, b, grid.end())
+  prove every x: MiddleTicks {
+    every y: MiddleTicks {
+      if is_middle(grid, a, x)
+          and is_middle(grid, b, y)
+          and of_a.total.equals(x.low + x.high, 4 * grid.half())
+          and of_b.total.equals(y.low + y.high, 4 * grid.half()) {
+        of_a.total.is_same_as(of_b.total)
+      }
+    }
+  } by {
+    same_nth(grid, a, b, (grid.heard(a) + 1) / 2, x.low, y.low)
+    same_nth(grid, a, b, grid.heard(a) / 2 + 1, x.high, y.high)
+    fraction.same_over(of_a.total, of_b.total, x.low + x.high, 4 * grid.half())
+  }
+}
+
+proof fn same_nth(grid: Grid, a: Row, b: Row, n: Int, of_a: Int, of_b: Int) {
+  require grid.are_alike(a, b), 0 < n <= grid.heard(a), n <= grid.heard(b)
+  require is_nth(grid, a, n, of_a), is_nth(grid, b, n, of_b)
+
+  claim of_a == of_b
+
+  same_weight_within(grid, a, b, of_b - 1)
+  same_weight_within(grid, a, b, of_b)
+  weight_grows(grid, grid.weights.size, a, of_a, of_b - 1)
+  weight_grows(grid, grid.weights.size, a, of_b, of_a - 1)
+}
+
+proof fn same_earnings(grid: Grid, method: Method, a: Row, b: Row, of_a: Score, of_b: Score) {
+  require method != :median, grid.are_alike(a, b), grid.heard(a) > 0
+  require is_score(grid, a, method, of_a), is_score(grid, b, method, of_b)
+
+  claim of_a.total.is_same_as(of_b.total)
+
+  same_weight_within(grid, a, b, grid.end())
+  prove every list in 0..grid.weights.size { of_a.shares[list].is_same_as(of_b.shares[list]) } by {
+    prove grid.counted(a, list) == grid.counted(b, list)
+    cell_is_in_range(grid, a, list)
+    if grid.counted(a, list) is some(position) {
+      spec (top, bottom) = earnings(grid, position, method)
+      fraction.same_over(
+        of_a.shares[list],
+        of_b.shares[list],
+        grid.weight(list) * top * grid.weights.sum(),
+        bottom * grid.heard(a),
+      )
+    }
+  }
+
+  fraction.sum_reordered(
+    of_a.shares,
+    range_list(0, grid.weights.size),
+    of_b.shares,
+    of_a.total,
+    of_b.total,
+  )
 }

@@ -85,12 +85,37 @@ proof fn positions_follow_tiers<Id: Owned>(
     == (vote.halves(a, n, left_out) is some(of_a)
       and vote.halves(b, n, left_out) is some(of_b)
       and of_a < of_b)
+  claim (vote.level(a) == vote.level(b))
+    == (vote.halves(a, n, left_out) == vote.halves(b, n, left_out))
 
   prove (vote.level(a) is none) == (vote.times(a) == 0)
   prove (vote.level(b) is none) == (vote.times(b) == 0)
 
   if vote.level(a) is some(at) { tier_is_placed(vote.tiers, at) }
   if vote.level(b) is some(at) { tier_is_placed(vote.tiers, at) }
+}
+
+// Two rows are the same just when no list tells their items apart.
+pub proof fn grid_shows_likeness<Id: Owned + Ordered>(
+  poll: Poll<Id>,
+  ids: [Id],
+  grid: Grid,
+  a: Int,
+  b: Int,
+) {
+  require poll.is_acceptable(), poll.has_items(ids), poll.has_grid(ids, grid)
+  require 0 <= a < ids.size, 0 <= b < ids.size
+
+  claim grid.are_alike(a, b) == poll.are_alike(ids[a], ids[b])
+
+  prove every list, vote in poll.votes {
+    (grid.cell(a, list) == grid.cell(b, list)) == (vote.level(ids[a]) == vote.level(ids[b]))
+  } by {
+    if vote.weight > 0 {
+      leaves_room(poll, ids, list)
+      positions_follow_tiers(vote, ids.size, poll.left_out, ids[a], ids[b])
+    }
+  }
 }
 
 proof fn tier_is_placed<Id: Owned>(tiers: [Tier<Id>], at: Int) {
@@ -181,10 +206,11 @@ pub proof fn no_majority_opposes_all<Id: Owned>(poll: Poll<Id>, a: Id, b: Id) {
   claim not poll.majority_prefers(b, a)
 }
 
-pub proof fn min_lists_leaves_majorities<Id: Owned>(poll: Poll<Id>, min_lists: Int) {
+pub proof fn min_lists_leaves_verdicts<Id: Owned>(poll: Poll<Id>, min_lists: Int) {
   claim every a: Id {
     every b: Id {
       poll.with_min_lists(min_lists).majority_prefers(a, b) == poll.majority_prefers(a, b)
+        and poll.with_min_lists(min_lists).are_alike(a, b) == poll.are_alike(a, b)
     }
   }
 }

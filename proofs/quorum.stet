@@ -99,6 +99,7 @@ pub proof fn others_are_kept<T: Owned, Id: Owned>(
       if poll.ranks(a) and poll.ranks(b) {
         left.all_prefer(a, b) == poll.all_prefer(a, b)
           and left.majority_prefers(a, b) == poll.majority_prefers(a, b)
+          and left.are_alike(a, b) == poll.are_alike(a, b)
       }
     }
   } by {
@@ -112,6 +113,7 @@ pub spec fn agree_on_ranked<Id: Owned>(poll: Poll<Id>, left: Poll<Id>) -> Bool {
       if poll.ranks(a) and poll.ranks(b) {
         left.all_prefer(a, b) == poll.all_prefer(a, b)
           and left.majority_prefers(a, b) == poll.majority_prefers(a, b)
+          and left.are_alike(a, b) == poll.are_alike(a, b)
       }
     }
   }
@@ -151,6 +153,7 @@ proof fn pair_is_kept<Id: Owned>(poll: Poll<Id>, ranked: Poll<Id>, a: Id, b: Id)
       and ranked.votes[list].level(b) == vote.level(b)
   }
 
+  claim ranked.are_alike(a, b) == poll.are_alike(a, b)
   claim ranked.all_prefer(a, b) == poll.all_prefer(a, b)
   claim ranked.majority_prefers(a, b) == poll.majority_prefers(a, b)
 

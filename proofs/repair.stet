@@ -340,7 +340,7 @@ proof fn rises_past(grid: Grid, above: [Row], passed: [Row], row: Row) {
   if passed.size > 0 { rises_past(grid, above, passed[..passed.size - 1], row) }
 }
 
-proof fn written_out_is_settled(grid: Grid, tier: [Row]) {
+pub proof fn written_out_is_settled(grid: Grid, tier: [Row]) {
   decreases tier.size
 
   claim is_permutation(written_out(grid, tier), tier)

@@ -1,7 +1,9 @@
 part of withdrawal
 
 import ../repair { none_empty, reads_settled, times_in }
-import ../repair_steps { is_repair_of, settled_is_left_alone }
+import ../repair_steps {
+  is_repair_of, repair_parts_no_like_rows, settled_is_left_alone, ties_like_rows,
+}
 
 pub spec fn times<T: Owned, Id: Owned>(tiers: [List<Entry<T, Id>>], id: Id) -> Int {
   tiers.sum(tier => tier.count(entry => identical(entry.id, id)))
@@ -105,6 +107,20 @@ pub spec fn is_settled<T: Owned, Id: Owned>(tiers: [List<Entry<T, Id>>]) -> Bool
     }
 }
 
+pub spec fn ties_like_entries<T: Owned, Id: Owned>(tiers: [List<Entry<T, Id>>]) -> Bool {
+  opaque
+
+  every i, ours in tiers {
+    every j, theirs in tiers {
+      every a in ours {
+        every b in theirs {
+          i == j or not have_same_positions(a.contributions, b.contributions)
+        }
+      }
+    }
+  }
+}
+
 pub spec fn is_mended<T: Owned, Id: Owned>(
   before: [List<Entry<T, Id>>],
   after: [List<Entry<T, Id>>],
@@ -140,6 +156,35 @@ pub proof fn closing_keeps_the_rest<T: Owned, Id: Owned + Key>(
   }
 }
 
+pub proof fn closing_parts_no_like_entries<T: Owned, Id: Owned + Key>(
+  tiers: [List<Entry<T, Id>>],
+  ids: Set<Id>,
+) {
+  require ties_like_entries(tiers)
+  decreases tiers.size
+
+  claim ties_like_entries(closed_up(tiers, ids))
+
+  if tiers.last() is some(last) {
+    spec rest = tiers[..tiers.size - 1]
+    spec left = others(last, ids)
+    spec above = closed_up(rest, ids)
+    closing_parts_no_like_entries(rest, ids)
+    closing_keeps_the_rest(rest, ids)
+    prove identical(closed_up(tiers, ids), if left.size > 0 { above + [left] } else { above })
+    prove every tier in above {
+      every a in tier {
+        every b in left {
+          not have_same_positions(a.contributions, b.contributions)
+            and not have_same_positions(b.contributions, a.contributions)
+        }
+      }
+    } by {
+      prove is_among(a, rest) and last.has(b)
+    }
+  }
+}
+
 spec fn stand_for<T: Owned, Id: Owned>(
   rows: [List<Row>],
   entries: [Entry<T, Id>],
@@ -156,6 +201,15 @@ spec fn has_majorities_of<T: Owned, Id: Owned>(grid: Grid, entries: [Entry<T, Id
   every a in 0..entries.size {
     every b in 0..entries.size {
       grid.majority_prefers(a, b) == outvotes(entries[a].contributions, entries[b].contributions)
+    }
+  }
+}
+
+spec fn has_likeness_of<T: Owned, Id: Owned>(grid: Grid, entries: [Entry<T, Id>]) -> Bool {
+  every a in 0..entries.size {
+    every b in 0..entries.size {
+      grid.are_alike(a, b)
+        == have_same_positions(entries[a].contributions, entries[b].contributions)
     }
   }
 }
@@ -247,16 +301,46 @@ proof fn rows_settle_alike<T: Owned, Id: Owned>(
     == (repair.is_settled(grid, rows) and every tier in rows { reads_settled(grid, tier) })
 }
 
+proof fn rows_part_no_like_entries<T: Owned, Id: Owned>(
+  grid: Grid,
+  entries: [Entry<T, Id>],
+  rows: [List<Row>],
+  before: [List<Entry<T, Id>>],
+  order: [List<Row>],
+  after: [List<Entry<T, Id>>],
+) {
+  require stand_for(rows, entries, before), stand_for(order, entries, after)
+  require has_likeness_of(grid, entries), is_repair_of(grid, rows, order)
+
+  claim if ties_like_entries(before) { ties_like_entries(after) }
+
+  rows_tie_alike(grid, rows, entries, before)
+  rows_tie_alike(grid, order, entries, after)
+  if ties_like_entries(before) { repair_parts_no_like_rows(grid, rows, order) }
+}
+
+proof fn rows_tie_alike<T: Owned, Id: Owned>(
+  grid: Grid,
+  rows: [List<Row>],
+  entries: [Entry<T, Id>],
+  tiers: [List<Entry<T, Id>>],
+) {
+  require stand_for(rows, entries, tiers), has_likeness_of(grid, entries)
+
+  claim ties_like_entries(tiers) == ties_like_rows(grid, rows)
+}
+
 spec fn is_column<T: Owned, Id: Owned>(
   entries: [Entry<T, Id>],
   list: Int,
   cells: [Halves?],
 ) -> Bool {
   cells.size == entries.size and every a in 0..entries.size {
-    every b in 0..entries.size {
-      (cells[a] is some(of_a) and cells[b] is some(of_b) and of_a < of_b)
-        == puts_above(list, entries[a].contributions, entries[b].contributions)
-    }
+    (cells[a] is none) == (entries[a].contributions.get(list)?.position is none)
+      and every b in 0..entries.size {
+        (cells[a] is some(of_a) and cells[b] is some(of_b) and of_a < of_b)
+          == puts_above(list, entries[a].contributions, entries[b].contributions)
+      }
   }
 }
 
@@ -335,6 +419,31 @@ proof fn columns_give_majorities<T: Owned, Id: Owned>(
     }
   } by {
     support_is_shown(grid, a, b, entries[a].contributions, entries[b].contributions)
+  }
+}
+
+proof fn columns_give_likeness<T: Owned, Id: Owned>(
+  entries: [Entry<T, Id>],
+  columns: [List<Halves?>],
+  grid: Grid,
+) {
+  require columns.size == grid.weights.size,
+    every entry in entries { entry.contributions.size == columns.size }
+  require every list, cells in columns {
+    is_column(entries, list, cells) and every row, cell in cells { grid.cell(row, list) == cell }
+  }
+
+  claim has_likeness_of(grid, entries)
+
+  prove every a in 0..entries.size {
+    every b in 0..entries.size {
+      every list in 0..columns.size {
+        (grid.cell(a, list) == grid.cell(b, list))
+          == puts_level(list, entries[a].contributions, entries[b].contributions)
+      }
+    }
+  } by {
+    prove grid.cell(a, list) == columns[list][a] and grid.cell(b, list) == columns[list][b]
   }
 }
 

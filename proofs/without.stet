@@ -3,8 +3,8 @@ part of consensus
 import ../grid { Grid }
 import ../poll { no_majority_opposes_all }
 import ../withdrawal {
-  all_weigh_alike, are_among, has_same_entries, is_at_or_above, is_mended, keeps_order, outvotes,
-  puts_above, support, weigh_alike,
+  all_weigh_alike, are_among, has_same_entries, have_same_positions, is_at_or_above, is_mended,
+  keeps_order, outvotes, puts_above, support, ties_like_entries, weigh_alike,
 }
 
 proof fn majorities_carry_over<T: Owned, Id: Owned + Ordered>(
@@ -31,7 +31,7 @@ proof fn majorities_carry_over<T: Owned, Id: Owned + Ordered>(
       }
     }
   } by {
-    cells_show_majority(
+    cells_show_verdict(
       lined_up,
       decided.tiers[i][x],
       decided.tiers[j][y],
@@ -42,7 +42,7 @@ proof fn majorities_carry_over<T: Owned, Id: Owned + Ordered>(
   }
 }
 
-proof fn cells_show_majority<T: Owned, Id: Owned>(
+proof fn cells_show_verdict<T: Owned, Id: Owned>(
   lined_up: Lineup<T, Id>,
   a: Row,
   b: Row,
@@ -56,6 +56,7 @@ proof fn cells_show_majority<T: Owned, Id: Owned>(
   require every list, from in of_b { reports_cell(lined_up, b, list, from) }
 
   claim weigh_alike(of_a, of_b) and outvotes(of_a, of_b) == grid.majority_prefers(a, b)
+  claim have_same_positions(of_a, of_b) == grid.are_alike(a, b)
 
   prove every list in 0..of_a.size {
     puts_above(list, of_a, of_b) == grid.puts_above(list, a, b)
@@ -73,6 +74,10 @@ proof fn cells_show_majority<T: Owned, Id: Owned>(
         q,
       )
     }
+  }
+
+  prove every list in 0..of_a.size {
+    withdrawal.puts_level(list, of_a, of_b) == (grid.cell(a, list) == grid.cell(b, list))
   }
 
   withdrawal.support_is_shown(grid, a, b, of_a, of_b)
@@ -131,6 +136,10 @@ proof fn rules_outlast_withdrawal<T: Owned, Id: Owned>(
   require are_among(tiers, original.tiers), remaining.is_repaired == original.is_repaired
   require original.is_repaired or identical(tiers, closed)
   require if original.is_repaired and all_weigh_alike(closed) { is_mended(closed, tiers) }
+  require if all_weigh_alike(closed) and ties_like_entries(original.tiers) {
+    ties_like_entries(tiers)
+  }
+
   require match_but_for_places(remaining.tiers, tiers), remaining.has_only_entries_of(original)
 
   claim every poll: Poll<Id> {
@@ -190,6 +199,10 @@ proof fn order_outlasts_withdrawal<T: Owned, Id: Owned>(
     identical(tiers, closed)
   }
 
+  require if all_weigh_alike(closed) and ties_like_entries(original.tiers) {
+    ties_like_entries(tiers)
+  }
+
   require match_but_for_places(remaining.tiers, tiers), remaining.has_only_entries_of(original)
 
   claim remaining.is_fairly_ordered(poll, method)
@@ -208,6 +221,24 @@ proof fn order_outlasts_withdrawal<T: Owned, Id: Owned>(
   }
 
   places_leave_order(poll, method, tiers, remaining)
+  likeness_outlasts_withdrawal(poll, original, tiers, remaining)
+}
+
+proof fn likeness_outlasts_withdrawal<T: Owned, Id: Owned>(
+  poll: Poll<Id>,
+  original: Consensus<T, Id>,
+  tiers: [List<Entry<T, Id>>],
+  remaining: Consensus<T, Id>,
+) {
+  require original.shows_likeness(poll), original.ties_like_items(poll)
+  require if ties_like_entries(original.tiers) { ties_like_entries(tiers) }
+  require match_but_for_places(remaining.tiers, tiers), remaining.has_only_entries_of(original)
+
+  claim remaining.shows_likeness(poll) and remaining.ties_like_items(poll)
+
+  prove ties_like_entries(original.tiers)
+  prove ties_like_entries(remaining.tiers)
+  prove remaining.shows_likeness(poll)
 }
 
 // It's fair for a to be above b, or tied with it.
