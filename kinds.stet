@@ -15,8 +15,6 @@ pub fn kinds_of(grid: Grid, tiers: [List<Row>]) -> List<Kind> {
 
   var kinds = List.filled_by(grid.rows.size, row => Kind(row))
   for tier in tiers {
-    invariant are_kinds(grid, kinds)
-
     if tier.size == 1 { continue }
 
     var found = Map<[Halves?], Kind>()

@@ -128,7 +128,6 @@ proof fn verdicts_are_kept(ours: Grid, order: [Int], theirs: Grid) {
 
   claim have_same_verdicts(ours, theirs)
 
-  prove every list in 0..order.size { order.has(list) }
   prove every a: Row {
     every b: Row { ours.are_alike(a, b) == theirs.are_alike(a, b) }
   }
@@ -280,7 +279,6 @@ proof fn median_share_is_kept(
   spec at_low = weight_on(ours, row, middle.low)
   spec at_high = weight_on(ours, row, middle.high)
   spec top = share_top(ours, row, order[list], middle, at_low, at_high)
-  prove share_top(theirs, row, list, middle, at_low, at_high) == top
   same_over(xs[order[list]], ys[list], top, 4 * ours.half() * at_low * at_high)
 }
 

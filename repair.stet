@@ -46,7 +46,6 @@ fn order_tie(grid: Grid, kinds: [Kind], tier: [Row]) -> List<Row> {
     var at = blocks.size
     while at > 0 and beats(grid, row, blocks[at - 1].last) {
       invariant 0 <= at <= blocks.size
-      invariant every i in at..blocks.size { grid.majority_prefers(row, blocks[i].last) }
 
       at -= 1
     }
@@ -232,8 +231,6 @@ fn split_by_likeness(grid: Grid, tier: [Row], leader: Row) -> (List<Row>, List<R
   var alike = List<Row>(), others = List<Row>()
   for at, row in tier {
     invariant is_split(tier[..at], alike, others)
-    invariant alike == tier[..at].filter(done => grid.are_alike(done, leader))
-    invariant others == tier[..at].filter(done => not grid.are_alike(done, leader))
 
     proof like_rows_are_equal(grid, row, leader)
     if grid.rows[row] == grid.rows[leader] { alike.push(row) } else { others.push(row) }

@@ -128,8 +128,6 @@ proof fn like_rows_count_alike(grid: Grid, a: Row, b: Row, rivals: [Row]) {
   prove every rival in rivals {
     grid.majority_prefers(a, rival) == grid.majority_prefers(b, rival)
       and grid.majority_prefers(rival, a) == grid.majority_prefers(rival, b)
-  } by {
-    like_rows_fare_alike(grid, a, b, rival)
   }
 }
 
@@ -143,6 +141,7 @@ proof fn halves_are_clean(grid: Grid, tier: [Row], counts: [Int]) {
 
   claim is_clean_cut(grid, tier, half(tier, counts, true), half(tier, counts, false))
 
+  // A count decides which half an item is in, and like items have the same count.
   half_follows_counts(tier, counts, true)
   half_follows_counts(tier, counts, false)
 }

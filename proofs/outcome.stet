@@ -173,8 +173,6 @@ proof fn same_weight_within(grid: Grid, a: Row, b: Row, limit: Int) {
 
   claim grid.weight_within(grid.weights.size, a, limit)
     == grid.weight_within(grid.weights.size, b, limit)
-
-  prove every list in 0..grid.weights.size { grid.counted(a, list) == grid.counted(b, list) }
 }
 
 proof fn same_median(grid: Grid, a: Row, b: Row, of_a: Score, of_b: Score) {
@@ -196,7 +194,6 @@ proof fn same_median(grid: Grid, a: Row, b: Row, of_a: Score, of_b: Score) {
   } by {
     same_nth(grid, a, b, (grid.heard(a) + 1) / 2, x.low, y.low)
     same_nth(grid, a, b, grid.heard(a) / 2 + 1, x.high, y.high)
-    fraction.same_over(of_a.total, of_b.total, x.low + x.high, 4 * grid.half())
   }
 }
 

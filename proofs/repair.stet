@@ -285,10 +285,6 @@ proof fn some_differ_from_first(grid: Grid, upper: [Row], lower: [Row]) {
     } by {
       like_rows_fare_alike(grid, b, lower[0], a)
     }
-
-    prove every at, a in upper {
-      (losses(grid, lower, upper)[at] > 0) == grid.majority_prefers(lower[0], a)
-    }
   }
 }
 

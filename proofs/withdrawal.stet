@@ -171,7 +171,6 @@ pub proof fn closing_parts_no_like_entries<T: Owned, Id: Owned + Key>(
     spec above = closed_up(rest, ids)
     closing_parts_no_like_entries(rest, ids)
     closing_keeps_the_rest(rest, ids)
-    prove identical(closed_up(tiers, ids), if left.size > 0 { above + [left] } else { above })
     prove every tier in above {
       every a in tier {
         every b in left {
@@ -179,8 +178,6 @@ pub proof fn closing_parts_no_like_entries<T: Owned, Id: Owned + Key>(
             and not have_same_positions(b.contributions, a.contributions)
         }
       }
-    } by {
-      prove is_among(a, rest) and last.has(b)
     }
   }
 }
@@ -314,20 +311,7 @@ proof fn rows_part_no_like_entries<T: Owned, Id: Owned>(
 
   claim if ties_like_entries(before) { ties_like_entries(after) }
 
-  rows_tie_alike(grid, rows, entries, before)
-  rows_tie_alike(grid, order, entries, after)
   if ties_like_entries(before) { repair_parts_no_like_rows(grid, rows, order) }
-}
-
-proof fn rows_tie_alike<T: Owned, Id: Owned>(
-  grid: Grid,
-  rows: [List<Row>],
-  entries: [Entry<T, Id>],
-  tiers: [List<Entry<T, Id>>],
-) {
-  require stand_for(rows, entries, tiers), has_likeness_of(grid, entries)
-
-  claim ties_like_entries(tiers) == ties_like_rows(grid, rows)
 }
 
 spec fn is_column<T: Owned, Id: Owned>(
@@ -434,17 +418,6 @@ proof fn columns_give_likeness<T: Owned, Id: Owned>(
   }
 
   claim has_likeness_of(grid, entries)
-
-  prove every a in 0..entries.size {
-    every b in 0..entries.size {
-      every list in 0..columns.size {
-        (grid.cell(a, list) == grid.cell(b, list))
-          == puts_level(list, entries[a].contributions, entries[b].contributions)
-      }
-    }
-  } by {
-    prove grid.cell(a, list) == columns[list][a] and grid.cell(b, list) == columns[list][b]
-  }
 }
 
 pub proof fn support_is_shown<T: Owned>(

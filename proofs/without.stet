@@ -76,10 +76,6 @@ proof fn cells_show_verdict<T: Owned, Id: Owned>(
     }
   }
 
-  prove every list in 0..of_a.size {
-    withdrawal.puts_level(list, of_a, of_b) == (grid.cell(a, list) == grid.cell(b, list))
-  }
-
   withdrawal.support_is_shown(grid, a, b, of_a, of_b)
   withdrawal.support_is_shown(grid, b, a, of_b, of_a)
 }
@@ -97,7 +93,6 @@ proof fn stretching_keeps_order(
   claim of_a.is_below(of_b) == (a.halves < b.halves)
     and of_b.is_below(of_a) == (b.halves < a.halves)
 
-  ticks_are_exact(grid, a)
   spec whole = 2 * grid.half()
   if a.halves < b.halves {
     fraction.compare_as(of_a, grid.ticks(a), whole, of_b, grid.ticks(b), whole)
@@ -237,8 +232,6 @@ proof fn likeness_outlasts_withdrawal<T: Owned, Id: Owned>(
   claim remaining.shows_likeness(poll) and remaining.ties_like_items(poll)
 
   prove ties_like_entries(original.tiers)
-  prove ties_like_entries(remaining.tiers)
-  prove remaining.shows_likeness(poll)
 }
 
 // It's fair for a to be above b, or tied with it.
