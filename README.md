@@ -36,7 +36,7 @@ Most disputed: Otters
 The herons have more points, but three of the five votes prefer the otters, so repair swapped them. demo/main.stet is a longer example.
 
 ## A panel or a search?
-**For a panel** whose reviewers each read a pile, use `:stretch`. A proposal that isn't in a pile wasn't judged, and a short pile shouldn't be a prize. Add `min_lists`, so that a proposal can't win on one review.
+**For a panel** whose reviewers each read a pile, use `:stretch`. A proposal that isn't in a pile wasn't judged, and a short pile shouldn't be a prize. Add `min_lists`, so that a proposal can't win on one review. But that erases a reviewer's verdict on a proposal if the rest of their pile is set aside.
 
 **For a search,** use `:no_credit`, usually with `:reciprocal_rank(60)`. Each method looked at everything and returned its best, so leaving a page out counts against it.
 
@@ -97,6 +97,8 @@ Positions start at 1, and tied items share the mean of theirs, so a tie for seco
 | `:reciprocal_rank(k)` | The sum of weight / (k + position). Higher is better. Search engines mostly use `:reciprocal_rank(60)` with `:no_credit`. |
 | `:median` | The weighted median of its positions, or the mean of the middle two. Lower is better. |
 
+By median, searches that overlap little give no ranking: under `:no_credit`, everything that most of the weight leaves out ties for last, and `:tied_last` can do the same. Use `:reciprocal_rank(60)` for those.
+
 | Policy | If a list leaves an item out |
 |-|-|
 | `:tied_last` | The items that it leaves out tie for all the positions that remain. |
@@ -107,7 +109,11 @@ Positions start at 1, and tied items share the mean of theirs, so a tie for seco
 
 An item that fewer than `min_lists` lists name is set aside, whatever their weights. It's a whole number that can't be negative, and 0 acts as 1. Those items are struck from the lists before anything is counted, so positions close up, n and m shrink, and `:refuse` doesn't fail over them. Naming one twice still fails. If every item is set aside, the ranking is empty.
 
+`min_lists` can erase a reviewer's verdict. If the rest of a pile is set aside, it no longer matters whether the item that's left was first or last in it.
+
 With `repair: true`, neighbors are swapped while more weight puts the lower one above the upper than the other way round. A tie is split if only some of its items should move. Scores don't change, so they may then be out of order.
+
+With repair, an item's name can decide its place: where the majorities don't show how to split a tie, the lowest identity goes first. Without repair, a name never decides a place.
 
 ## What you get back
 A `Consensus` has `tiers`, best first, each a list of tied entries. `entries()` gives them as one list, and `ids()` gives the tiers with only the identities. `most_disputed(count)` gives the entries with the widest spread, leaving out those that the lists agree on. `is_repaired` says whether you asked for repair.

@@ -1,7 +1,7 @@
 // Cases that were worked out by hand.
 
 import consensus { Fraction, LeftOut, Ranking }
-import ./letters { combined, disputes, order, ranking, rankings, scores, shares }
+import ./letters { combined, disputes, order, ranking, rankings, repaired, scores, shares }
 
 test "points are weighted, and tied items share theirs" {
   result = combined([ranking("a b c", 2), ranking("bc a", 3)], :points)
@@ -64,6 +64,18 @@ test "the lists in the middle share the median by weight" {
   even = combined([ranking("a b c", 3), ranking("b c a", 1), ranking("c b a", 2)], :median)
   expect scores(even) == "a=2 b=2 c=5/2"
   expect shares(even, 'a') == "1/2 1/2 1"
+}
+
+test "searches that overlap little all tie by median, but not by reciprocal rank" {
+  lists = rankings(["a b c", "a d e", "f g h", "i j k", "l m n"])
+  (left_out, score) = each((LeftOut.no_credit, 15), (LeftOut.tied_last, 9))
+  entries = repaired(lists, :median, left_out).entries()
+  expect entries.size == 14
+  expect entries.all(entry => entry.place == 1 and entry.score == Fraction(score))
+
+  result = repaired(lists, :reciprocal_rank(60), :no_credit)
+  expect order(result) == "a fil bdgjm cehkn"
+  expect result.tiers.map(tier => "{tier[0].score}").join(" ") == "2/61 1/61 1/62 1/63"
 }
 
 test "with nothing to rank, the consensus is empty" {

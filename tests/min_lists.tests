@@ -28,6 +28,11 @@ test "positions close up, and an item that's set aside isn't disputed" {
   expect disputes(result, 9) == "a=3/5 c=2/5 b=1/5"
 }
 
+test "a verdict counts for nothing if the rest of its pile is set aside" {
+  lists = rankings([each("w x y z a", "a w x y z"), "a b c", "b c"])
+  expect scores(combined(lists, :points, :stretch, min_lists: 2)) == "a=15/2 b=7 c=7/2"
+}
+
 test "if every item is set aside, the ranking is empty" {
   result = combined(panel(), :points, each(LeftOut.all), min_lists: each(4, Int.max_value()))
   expect result.tiers.is_empty()

@@ -42,3 +42,14 @@ test "a tie stays a tie, but is written out with the majority's favorite first" 
   expect order(combined(lists, :points)) == "ab c"
   expect order(repaired(lists, :points)) == "ba c"
 }
+
+test "where the lists can't say how to cut a tie, an item's name decides its place" {
+  lists = rankings(["a f c e", "c e a f", "ef ac"])
+  renamed = rankings(["z f c e", "c e z f", "ef zc"])
+  expect order(repaired(lists, :median)) == "e a f c"
+  expect order(repaired(renamed, :median)) == "f c e z"
+
+  // Without repair, it only decides how a tie is listed.
+  expect order(combined(lists, :median)) == "ef ac"
+  expect order(combined(renamed, :median)) == "ef cz"
+}
