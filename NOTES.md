@@ -1,7 +1,7 @@
 # Notes
 
 ## Open questions about the spec
-- Should a withdrawal be able to reorder a repaired consensus? The ticket says that the ranking closes up, but that can break rule 3. By points with repair, `a b c` of weight 5, `b c a` of weight 3 and `c a b` of weight 3 give a, b, c. Without b, a would sit directly above c, which 6 of the 11 prefer. Rule 3 outranks the ticket, so `without` repairs again and gives c, a. The price is that two readers can see a pair in different orders, and that withdrawing in two steps can give a different order than in one.
+None.
 
 ## Rules that must always hold
 1. An item that every list puts strictly above another never ends up below it.
@@ -24,6 +24,7 @@ They hold for every method and policy, and any `min_lists`.
 - Rule 3 covers every item of a tie and every item of the tie below it, so repair splits a tie where it has to.
 - Repair needn't be quick on lists that were made to slow it. It makes one cut at a time, which takes cubic time if two large ties come apart an item at a time.
 - Under `:stretch`, 300 piles of 5 to 30 among 1,500 items take two seconds at most, with repair.
+- Five lists that each pass or fail 100,000 items take five seconds at most, by any method and with repair, and so does a withdrawal from the result.
 - Tied entries are listed in order of identity. Repair then reorders them within the tie, so that the entries read as one list keep rule 3 too.
 - Repair works from the top down, and leaves the tiers as they are if they all keep rule 3. It never joins tiers.
 - When repair has to split a tie, it counts how many items of the upper tier each item of the lower one beats, and those whose counts are nearer the highest than the lowest go first. If those counts are all equal, it splits the upper tier in the same way by its losses, and the most beaten go last. If those are all equal too, the lowest identity in the lower tier goes first, in one tie with every item that's alike with it.

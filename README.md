@@ -111,9 +111,9 @@ An item that fewer than `min_lists` lists name is set aside, whatever their weig
 
 `min_lists` can erase a reviewer's verdict. If the rest of a pile is set aside, it no longer matters whether the item that's left was first or last in it.
 
-With `repair: true`, neighbors are swapped while more weight puts the lower one above the upper than the other way round. A tie is split if only some of its items should move. Scores don't change, so they may then be out of order.
+With `repair: true`, neighbors are swapped while more weight puts the lower one above the upper than the other way round. A tie is split if only some of its items should move, but items that are *alike* always share a place. Two items are alike if each list that's switched on either ties them or leaves both out. Scores don't change, so they may then be out of order.
 
-With repair, an item's name can decide its place: where the majorities don't show how to split a tie, the lowest identity goes first. Without repair, a name never decides a place.
+With repair, an item's name can decide its place: where the majorities don't show how to split a tie, the lowest identity goes first, with any items that are alike with it. Without repair, a name never decides a place.
 
 ## What you get back
 A `Consensus` has `tiers`, best first, each a list of tied entries. `entries()` gives them as one list, and `ids()` gives the tiers with only the identities. `most_disputed(count)` gives the entries with the widest spread, leaving out those that the lists agree on. `is_repaired` says whether you asked for repair.
@@ -132,6 +132,8 @@ Time and memory grow with items × lists. Five lists of 100,000 items took under
 
 Repair also takes time for each pair of items that it swaps, and for each pair in neighboring ties. That's quadratic: 30,000 items that all had far to move took 8 seconds. But each time it splits a tie, it compares the pieces with their neighbors again. So it's cubic if two large ties clash and come apart an item at a time, and 4,000 items that were arranged to do that took 10 seconds. If the lists come from someone you don't trust, limit their size, or call `combine` inside `tasks.isolated` with a limit on CPU time.
 
+Large ties are quick if most of their items are alike with others, since one then stands for the rest. Five lists that each pass or fail 100,000 items took about 0.4 seconds with repair, by any method, and a withdrawal took 0.2.
+
 ## What's proved
 Two phrases here have a narrow meaning:
 - **Every list puts A above B** only if each list that's switched on says so. One that leaves both out doesn't, and under `:abstain` or `:stretch`, nor does one that leaves either out. So that rule seldom applies to a panel with piles, where A can end up below B even though everyone who read both prefers A.
@@ -139,6 +141,7 @@ Two phrases here have a narrow meaning:
 
 These are proved of `combine`, from your own lists to the entries that it returns, for every method, policy and `min_lists`:
 - An item that every list puts strictly above another ends up strictly above it if both are ranked, with or without repair.
+- Two ranked items that are alike share a place, with or without repair.
 - The order of the lists makes no difference to whether the call fails, to the tiers and the order within them, to any place, score or spread, or to what's set aside. Each list keeps its contribution and its copies.
 - After repair, no item sits directly above one that a weighted majority prefers. That holds between all the items of two neighboring tiers, and between neighbors within a tier.
 - Without repair, one item is above another exactly when its score is better. With repair, it gets past a better score only if a weighted majority prefers it to that item.
@@ -153,6 +156,7 @@ These are proved of `without`, for any result of `combine`, and again for each f
 - Each entry that remains keeps its score, spread and contributions.
 - No withdrawn item appears. Every other appears exactly once, ranked if it was ranked, and otherwise set aside just as it was.
 - No tier is empty, and each place is one more than the number of items above it.
+- Two ranked items that are alike still share a place, if both remain.
 - If you didn't ask for repair, what remains keeps its order and its ties.
 - If you did, there's still no item directly above one that a weighted majority prefers. The order and the ties change only if closing up would break that rule.
 - An item that every list puts strictly above another stays strictly above it, and an item gets past a better score only if a weighted majority prefers it.
@@ -173,7 +177,7 @@ The claims are in consensus.stet. poll.stet defines what the lists say, quorum.s
 - How `most_disputed` chooses among entries with equal spreads, and orders them. It's compared with a plain version on generated lists.
 - The exact order and ties when `without` has to repair again, and that they don't depend on how you order or repeat the identities. They're compared with a plain version of repair.
 - That the order of the lists still makes no difference after a withdrawal.
-- How long a call takes. test/large.stet holds a conference under `:stretch` to two seconds.
+- How long a call takes. test/large.stet holds a conference under `:stretch` to two seconds, and five pass-or-fail lists of 100,000 to five seconds for each call.
 - The order of `items()`, and how a fraction or a failure is printed or a fraction becomes a float.
 
-The proved rules are tested too. tests/model.tests is a plain model for up to five items. tests/crowds.tests goes up to 40 items and 12 lists, with weights of any size, and has a plain version of repair. test/large.stet runs large inputs of several shapes, and checks that reversing the lists changes nothing. It and repair.tests limit the work that repair does when items rise among large ties.
+The proved rules are tested too. tests/model.tests is a plain model for up to five items. tests/crowds.tests goes up to 40 items and 12 lists, with weights of any size, and has a plain version of repair. test/large.stet runs large inputs of several shapes, and checks that reversing the lists changes nothing. It and repair.tests limit the work that repair does when items rise among large ties, and when most items are alike with others.

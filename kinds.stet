@@ -153,6 +153,8 @@ fn mostly_repeats(kinds: [Kind], tier: [Row]) -> Bool {
   2 * tier.count(row => kinds[row] == row) <= tier.size
 }
 
+// The claims are written in terms of these definitions, which are never compiled.
+
 pub spec fn are_kinds(grid: Grid, kinds: [Kind]) -> Bool {
   every row, kind in kinds { grid.are_alike(row, kind) }
 }
