@@ -1,7 +1,8 @@
 // Two items are alike if each list that's switched on ties them or leaves both out. In these cases,
 // repair has to cut a tie that holds such a pair, and its counts can't say where.
 
-import ./letters { order, places, ranking, rankings, repaired, scores }
+import consensus { Fraction }
+import ./letters { Letters, order, places, ranking, rankings, repaired, scores }
 
 test "like items go ahead together, so neither wins alone once the leader is withdrawn" {
   result = repaired(rankings(["ab f cd e", "cd e ab f", "ef abcd"]), :median)
@@ -31,4 +32,22 @@ test "like items go ahead together after a withdrawal" {
   original = repaired(rankings(["ab f cd e", "cd e ab fg", "efg abcd"]), :median, :abstain)
   expect order(original) == "ef g abcd"
   expect order(original.without(['g'])) == "e ab f cd"
+}
+
+// Only the first list names x.
+fn with_a_stray() -> Letters {
+  repaired(rankings(["ab x f cd e", "cd e ab f", "ef abcd"]), :median, :refuse, min_lists: 2)
+}
+
+test "like items go ahead together when another is set aside" {
+  result = with_a_stray()
+  expect result.set_aside.map(item => item.id) == ['x']
+  expect order(result) == "e ab f cd" and places(result) == [1, 2, 2, 4, 5, 5]
+}
+
+test "withdrawing one of two like items leaves the other" {
+  result = with_a_stray().without(['a'])
+  expect order(result) == "e b f cd" and places(result) == [1, 2, 3, 4, 4]
+  expect result.entries()[1].score == Fraction(9, 2)
+  expect result.set_aside.map(item => item.id) == ['x']
 }

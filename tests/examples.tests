@@ -1,7 +1,9 @@
 // Cases that were worked out by hand.
 
 import consensus { Fraction, LeftOut, Ranking }
-import ./letters { combined, disputes, order, ranking, rankings, repaired, scores, shares }
+import ./letters {
+  combined, disputes, order, positions, ranking, rankings, repaired, scores, shares,
+}
 
 test "points are weighted, and tied items share theirs" {
   result = combined([ranking("a b c", 2), ranking("bc a", 3)], :points)
@@ -26,6 +28,31 @@ test "each policy for left-out items gives its own points" {
   expect scores(combined(lists, :points, :no_credit)) == "a=7 c=6 b=3 d=1"
   expect scores(combined(lists, :points, :abstain)) == "a=7 b=6 c=6 d=2"
   expect combined(lists, :points, :refuse) fails :left_out(1, 'b')
+}
+
+test "a left-out item earns a reciprocal rank if it's tied last, but not if the list abstains" {
+  lists = rankings(["a b c d", "c a"])
+  tied_last = combined(lists, :reciprocal_rank(0), :tied_last)
+  expect order(tied_last) == "a c b d" and scores(tied_last) == "a=3/2 c=4/3 b=11/14 d=15/28"
+  expect shares(tied_last, 'b') == "1/2 2/7"
+
+  abstain = combined(lists, :reciprocal_rank(0), :abstain)
+  expect order(abstain) == "a c b d" and scores(abstain) == "a=3/2 c=4/3 b=1 d=1/2"
+  expect shares(abstain, 'b') == "1 0"
+}
+
+test "no credit counts toward a median as one past the last position, and abstaining doesn't" {
+  lists = rankings(["a b c d", "c a"])
+  no_credit = combined(lists, :median, :no_credit)
+  expect order(no_credit) == "a c b d" and scores(no_credit) == "a=3/2 c=2 b=7/2 d=9/2"
+  expect positions(no_credit, 'b') == "2 5"
+
+  abstain = combined(lists, :median, :abstain)
+  expect order(abstain) == "a bc d" and scores(abstain) == "a=3/2 b=2 c=2 d=4"
+}
+
+test "a repeated item is reported before one that an earlier list leaves out" {
+  expect combined(rankings(["a b", "a", "b a b"]), :points, :refuse) fails :repeated(2, 'b')
 }
 
 test "a list that abstains about an item can lift another past it" {

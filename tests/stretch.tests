@@ -36,6 +36,12 @@ test "the median is of the stretched positions" {
   expect disputes(result, 9) == "a=7/4 c=3/4 b=1/3"
 }
 
+test "among piles, an item can end up below one that all who read both put it above" {
+  lists = rankings(["c d b", "c d b", "b a c", "b a d"])
+  result = repaired(lists, :points, :stretch, min_lists: 2)
+  expect order(result) == "a c d b" and scores(result) == "a=10 c=35/3 d=25/3 b=10"
+}
+
 test "complete lists are unchanged" {
   lists = [ranking("a bc d", 2), ranking("d c b a"), ranking("b ad c", 3)]
   method: Method = each(:points, :reciprocal_rank(60), :median)

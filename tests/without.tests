@@ -87,6 +87,11 @@ test "new neighbors are repaired, but only if repair was asked for" {
   expect scores(combined(circle(), :points).without(['b'])) == "a=24 c=20"
 }
 
+test "equal spreads are listed in the order that a withdrawal leaves" {
+  expect disputes(combined(circle(), :points).without(['b']), 2) == "a=8/11 c=8/11"
+  expect disputes(repaired(circle(), :points).without(['b']), 2) == "c=8/11 a=8/11"
+}
+
 test "new neighbors are judged by weight, even where a median's shares don't show it" {
   lists = [ranking("a b c", 3), ranking("b c a", 2), ranking("c a b", 4), ranking("a b c", 2)]
   original = repaired(lists, :median)
