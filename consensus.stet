@@ -1,7 +1,9 @@
-// Combines several rankings, which may be partial or tied, into one.
+// Combines several rankings, which may be partial or tied, into one. This file has what a caller
+// uses, and the claims about it. rules.stet defines the rules that those claims name.
 
 pub module
 
+part rules
 part proofs/consensus, proofs/order, proofs/positions, proofs/without
 
 import ./dispute
@@ -148,39 +150,6 @@ fn rank<T: Owned + Copy, Id: Owned + Copy + Key + Ordered>(
   proof majorities_carry_over(poll, lined_up, decided, combined)
   proof likeness_carries_over(poll, lined_up, decided, combined)
   combined
-}
-
-// The order in which the lists are supplied makes no difference, except to the order of each
-// item's contributions or copies, and to which list a failure names.
-pub proof fn order_is_ignored<T: Owned + Copy, Id: Owned + Copy + Key + Ordered>(
-  rankings: [Ranking<T>],
-  order: [Int],
-  shuffled: [Ranking<T>],
-  identity: fn(T) -> Id,
-  method: Method,
-  left_out: LeftOut,
-  repair: Bool,
-  min_lists: MinLists,
-) {
-  require is_order(order, rankings.size), shuffled.size == rankings.size
-  require every list, from in order { identical(shuffled[list], rankings[from]) }
-
-  claim poll_of(rankings, identity, left_out).with_min_lists(min_lists).is_acceptable()
-    == poll_of(shuffled, identity, left_out).with_min_lists(min_lists).is_acceptable()
-  claim if combine(rankings, identity, method, left_out, repair, min_lists) returns ours {
-    if combine(shuffled, identity, method, left_out, repair, min_lists) returns theirs {
-      ours.matches(order, theirs)
-    }
-  }
-
-  polls_match(rankings, order, shuffled, identity, left_out, min_lists)
-  if combine(rankings, identity, method, left_out, repair, min_lists) returns ours {
-    if combine(shuffled, identity, method, left_out, repair, min_lists) returns theirs {
-      results_match(
-        rankings, order, shuffled, identity, method, left_out, repair, min_lists, ours, theirs,
-      )
-    }
-  }
 }
 
 fn report<T: Owned + Copy, Id: Owned + Copy>(
@@ -372,85 +341,6 @@ pub fn Entry.items<T: Owned + Copy, Id: Owned>(self) -> List<T> {
   @contributions.filter_map(contribution => contribution.item)
 }
 
-// The claims are written in terms of these definitions, which are never compiled.
-
-spec fn Consensus.has_each_once(self, poll: Poll<Id>) -> Bool {
-  (every tier in @tiers { tier.size > 0 }) and every id: Id { @times(id) == Int(poll.ranks(id)) }
-}
-
-spec fn Consensus.accounts_for_all(self, poll: Poll<Id>) -> Bool {
-  every id: Id {
-    @times(id) + @set_aside.count(item => identical(item.id, id)) == Int(poll.names(id))
-  }
-}
-
-spec fn Consensus.times(self, id: Id) -> Int {
-  @tiers.sum(tier => tier.count(entry => identical(entry.id, id)))
-}
-
-spec fn Consensus.keeps_agreement(self, poll: Poll<Id>) -> Bool {
-  every j in 0..@tiers.size {
-    every i in 0..=j {
-      every a in @tiers[i] {
-        every b in @tiers[j] { not poll.all_prefer(b.id, a.id) }
-      }
-    }
-  }
-}
-
-spec fn Consensus.ties_like_items(self, poll: Poll<Id>) -> Bool {
-  opaque
-
-  every i, ours in @tiers {
-    every j, theirs in @tiers {
-      every a in ours {
-        every b in theirs { i == j or not poll.are_alike(a.id, b.id) }
-      }
-    }
-  }
-}
-
-spec fn Consensus.satisfies_majorities(self, poll: Poll<Id>) -> Bool {
-  satisfy_majorities(@tiers, poll)
-}
-
-// This holds between all the entries of neighboring tiers, and from left to right within a tier.
-spec fn satisfy_majorities<T: Owned, Id: Owned>(
-  tiers: [List<Entry<T, Id>>],
-  poll: Poll<Id>,
-) -> Bool {
-  (every at in 1..tiers.size {
-    every b in tiers[at] {
-      every a in tiers[at - 1] { not poll.majority_prefers(b.id, a.id) }
-    }
-  })
-    and every tier in tiers {
-      every at in 1..tier.size { not poll.majority_prefers(tier[at].id, tier[at - 1].id) }
-    }
-}
-
-spec fn Consensus.follows_scores(self, method: Method) -> Bool {
-  every i in 0..@tiers.size {
-    every j in 0..@tiers.size {
-      every a in @tiers[i] {
-        every b in @tiers[j] { outscores(a.score, b.score, method) == (i < j) }
-      }
-    }
-  }
-}
-
-spec fn Consensus.only_majorities_pass(self, poll: Poll<Id>, method: Method) -> Bool {
-  every j in 0..@tiers.size {
-    every i in 0..=j {
-      every a in @tiers[i] {
-        every b in @tiers[j] {
-          if outscores(b.score, a.score, method) { poll.majority_prefers(a.id, b.id) }
-        }
-      }
-    }
-  }
-}
-
 // The weights and positions in the contributions give the same majorities as the caller's lists.
 spec fn Consensus.shows_majorities(self, poll: Poll<Id>) -> Bool {
   opaque
@@ -480,89 +370,6 @@ spec fn Consensus.shows_likeness(self, poll: Poll<Id>) -> Bool {
             == poll.are_alike(a.id, b.id)
         }
       }
-    }
-  }
-}
-
-// Rules 1, 3, 4 and 10 of NOTES.md, and what `without` needs to keep them.
-internal spec fn Consensus.is_fairly_ordered(self, poll: Poll<Id>, method: Method) -> Bool {
-  opaque
-
-  (every vote in poll.votes { vote.weight >= 0 })
-    and @shows_majorities(poll)
-    and @shows_likeness(poll)
-    and @keeps_agreement(poll)
-    and @ties_like_items(poll)
-    and @only_majorities_pass(poll, method)
-    and (not @is_repaired or @satisfies_majorities(poll))
-}
-
-spec fn Consensus.has_only_entries_of(self, original: Consensus<T, Id>) -> Bool {
-  every tier in @tiers {
-    every entry in tier {
-      any from in original.tiers {
-        any was in from { identical(entry, Entry { ..was, place: entry.place }) }
-      }
-    }
-  }
-}
-
-spec fn Entry.is_disputed(self) -> Bool { @spread.top() > 0 }
-
-spec fn Consensus.can_compare_spreads(self) -> Bool {
-  opaque
-
-  every ours in @tiers {
-    every a in ours {
-      every theirs in @tiers {
-        every b in theirs { a.spread.is_less_than(b.spread) returns _ }
-      }
-    }
-  }
-}
-
-spec fn is_widest_first<T: Owned, Id: Owned>(entries: [Entry<T, Id>]) -> Bool {
-  every j in 0..entries.size {
-    every i in 0..j { not entries[i].spread.is_below(entries[j].spread) }
-  }
-}
-
-spec fn Consensus.has_none_wider_than(self, listed: [Entry<T, Id>]) -> Bool {
-  opaque
-
-  every tier in @tiers {
-    every entry in tier {
-      listed.has(entry) or every other in listed { not other.spread.is_below(entry.spread) }
-    }
-  }
-}
-
-spec fn Consensus.has_right_places(self) -> Bool {
-  every at, tier in @tiers {
-    every entry in tier { entry.place == 1 + @tiers[..at].sum(above => above.size) }
-  }
-}
-
-// The positions that a list counts average (n + 1) / 2.
-spec fn Consensus.averages_the_middle(self, list: Int) -> Bool {
-  entries = @tiers.flat_map(tier => tier)
-  counted = entries.filter_map(entry => entry.position_in(list))
-  2 * sum_top(counted) == counted.size * (entries.size + 1) * sum_bottom(counted)
-}
-
-spec fn Entry.position_in(self, list: Int) -> Fraction? {
-  from = try @contributions.get(list)
-  from.position
-}
-
-// Each contribution shows the position that README.md gives.
-spec fn Consensus.has_positions(self, poll: Poll<Id>) -> Bool {
-  opaque
-
-  entries = @tiers.flat_map(tier => tier)
-  every entry in entries {
-    every list, vote in poll.votes {
-      vote.counts(entry.id, entries.size, poll.left_out, entry.position_in(list))
     }
   }
 }
@@ -598,44 +405,6 @@ spec fn Consensus.is_of<T: Owned, Id: Owned + Ordered>(
         and @reports(lined_up, decided)
     }
   }
-}
-
-// The other is the same, except that its contribution or copy at each index is this one's at
-// `order[index]`.
-internal spec fn Consensus.matches(self, order: [Int], other: Consensus<T, Id>) -> Bool {
-  @tiers_match(order, other)
-    and @is_repaired == other.is_repaired
-    and quorum.are_reordered(@set_aside, order, other.set_aside)
-}
-
-spec fn Consensus.tiers_match(self, order: [Int], other: Consensus<T, Id>) -> Bool {
-  other.tiers.size == @tiers.size and every i, tier in @tiers {
-    other.tiers[i].size == tier.size
-      and every at, entry in tier { entry.matches(order, other.tiers[i][at]) }
-  }
-}
-
-spec fn Entry.matches(self, order: [Int], other: Entry<T, Id>) -> Bool {
-  identical(@id, other.id)
-    and @place == other.place
-    and @score.is_same_as(other.score)
-    and @spread.is_same_as(other.spread)
-    and @contributions.size == order.size
-    and other.contributions.size == order.size
-    and every list, from in order {
-      0 <= from < order.size and @contributions[from].matches(other.contributions[list])
-    }
-}
-
-spec fn Contribution.matches(self, other: Contribution<T>) -> Bool {
-  identical(@item, other.item)
-    and @share.is_same_as(other.share)
-    and @weight == other.weight
-    and if @position is some(ours) {
-      other.position is some(theirs) and ours.is_same_as(theirs)
-    } else {
-      other.position is none
-    }
 }
 
 spec fn Consensus.reports(self, lined_up: Lineup<T, Id>, decided: Outcome) -> Bool {

@@ -1,4 +1,5 @@
-// Goes from the grid to the final order. The package's main rules are claimed here.
+// Goes from the grid to the final order. The claims here are about the grid's rows, and those in
+// consensus.stet carry them over to the caller's own items.
 
 part proofs/outcome
 
