@@ -1,20 +1,18 @@
 // Combines several rankings, which may be partial or tied, into one. This file has what a caller
-// uses, and the claims about it. rules.stet defines the rules that those claims name.
+// uses, and the claims about it. rules.stet defines the rules that those claims name, and proves
+// that the order of the lists makes no difference. rank.stet has the main steps of `combine`.
 
 pub module
 
-part rules
-part proofs/consensus, proofs/order, proofs/positions, proofs/without
+part rank, rules
+part proofs/consensus, proofs/order, proofs/positions, proofs/rank, proofs/without
 
-import ./dispute
-import ./fraction { sum_bottom, sum_top }
-import ./grid { Row }
-import ./lineup { Lineup, Mention }
-import ./outcome { Outcome }
+import ./fraction
+import ./grid
+import ./lineup
 import ./poll { Poll, min_lists_leaves_verdicts, poll_of }
 import ./quorum { are_set_aside, are_struck_out }
-import ./reordering { is_order }
-import ./scoring { Score, outscores }
+import ./scoring
 import ./withdrawal { closed_up, match_but_for_places }
 
 pub type Fraction = fraction.Fraction
@@ -109,6 +107,9 @@ pub fn combine<T: Owned + Copy, Id: Owned + Copy + Key + Ordered>(
   }
 
   proof min_lists_leaves_verdicts(poll_of(rankings, identity, left_out), min_lists)
+
+  // Every item has a list that names it, so none would be set aside. Returning here saves reading
+  // and copying all the lists to find that out.
   if min_lists <= 1 { return rank(rankings, identity, method, left_out, repair) }
 
   set_aside = quorum.find_set_aside(rankings, identity, min_lists)
@@ -118,87 +119,6 @@ pub fn combine<T: Owned + Copy, Id: Owned + Copy + Key + Ordered>(
   proof rules_outlast_striking(poll, poll_of(kept, identity, left_out), method, repair, ranked)
   proof quorum.each_is_set_aside_once(rankings, identity, left_out, min_lists, set_aside)
   Consensus { ..ranked, set_aside }
-}
-
-// Ranks every item that the lists name.
-fn rank<T: Owned + Copy, Id: Owned + Copy + Key + Ordered>(
-  rankings: [Ranking<T>],
-  identity: fn(T) -> Id,
-  method: Method,
-  left_out: LeftOut,
-  repair: Bool,
-) -> Consensus<T, Id> fails Problem<Id> {
-  spec poll = poll_of(rankings, identity, left_out)
-
-  claim succeeds == poll.is_acceptable()
-  claim if fails problem { poll.has_first_problem(problem) }
-  claim if succeeds {
-    result.keeps_rules(poll, method, repair) and result.set_aside.is_empty()
-  }
-
-  claim if succeeds { result.has_right_places() and result.is_repaired == repair }
-  claim if succeeds { result.is_of(rankings, identity, method, left_out, repair) }
-  claim if succeeds and left_out == :stretch {
-    every list in 0..rankings.size { result.averages_the_middle(list) }
-  }
-
-  lined_up = lineup.line_up(rankings, identity, left_out)
-  decided = outcome.decide(lined_up.grid, method, repair)
-  combined = report(lined_up, decided, repair)
-  proof rules_carry_over(poll, lined_up, method, decided, combined)
-  proof positions_carry_over(poll, lined_up, decided, combined)
-  proof majorities_carry_over(poll, lined_up, decided, combined)
-  proof likeness_carries_over(poll, lined_up, decided, combined)
-  combined
-}
-
-fn report<T: Owned + Copy, Id: Owned + Copy>(
-  lined_up: Lineup<T, Id>,
-  decided: Outcome,
-  is_repaired: Bool,
-) -> Consensus<T, Id> {
-  // What was proved of the outcome carries over, since each entry stands where its row does.
-  claim result.reports(lined_up, decided)
-  claim result.has_right_places() and result.set_aside.is_empty()
-  claim result.is_repaired == is_repaired
-
-  var tiers = List<List<Entry<T, Id>>>(), place: Size = 1
-  for tier in decided.tiers {
-    invariant place == 1 + tiers.sum(above => above.size)
-    invariant every at, done in tiers {
-      every entry in done { entry.place == 1 + tiers[..at].sum(above => above.size) }
-    }
-
-    tiers.push(tier.map(row => entry(lined_up, row, decided.scores[row], place)))
-    place += tier.size
-  }
-
-  Consensus { tiers, is_repaired }
-}
-
-fn entry<T: Owned + Copy, Id: Owned + Copy>(
-  lined_up: Lineup<T, Id>,
-  row: Row,
-  score: Score,
-  place: Size,
-) -> Entry<T, Id> {
-  claim reports_row(lined_up, row, score, result) and result.place == place
-
-  candidate = lined_up.candidates[row]
-  contributions = List.filled_by(score.shares.size, list => Contribution<T> {
-    item: candidate.mentions[list]?.item,
-    position: lined_up.grid.position(row, list).map(position => lined_up.grid.value(position)),
-    share: score.shares[list],
-    weight: lined_up.grid.weights[list],
-  })
-
-  Entry {
-    id: candidate.id,
-    place,
-    score: score.total,
-    spread: dispute.spread(lined_up.grid, row),
-    contributions,
-  }
 }
 
 // The tiers, with only the items' identities.
@@ -339,121 +259,4 @@ pub fn Entry.items<T: Owned + Copy, Id: Owned>(self) -> List<T> {
   }
 
   @contributions.filter_map(contribution => contribution.item)
-}
-
-// The weights and positions in the contributions give the same majorities as the caller's lists.
-spec fn Consensus.shows_majorities(self, poll: Poll<Id>) -> Bool {
-  opaque
-
-  every ours in @tiers {
-    every a in ours {
-      every theirs in @tiers {
-        every b in theirs {
-          withdrawal.weigh_alike(a.contributions, b.contributions)
-            and withdrawal.outvotes(a.contributions, b.contributions)
-              == poll.majority_prefers(a.id, b.id)
-        }
-      }
-    }
-  }
-}
-
-// Two entries have the same positions just when the caller's lists make them alike.
-spec fn Consensus.shows_likeness(self, poll: Poll<Id>) -> Bool {
-  opaque
-
-  every ours in @tiers {
-    every a in ours {
-      every theirs in @tiers {
-        every b in theirs {
-          withdrawal.have_same_positions(a.contributions, b.contributions)
-            == poll.are_alike(a.id, b.id)
-        }
-      }
-    }
-  }
-}
-
-spec fn Consensus.is_of_kept<T: Owned, Id: Owned + Ordered>(
-  self,
-  rankings: [Ranking<T>],
-  identity: fn(T) -> Id,
-  method: Method,
-  left_out: LeftOut,
-  repair: Bool,
-  min_lists: Int,
-) -> Bool {
-  if min_lists <= 1 { return @is_of(rankings, identity, method, left_out, repair) }
-  any kept: List<Ranking<T>> {
-    are_struck_out(rankings, identity, min_lists, kept)
-      and @is_of(kept, identity, method, left_out, repair)
-  }
-}
-
-spec fn Consensus.is_of<T: Owned, Id: Owned + Ordered>(
-  self,
-  rankings: [Ranking<T>],
-  identity: fn(T) -> Id,
-  method: Method,
-  left_out: LeftOut,
-  repair: Bool,
-) -> Bool {
-  @has_positions(poll_of(rankings, identity, left_out)) and any lined_up: Lineup<T, Id> {
-    any decided: Outcome {
-      lined_up.is_of(rankings, identity, left_out)
-        and decided.is_of(lined_up.grid, method, repair)
-        and @reports(lined_up, decided)
-    }
-  }
-}
-
-spec fn Consensus.reports(self, lined_up: Lineup<T, Id>, decided: Outcome) -> Bool {
-  @tiers.size == decided.tiers.size
-    and every at, tier in decided.tiers { reports_tier(lined_up, decided, tier, @tiers[at]) }
-}
-
-spec fn reports_tier<T: Owned, Id: Owned>(
-  lined_up: Lineup<T, Id>,
-  decided: Outcome,
-  rows: [Row],
-  entries: [Entry<T, Id>],
-) -> Bool {
-  entries.size == rows.size and every at, row in rows {
-    row < decided.scores.size and reports_row(lined_up, row, decided.scores[row], entries[at])
-  }
-}
-
-spec fn reports_row<T: Owned, Id: Owned>(
-  lined_up: Lineup<T, Id>,
-  row: Row,
-  score: Score,
-  entry: Entry<T, Id>,
-) -> Bool {
-  row < lined_up.candidates.size
-    and identical(entry.id, lined_up.candidates[row].id)
-    and entry.score == score.total
-    and dispute.is_spread(lined_up.grid, row, entry.spread)
-    and entry.contributions.size == score.shares.size
-    and every list, from in entry.contributions {
-      from.share == score.shares[list] and reports_cell(lined_up, row, list, from)
-    }
-}
-
-spec fn reports_cell<T: Owned, Id: Owned>(
-  lined_up: Lineup<T, Id>,
-  row: Row,
-  list: Int,
-  from: Contribution<T>,
-) -> Bool {
-  opaque
-
-  candidate = lined_up.candidates.get(row) else return false
-  mention = candidate.mentions.get(list) else return false
-  identical(from.item, mention?.item)
-    and from.weight == lined_up.grid.weight(list)
-    and if lined_up.grid.counted(row, list) is some(ticks) {
-      from.position is some(position) and position.equals(ticks, 2 * lined_up.grid.half())
-    } else {
-      from.position is none
-    }
 }

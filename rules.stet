@@ -3,6 +3,10 @@
 
 part of consensus
 
+import ./fraction { sum_bottom, sum_top }
+import ./reordering { is_order }
+import ./scoring { outscores }
+
 // Which items appear.
 
 // The items that should be ranked are each ranked once, no others are, and no tier is empty.

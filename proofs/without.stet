@@ -1,104 +1,9 @@
 part of consensus
 
-import ../grid { Grid }
 import ../poll { no_majority_opposes_all }
 import ../withdrawal {
   all_weigh_alike, are_among, has_same_entries, have_same_positions, is_at_or_above, is_mended,
-  keeps_order, outvotes, puts_above, support, ties_like_entries, weigh_alike,
-}
-
-proof fn majorities_carry_over<T: Owned, Id: Owned + Ordered>(
-  poll: Poll<Id>,
-  lined_up: Lineup<T, Id>,
-  decided: Outcome,
-  combined: Consensus<T, Id>,
-) {
-  spec ids = ids_of(lined_up.candidates)
-
-  require poll.is_acceptable(), poll.has_items(ids), poll.has_grid(ids, lined_up.grid)
-  require combined.reports(lined_up, decided)
-  require every score in decided.scores { score.shares.size == poll.votes.size }
-
-  claim combined.shows_majorities(poll)
-
-  prove every i, ours in combined.tiers {
-    every x, a in ours {
-      every j, theirs in combined.tiers {
-        every y, b in theirs {
-          weigh_alike(a.contributions, b.contributions)
-            and outvotes(a.contributions, b.contributions) == poll.majority_prefers(a.id, b.id)
-        }
-      }
-    }
-  } by {
-    cells_show_verdict(
-      lined_up,
-      decided.tiers[i][x],
-      decided.tiers[j][y],
-      a.contributions,
-      b.contributions,
-    )
-    grid_agrees(poll, ids, lined_up.grid, decided.tiers[i][x], decided.tiers[j][y])
-  }
-}
-
-proof fn cells_show_verdict<T: Owned, Id: Owned>(
-  lined_up: Lineup<T, Id>,
-  a: Row,
-  b: Row,
-  of_a: [Contribution<T>],
-  of_b: [Contribution<T>],
-) {
-  spec grid = lined_up.grid
-
-  require of_a.size == grid.weights.size, of_b.size == grid.weights.size
-  require every list, from in of_a { reports_cell(lined_up, a, list, from) }
-  require every list, from in of_b { reports_cell(lined_up, b, list, from) }
-
-  claim weigh_alike(of_a, of_b) and outvotes(of_a, of_b) == grid.majority_prefers(a, b)
-  claim have_same_positions(of_a, of_b) == grid.are_alike(a, b)
-
-  prove every list in 0..of_a.size {
-    puts_above(list, of_a, of_b) == grid.puts_above(list, a, b)
-      and puts_above(list, of_b, of_a) == grid.puts_above(list, b, a)
-  } by {
-    if grid.cell(a, list) is some(x)
-        and grid.cell(b, list) is some(y)
-        and of_a[list].position is some(p)
-        and of_b[list].position is some(q) {
-      stretching_keeps_order(
-        grid,
-        Position { halves: x, span: grid.spans[list] },
-        p,
-        Position { halves: y, span: grid.spans[list] },
-        q,
-      )
-    }
-  }
-
-  withdrawal.support_is_shown(grid, a, b, of_a, of_b)
-  withdrawal.support_is_shown(grid, b, a, of_b, of_a)
-}
-
-proof fn stretching_keeps_order(
-  grid: Grid,
-  a: Position,
-  of_a: Fraction,
-  b: Position,
-  of_b: Fraction,
-) {
-  require a.span == b.span, grid.has_span(a)
-  require of_a.equals(grid.ticks(a), 2 * grid.half()), of_b.equals(grid.ticks(b), 2 * grid.half())
-
-  claim of_a.is_below(of_b) == (a.halves < b.halves)
-    and of_b.is_below(of_a) == (b.halves < a.halves)
-
-  spec whole = 2 * grid.half()
-  if a.halves < b.halves {
-    fraction.compare_as(of_a, grid.ticks(a), whole, of_b, grid.ticks(b), whole)
-  } else if b.halves < a.halves {
-    fraction.compare_as(of_b, grid.ticks(b), whole, of_a, grid.ticks(a), whole)
-  }
+  keeps_order, outvotes, ties_like_entries, weigh_alike,
 }
 
 proof fn entries_outlast_withdrawal<T: Owned, Id: Owned>(
