@@ -116,7 +116,7 @@ pub fn combine<T: Owned + Copy, Id: Owned + Copy + Key + Ordered>(
   kept = quorum.strike_out(rankings, identity, set_aside)
   proof quorum.others_are_kept(rankings, identity, left_out, min_lists, kept)
   ranked = rank(kept, identity, method, left_out, repair)
-  proof rules_outlast_striking(poll, poll_of(kept, identity, left_out), method, repair, ranked)
+  proof rules_outlast_striking(poll, poll_of(kept, identity, left_out), method, ranked)
   proof quorum.each_is_set_aside_once(rankings, identity, left_out, min_lists, set_aside)
   Consensus { ..ranked, set_aside }
 }

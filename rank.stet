@@ -21,10 +21,9 @@ fn rank<T: Owned + Copy, Id: Owned + Copy + Key + Ordered>(
 
   claim succeeds == poll.is_acceptable()
   claim if fails problem { poll.has_first_problem(problem) }
-  claim if succeeds {
-    result.keeps_rules(poll, method, repair) and result.set_aside.is_empty()
-  }
-
+  claim if succeeds { result.has_each_once(poll) and result.set_aside.is_empty() }
+  claim if succeeds { result.is_fairly_ordered(poll, method) }
+  claim if succeeds and not repair { result.follows_scores(method) }
   claim if succeeds { result.has_right_places() and result.is_repaired == repair }
   claim if succeeds { result.is_of(rankings, identity, method, left_out, repair) }
   claim if succeeds and left_out == :stretch {

@@ -38,17 +38,19 @@ spec fn Consensus.has_only_entries_of(self, original: Consensus<T, Id>) -> Bool 
 
 // The order of the entries.
 
-// Rules 1, 3, 4 and 10 of NOTES.md, and what `without` needs to keep them.
+// The rules on order that `combine` sets up and `without` keeps. `follows_scores` isn't one of
+// them, since it's only claimed of `combine`, and only without repair.
 internal spec fn Consensus.is_fairly_ordered(self, poll: Poll<Id>, method: Method) -> Bool {
   opaque
 
-  (every vote in poll.votes { vote.weight >= 0 })
-    and @shows_majorities(poll)
-    and @shows_likeness(poll)
-    and @keeps_agreement(poll)
+  @keeps_agreement(poll)
     and @ties_like_items(poll)
     and @only_majorities_pass(poll, method)
     and (not @is_repaired or @satisfies_majorities(poll))
+    // `without` no longer has the lists, so it needs the entries to show what they said.
+    and @shows_majorities(poll)
+    and @shows_likeness(poll)
+    and every vote in poll.votes { vote.weight >= 0 }
 }
 
 // An item that every list puts strictly above another is strictly above it.

@@ -1,26 +1,16 @@
 part of consensus
 
-spec fn Consensus.keeps_rules(self, poll: Poll<Id>, method: Method, repair: Bool) -> Bool {
-  @has_each_once(poll)
-    and @shows_majorities(poll)
-    and @keeps_agreement(poll)
-    and @shows_likeness(poll)
-    and @ties_like_items(poll)
-    and @only_majorities_pass(poll, method)
-    and if repair { @satisfies_majorities(poll) } else { @follows_scores(method) }
-}
-
 // `left` is the poll with what's set aside struck out.
 proof fn rules_outlast_striking<T: Owned, Id: Owned>(
   poll: Poll<Id>,
   left: Poll<Id>,
   method: Method,
-  repair: Bool,
   ranked: Consensus<T, Id>,
 ) {
-  require ranked.keeps_rules(left, method, repair), quorum.agree_on_ranked(poll, left)
+  require ranked.has_each_once(left), ranked.is_fairly_ordered(left, method)
+  require quorum.agree_on_ranked(poll, left), every vote in poll.votes { vote.weight >= 0 }
 
-  claim ranked.keeps_rules(poll, method, repair)
+  claim ranked.has_each_once(poll) and ranked.is_fairly_ordered(poll, method)
 
   prove every tier in ranked.tiers {
     every entry in tier { poll.ranks(entry.id) }
