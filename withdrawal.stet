@@ -4,9 +4,8 @@ part proofs/withdrawal
 
 import ./consensus { Contribution, Entry }
 import ./fraction { Fraction }
-import ./grid { Grid, Halves, Row, shared_position }
+import ./grid { Grid, Halves, Row }
 import ./repair
-import ./scoring { Score }
 
 pub fn close_up<T: Owned, Id: Owned + Key>(
   tiers: [List<Entry<T, Id>>],
@@ -79,37 +78,55 @@ fn grid_of<T: Owned, Id: Owned>(entries: [read Entry<T, Id>]) -> Grid {
   grid
 }
 
-// Numbers the entries in the order of one list's positions, which is all that repair needs.
+// Numbers one list's positions 1, 2, 3 and so on, with the same number for those that are equal.
+// Repair only compares the cells in a column, so their order is all that it needs.
 fn column<T: Owned, Id: Owned>(entries: [read Entry<T, Id>], list: Size) -> List<Halves?> {
   claim is_column(entries, list, result)
 
-  var heard = List<Row>(), positions = List<Score>()
-  for row, entry in entries {
-    invariant are_heard(entries[..row], list, heard, positions)
-
-    position = entry.contributions.get(list)?.position else continue
-    heard.push(row)
-    positions.push(Score { total: position, shares: [] })
-  }
-
-  // Positions sort as medians do, lowest first.
-  var cells = List<Halves?>.filled(entries.size, none)
-  tiers = scoring.tiers_by_score(positions, :median)
-  for level, tier in tiers {
-    invariant cells.size == entries.size and are_levels(tiers, heard, cells)
-    invariant every done in tiers[..level] { are_filled(done, heard, cells) }
-
-    for next, at in tier {
-      invariant cells.size == entries.size and are_levels(tiers, heard, cells)
-      invariant every done in tiers[..level] { are_filled(done, heard, cells) }
-      invariant are_filled(tier[..next], heard, cells)
-
-      cells[heard[at]] = shared_position(level, 1)
+  heard = heard_in_order(entries, list)
+  var cells = List<Halves?>.filled(entries.size, none), number = 1
+  for at, next in heard {
+    invariant cells.size == entries.size and are_in_order(entries, list, cells)
+    invariant every done in heard[..at] { cells[done.row] is not none }
+    invariant every cell in cells {
+      not (cell is some(halves) and (at == 0 or halves > 2 * number))
     }
+
+    invariant at == 0 or cells[heard[at - 1].row] is some(halves) and halves == 2 * number
+
+    if at > 0 {
+      last = heard[at - 1]
+
+      // The proof can't take the sort's word for this, since comparing could run out of memory.
+      if next.position.is_less_than(last.position) { panic("the positions are sorted") }
+      if last.position.is_less_than(next.position) { number += 1 }
+      proof next_follows_last(entries, list, last.row, next.row)
+    }
+
+    cells[next.row] = Halves(2 * number)
   }
 
-  proof levels_are_column(entries, list, heard, positions, tiers, cells)
   cells
+}
+
+// An entry that a list has a say about. The position is a copy, since sorting is slower if each
+// comparison has to reach into two entries.
+data Heard { row: Row, position: Fraction }
+
+// Best first.
+fn heard_in_order<T: Owned, Id: Owned>(entries: [read Entry<T, Id>], list: Size) -> List<Heard> {
+  claim are_heard(entries, list, result)
+
+  var heard = List<Heard>()
+  for row, entry in entries {
+    invariant are_heard(entries[..row], list, heard)
+
+    from = entry.contributions.get(list) else continue
+    if from.position is some(position) { heard.push(Heard { row, position }) }
+  }
+
+  heard.sort_with((a, b) => a.position.is_less_than(b.position))
+  heard
 }
 
 pub fn with_places<T: Owned + Copy, Id: Owned + Copy>(

@@ -329,56 +329,56 @@ spec fn is_column<T: Owned, Id: Owned>(
 }
 
 // These are the rows that the list has a say about, and its positions for them.
-spec fn are_heard<T: Owned, Id: Owned>(
-  entries: [Entry<T, Id>],
-  list: Int,
-  heard: [Row],
-  positions: [Score],
-) -> Bool {
-  heard.size == positions.size
-    and (every at, row in heard {
-      row < entries.size
-        and identical(entries[row].contributions.get(list)?.position, some(positions[at].total))
-    })
+spec fn are_heard<T: Owned, Id: Owned>(entries: [Entry<T, Id>], list: Int, heard: [Heard]) -> Bool {
+  (every one in heard {
+    one.row < entries.size
+      and identical(entries[one.row].contributions.get(list)?.position, some(one.position))
+  })
     and every row, entry in entries {
-      entry.contributions.get(list)?.position is none or any other in heard { other == row }
+      entry.contributions.get(list)?.position is none or any one in heard { one.row == row }
     }
 }
 
-spec fn are_filled(tier: [Row], heard: [Row], cells: [Halves?]) -> Bool {
-  every at in tier {
-    at < heard.size and heard[at] < cells.size and cells[heard[at]] is not none
-  }
-}
-
-spec fn are_levels(tiers: [List<Row>], heard: [Row], cells: [Halves?]) -> Bool {
-  every row, cell in cells {
-    if cell is some(halves) { is_level(tiers, heard, row, halves) }
-  }
-}
-
-spec fn is_level(tiers: [List<Row>], heard: [Row], row: Int, halves: Int) -> Bool {
-  any level in 0..tiers.size {
-    halves == 2 * level + 2 and any at in tiers[level] { at < heard.size and heard[at] == row }
-  }
-}
-
-proof fn levels_are_column<T: Owned, Id: Owned>(
+// The cells that are filled so far have positions, and compare as those do.
+spec fn are_in_order<T: Owned, Id: Owned>(
   entries: [Entry<T, Id>],
   list: Int,
-  heard: [Row],
-  positions: [Score],
-  tiers: [List<Row>],
   cells: [Halves?],
+) -> Bool {
+  cells.size == entries.size and every a in 0..entries.size {
+    if cells[a] is some(of_a) {
+      entries[a].contributions.get(list)?.position is not none and every b in 0..entries.size {
+        if cells[b] is some(of_b) {
+          (of_a < of_b) == puts_above(list, entries[a].contributions, entries[b].contributions)
+        }
+      }
+    }
+  }
+}
+
+// To compare the next position with the worst so far is to compare it with them all.
+proof fn next_follows_last<T: Owned, Id: Owned>(
+  entries: [Entry<T, Id>],
+  list: Int,
+  last: Row,
+  next: Row,
 ) {
-  require are_heard(entries, list, heard, positions),
-    scoring.are_tiers_by_score(positions, :median, tiers)
-  require cells.size == entries.size, heard.size <= 1 << 56, are_levels(tiers, heard, cells)
-  require every tier in tiers { are_filled(tier, heard, cells) }
+  require last < entries.size, next < entries.size
 
-  claim is_column(entries, list, cells)
+  spec of_last = entries[last].contributions
+  spec of_next = entries[next].contributions
 
-  prove every at, row in heard { cells[row] is not none } by { prove times_in(tiers, at) == 1 }
+  require of_last.get(list)?.position is not none, of_next.get(list)?.position is not none
+  require not puts_above(list, of_next, of_last)
+
+  claim every entry in entries {
+    if entry.contributions.get(list)?.position is not none
+        and not puts_above(list, of_last, entry.contributions) {
+      not puts_above(list, of_next, entry.contributions)
+        and puts_above(list, entry.contributions, of_next)
+          == (puts_above(list, entry.contributions, of_last) or puts_above(list, of_last, of_next))
+    }
+  }
 }
 
 proof fn columns_give_majorities<T: Owned, Id: Owned>(
