@@ -7,6 +7,7 @@ import ./dispute
 import ./grid { Row }
 import ./lineup { Lineup }
 import ./outcome { Outcome }
+import ./places { places_of }
 import ./scoring { Score }
 
 // Ranks every item that the lists name.
@@ -50,16 +51,10 @@ fn report<T: Owned + Copy, Id: Owned + Copy>(
   claim result.has_right_places() and result.set_aside.is_empty()
   claim result.is_repaired == is_repaired
 
-  var tiers = List<List<Entry<T, Id>>>(), place: Size = 1
-  for tier in decided.tiers {
-    invariant place == 1 + tiers.sum(above => above.size)
-    invariant every at, done in tiers {
-      every entry in done { entry.place == 1 + tiers[..at].sum(above => above.size) }
-    }
-
-    tiers.push(tier.map(row => entry(lined_up, row, decided.scores[row], place)))
-    place += tier.size
-  }
+  places = places_of(decided.tiers)
+  tiers = List.filled_by(places.size, at => {
+    decided.tiers[at].map(row => entry(lined_up, row, decided.scores[row], places[at]))
+  })
 
   Consensus { tiers, is_repaired }
 }

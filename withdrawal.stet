@@ -5,6 +5,7 @@ part proofs/withdrawal
 import ./consensus { Contribution, Entry }
 import ./fraction { Fraction }
 import ./grid { Grid, Halves, Row }
+import ./places { places_of }
 import ./repair
 
 pub fn close_up<T: Owned, Id: Owned + Key>(
@@ -137,19 +138,8 @@ pub fn with_places<T: Owned + Copy, Id: Owned + Copy>(
     every entry in tier { entry.place == 1 + result[..at].sum(above => above.size) }
   }
 
-  var placed = List<List<Entry<T, Id>>>(), place: Size = 1
-  for level, tier in tiers {
-    invariant match_but_for_places(placed, tiers[..level])
-    invariant place == 1 + placed.sum(above => above.size)
-    invariant every at, done in placed {
-      every entry in done { entry.place == 1 + placed[..at].sum(above => above.size) }
-    }
-
-    placed.push(tier.map(entry => Entry { ..entry, place }))
-    place += tier.size
-  }
-
-  placed
+  places = places_of(tiers)
+  List.filled_by(tiers.size, at => tiers[at].map(entry => Entry { ..entry, place: places[at] }))
 }
 
 // The claims are written in terms of these definitions, which are never compiled.
