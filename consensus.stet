@@ -211,7 +211,7 @@ pub fn Consensus.without<T: Owned + Copy, Id: Owned + Copy + Key>(
 
   // No withdrawn item appears, and every other is ranked or set aside as it was.
   claim every id: Id {
-    result.times(id) == if ids.has(id) { 0 } else { @times(id) }
+    times_ranked(result.tiers, id) == if ids.has(id) { 0 } else { times_ranked(@tiers, id) }
   }
 
   claim identical(result.set_aside, @set_aside.filter(item => not ids.has(item.id)))

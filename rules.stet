@@ -11,18 +11,20 @@ import ./scoring { outscores }
 
 // The items that should be ranked are each ranked once, no others are, and no tier is empty.
 spec fn Consensus.has_each_once(self, poll: Poll<Id>) -> Bool {
-  (every tier in @tiers { tier.size > 0 }) and every id: Id { @times(id) == Int(poll.ranks(id)) }
+  (every tier in @tiers { tier.size > 0 })
+    and every id: Id { times_ranked(@tiers, id) == Int(poll.ranks(id)) }
 }
 
 // Each item that a list names is either ranked or set aside, exactly once.
 spec fn Consensus.accounts_for_all(self, poll: Poll<Id>) -> Bool {
   every id: Id {
-    @times(id) + @set_aside.count(item => identical(item.id, id)) == Int(poll.names(id))
+    times_ranked(@tiers, id) + @set_aside.count(item => identical(item.id, id))
+      == Int(poll.names(id))
   }
 }
 
-spec fn Consensus.times(self, id: Id) -> Int {
-  @tiers.sum(tier => tier.count(entry => identical(entry.id, id)))
+internal spec fn times_ranked<T: Owned, Id: Owned>(tiers: [List<Entry<T, Id>>], id: Id) -> Int {
+  tiers.sum(tier => tier.count(entry => identical(entry.id, id)))
 }
 
 // Each entry is one of the original's, and at most its place has changed.

@@ -52,7 +52,7 @@ proof fn rules_carry_over<T: Owned, Id: Owned + Ordered>(
   }
 
   if decided.has_each_once(grid) {
-    prove every id: Id { combined.times(id) == Int(poll.names(id)) } by {
+    prove every id: Id { times_ranked(combined.tiers, id) == Int(poll.names(id)) } by {
       ids_are_counted(ids, decided.tiers, combined.tiers, id)
     }
   }

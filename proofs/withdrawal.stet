@@ -1,12 +1,13 @@
+// Proves the steps in withdrawal.stet: what closing up and repairing again do to tiers of entries.
+// It goes only by the entries' own contributions, and knows nothing of the caller's lists.
+// proofs/without.stet gets from these facts to the rules, which are about those lists.
+
 part of withdrawal
 
+import ../consensus { times_ranked }
 import ../repair { none_empty, reads_settled, times_in }
 import ../repair_steps {
   is_repair_of, repair_parts_no_like_rows, settled_is_left_alone, ties_like_rows,
-}
-
-pub spec fn times<T: Owned, Id: Owned>(tiers: [List<Entry<T, Id>>], id: Id) -> Int {
-  tiers.sum(tier => tier.count(entry => identical(entry.id, id)))
 }
 
 pub spec fn is_among<T: Owned, Id: Owned>(
@@ -33,7 +34,7 @@ pub spec fn has_same_entries<T: Owned, Id: Owned>(
 
   are_among(after, before)
     and (every tier in after { tier.size > 0 })
-    and every id: Id { times(after, id) == times(before, id) }
+    and every id: Id { times_ranked(after, id) == times_ranked(before, id) }
 }
 
 pub spec fn all_weigh_alike<T: Owned, Id: Owned>(tiers: [List<Entry<T, Id>>]) -> Bool {
@@ -48,6 +49,8 @@ pub spec fn all_weigh_alike<T: Owned, Id: Owned>(tiers: [List<Entry<T, Id>>]) ->
   }
 }
 
+// This, `only_majorities_moved` and `is_settled` say of entries what their namesakes in repair.stet
+// say of rows.
 pub spec fn is_at_or_above<T: Owned, Id: Owned>(
   tiers: [List<Entry<T, Id>>],
   a: Entry<T, Id>,
@@ -139,7 +142,7 @@ pub proof fn closing_keeps_the_rest<T: Owned, Id: Owned + Key>(
   spec closed = closed_up(tiers, ids)
 
   claim every id: Id {
-    times(closed, id) == if ids.has(id) { 0 } else { times(tiers, id) }
+    times_ranked(closed, id) == if ids.has(id) { 0 } else { times_ranked(tiers, id) }
   }
 
   claim are_among(closed, tiers)
@@ -227,7 +230,7 @@ proof fn rows_are_flat<T: Owned, Id: Owned>(
   spec flat = rows.flat_map(tier => tier)
 
   claim every row: Row { flat.count_of(row) == times_in(rows, row) }
-  claim flat.sum(row => Int(has_id(entries, row, id))) == times(tiers, id)
+  claim flat.sum(row => Int(has_id(entries, row, id))) == times_ranked(tiers, id)
 
   if rows.size > 0 {
     spec last = rows.size - 1
@@ -248,7 +251,7 @@ proof fn rows_keep_entries<T: Owned, Id: Owned>(
 
   claim has_same_entries(before, after)
 
-  prove every id: Id { times(after, id) == times(before, id) } by {
+  prove every id: Id { times_ranked(after, id) == times_ranked(before, id) } by {
     rows_are_flat(rows, entries, before, id)
     rows_are_flat(order, entries, after, id)
     prove is_permutation(order.flat_map(tier => tier), rows.flat_map(tier => tier))

@@ -1,3 +1,6 @@
+// Proves the claims of `Consensus.without`. proofs/withdrawal.stet says what each step does, going
+// by the entries' contributions. Those show what the caller's lists said, so the rules are kept.
+
 part of consensus
 
 import ../poll { no_majority_opposes_all }
@@ -17,7 +20,9 @@ proof fn entries_outlast_withdrawal<T: Owned, Id: Owned>(
 
   claim are_among(tiers, original.tiers) and remaining.has_only_entries_of(original)
   claim every tier in remaining.tiers { tier.size > 0 }
-  claim every id: Id { remaining.times(id) == withdrawal.times(closed, id) } by {
+  claim every id: Id {
+    times_ranked(remaining.tiers, id) == times_ranked(closed, id)
+  } by {
     prove every level, tier in remaining.tiers {
       tier.count(entry => identical(entry.id, id))
         == tiers[level].count(entry => identical(entry.id, id))
