@@ -143,9 +143,13 @@ fn tally(kinds: [Kind], tier: [Row]) -> Map<Kind, Int> {
   sizes
 }
 
+// A tier with fewer items than this is quicker to go through than to tally. It affects only speed,
+// and is unrelated to `min_blocks_to_join` in tie_order.stet.
+const min_size_to_tally = 16
+
 // If either tier is small, or few items are alike, it's quicker to try every pair.
 fn are_worth_tallying(kinds: [Kind], ours: [Row], theirs: [Row]) -> Bool {
-  min(ours.size, theirs.size) >= 16
+  min(ours.size, theirs.size) >= min_size_to_tally
     and (mostly_repeats(kinds, ours) or mostly_repeats(kinds, theirs))
 }
 

@@ -8,14 +8,14 @@
 part proofs/repair
 
 import ./grid { Grid, Row, like_rows_are_equal, like_rows_fare_alike }
-import ./kinds {
-  Kind, any_pair, are_kinds, beats, count_pairs, kind_of, kinds_keep_majorities, kinds_of,
-}
+import ./kinds { Kind, any_pair, are_kinds, beats, count_pairs, kinds_of }
 import ./repair_steps {
   Run, Stage, are_equal, clashes, half, is_above_midpoint, is_cut, is_repair_of, is_step,
-  is_step_at, leads_to, losses, risen, sweeps, wins, written_out,
+  is_step_at, leads_to, losses, sweeps, wins,
 }
+import ./tie_order { order_tie }
 
+// Settles the order of the tiers, and then the order within each.
 pub fn repair(grid: Grid, tiers: List<List<Row>>) -> List<List<Row>> {
   proved require none_empty(tiers)
   claim terminates
@@ -29,81 +29,8 @@ pub fn repair(grid: Grid, tiers: List<List<Row>>) -> List<List<Row>> {
   settle(grid, kinds, tiers).map(tier => order_tie(grid, kinds, tier))
 }
 
-// Callers often read the result as one list, so a tie is written out in a repaired order too.
-//
-// The order so far is kept in blocks. Each item is of the same kind as the last of its own block or
-// of a later one. So an item that's rising need only be compared with the last of each block.
-fn order_tie(grid: Grid, kinds: [Kind], tier: [Row]) -> List<Row> {
-  proved require are_kinds(grid, kinds)
-  claim is_permutation(result, tier) and reads_settled(grid, result)
-  claim result == written_out(grid, tier)
-
-  var blocks = List<Block>(), join_at = 16
-  for next, row in tier {
-    invariant rows_of(blocks) == written_out(grid, tier[..next])
-      and lasts_stand_for_all(kinds, blocks)
-
-    var at = blocks.size
-    while at > 0 and beats(grid, row, blocks[at - 1].last) {
-      invariant 0 <= at <= blocks.size
-
-      at -= 1
-    }
-
-    block = Block { before: Box.of([]), last: row }
-    proof rises_by_blocks(grid, kinds, blocks, at, block)
-    blocks.insert(at, block)
-
-    // Joining goes over every block, so it waits until there are twice as many as it left.
-    if blocks.size >= join_at {
-      blocks = join_blocks(kinds, blocks)
-      join_at = max(join_at, 2 * blocks.size)
-    }
-  }
-
-  proof written_out_is_settled(grid, tier)
-  blocks.flat_map(block => block.before[..] + [block.last])
-}
-
-// The box keeps a block small, since each one that's passed has to be moved.
-data Block { before: Box<List<Row>>, last: Row }
-
-// Joins each block to the next, unless it's the last to end with an item of its kind.
-fn join_blocks(kinds: [Kind], take blocks: List<Block>) -> List<Block> {
-  proved require lasts_stand_for_all(kinds, blocks)
-  claim rows_of(result) == rows_of(old blocks) and lasts_stand_for_all(kinds, result)
-
-  var last_of_kind = Map<Kind, Size>()
-  for at, block in blocks {
-    invariant every kind, last in last_of_kind {
-      last < blocks.size and kind_of(kinds, blocks[last].last) == kind
-    }
-
-    last_of_kind[kinds[block.last]] = at
-  }
-
-  var joined = List<Block>()
-  for at, block in take blocks {
-    invariant rows_of(joined) == rows_of((old blocks)[..at])
-    invariant lasts_stand_for_all(kinds, joined + (old blocks)[at..])
-
-    if edit joined.last() is some(open) and last_of_kind[kinds[open.last]] >= at {
-      open.before.push(open.last)
-      open.before.extend(block.before)
-      open.last = block.last
-    } else {
-      joined.push(block)
-    }
-  }
-
-  joined
-}
-
-// A tier that has yet to be settled. One that was passed needn't be compared again, which would be
-// slow for large ties. It will follow all or part of the tier that passed it, or of the one that it
-// followed before, and it beats no item of either.
-data Waiting { tier: List<Row>, was_passed: Bool = false }
-
+// Compares each tier with the one above it, from the top down. If none of its items beats one of
+// those, it's settled. If they all beat them all, the two swap. Otherwise one of the two is split.
 fn settle(grid: Grid, kinds: [Kind], tiers: List<List<Row>>) -> List<List<Row>> {
   proved require are_kinds(grid, kinds) and none_empty(tiers)
   claim terminates
@@ -163,6 +90,11 @@ fn settle(grid: Grid, kinds: [Kind], tiers: List<List<Row>>) -> List<List<Row>> 
 
   settled
 }
+
+// A tier that has yet to be settled. One that was passed needn't be compared again, which would be
+// slow for large ties. It will follow all or part of the tier that passed it, or of the one that it
+// followed before, and it beats no item of either.
+data Waiting { tier: List<Row>, was_passed: Bool = false }
 
 fn any_beats(grid: Grid, kinds: [Kind], lower: [Row], upper: [Row]) -> Bool {
   proved require are_kinds(grid, kinds)
@@ -267,6 +199,8 @@ fn split_by(tier: [Row], counts: [Int]) -> (List<Row>, List<Row>) {
 
   (high, low)
 }
+
+// The claims are written in terms of these definitions, which are never compiled.
 
 // No item is in the tier directly above one that a weighted majority prefers.
 pub spec fn is_settled(grid: Grid, tiers: [List<Row>]) -> Bool {

@@ -1,6 +1,7 @@
 part of repair_steps
 
 import ../grid { like_rows_fare_alike }
+import ../tie_order { written_out_is_settled }
 
 pub proof fn repair_parts_no_like_rows(grid: Grid, start: [List<Row>], end: [List<Row>]) {
   require is_repair_of(grid, start, end), ties_like_rows(grid, start)
@@ -36,7 +37,7 @@ proof fn writing_parts_no_like_rows(grid: Grid, settled: [List<Row>], end: [List
   prove every at, tier in settled {
     every row in end[at] { tier.has(row) }
   } by {
-    repair.written_out_is_settled(grid, tier)
+    written_out_is_settled(grid, tier)
   }
 }
 
