@@ -91,6 +91,22 @@ pub fn Grid.heard_weight(self, row: Row) -> i128 {
   total
 }
 
+// The majority test: whether more weight puts a above b than puts b above a.
+pub fn Grid.beats(self, a: Row, b: Row) -> Bool {
+  claim result == @majority_prefers(a, b)
+
+  var margin: i128 = 0
+  for list, weight in @weights {
+    invariant margin == @support(list, a, b) - @support(list, b, a)
+
+    if @rows[a][list] is some(of_a) and @rows[b][list] is some(of_b) {
+      margin += weight * (of_b - of_a).sign()
+    }
+  }
+
+  margin > 0
+}
+
 // The position that `size` tied items share, if there are `above` items above them.
 pub fn shared_position(above: Size, size: Size) -> Halves {
   require size > 0

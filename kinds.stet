@@ -1,6 +1,6 @@
-// Compares items by majority, and whole tiers a kind at a time. Items that are alike are of one
-// kind, and fare the same against any other. Five lists that only pass or fail leave 32 kinds at
-// most, however many items there are.
+// Compares whole tiers quickly, a kind at a time. Items of one kind are alike, so they fare the
+// same against any other, and one can stand for the rest. Five lists that only pass or fail leave
+// 32 kinds at most, however many items there are.
 
 part proofs/kinds
 
@@ -9,7 +9,8 @@ import ./grid { Grid, Halves, Row, like_rows_fare_alike }
 // A kind goes by its first row.
 pub type Kind = Row
 
-// The kind of each row. Like items start in the same tier, so only ties are searched.
+// The kind of each row. Like items start in the same tier, so only ties are searched. If like items
+// got different kinds, it would cost time but change no answer, so that isn't ruled out.
 pub fn kinds_of(grid: Grid, tiers: [List<Row>]) -> List<Kind> {
   claim are_kinds(grid, result)
 
@@ -29,53 +30,68 @@ pub fn kinds_of(grid: Grid, tiers: [List<Row>]) -> List<Kind> {
   kinds
 }
 
-// Whether more weight puts a above b than puts b above a.
-pub fn beats(grid: Grid, a: Row, b: Row) -> Bool {
-  claim result == grid.majority_prefers(a, b)
-
-  var margin: i128 = 0
-  for list, weight in grid.weights {
-    invariant margin == grid.support(list, a, b) - grid.support(list, b, a)
-
-    if grid.rows[a][list] is some(of_a) and grid.rows[b][list] is some(of_b) {
-      margin += weight * (of_b - of_a).sign()
-    }
+// Whether any of our items beats any of theirs.
+pub fn any_beats(grid: Grid, kinds: [Kind], ours: [Row], theirs: [Row]) -> Bool {
+  proved require are_kinds(grid, kinds)
+  claim result == any a in ours {
+    any b in theirs { grid.majority_prefers(a, b) }
   }
 
-  margin > 0
+  if not are_worth_tallying(kinds, ours, theirs) {
+    return ours.any(a => theirs.any(b => grid.beats(a, b)))
+  }
+
+  proof kinds_keep_majorities(grid, kinds)
+  their_kinds = kinds_in(kinds, theirs)
+  kinds_in(kinds, ours).any(a => their_kinds.any(b => grid.beats(a, b)))
+}
+
+// Whether all of our items beat all of theirs.
+pub fn all_beat(grid: Grid, kinds: [Kind], ours: [Row], theirs: [Row]) -> Bool {
+  proved require are_kinds(grid, kinds)
+  claim result == every a in ours {
+    every b in theirs { grid.majority_prefers(a, b) }
+  }
+
+  if not are_worth_tallying(kinds, ours, theirs) {
+    return ours.all(a => theirs.all(b => grid.beats(a, b)))
+  }
+
+  proof kinds_keep_majorities(grid, kinds)
+  their_kinds = kinds_in(kinds, theirs)
+  kinds_in(kinds, ours).all(a => their_kinds.all(b => grid.beats(a, b)))
+}
+
+// For each of our items, the number of theirs that it beats.
+pub fn count_wins(grid: Grid, kinds: [Kind], ours: [Row], theirs: [Row]) -> List<Int> {
+  proved require are_kinds(grid, kinds)
+  claim result == ours.map(a => theirs.count(b => grid.majority_prefers(a, b)))
+
+  count_pairs(grid, kinds, ours, :beats, theirs)
+}
+
+// For each of our items, the number of theirs that beat it.
+pub fn count_losses(grid: Grid, kinds: [Kind], ours: [Row], theirs: [Row]) -> List<Int> {
+  proved require are_kinds(grid, kinds)
+  claim result == ours.map(a => theirs.count(b => grid.majority_prefers(b, a)))
+
+  count_pairs(grid, kinds, ours, :loses_to, theirs)
 }
 
 // How one item may stand to another.
-pub type Relation = beats | loses_to | fails_to_beat
+type Relation = beats | loses_to
 
 fn holds(grid: Grid, a: Row, relation: Relation, b: Row) -> Bool {
   claim result == relates(grid, a, relation, b)
 
   match relation {
-    :beats => beats(grid, a, b)
-    :loses_to => beats(grid, b, a)
-    :fails_to_beat => not beats(grid, a, b)
+    :beats => grid.beats(a, b)
+    :loses_to => grid.beats(b, a)
   }
-}
-
-// Whether any of our items has that relation to any of theirs.
-pub fn any_pair(grid: Grid, kinds: [Kind], ours: [Row], relation: Relation, theirs: [Row]) -> Bool {
-  proved require are_kinds(grid, kinds)
-  claim result == any a in ours {
-    any b in theirs { relates(grid, a, relation, b) }
-  }
-
-  if not are_worth_tallying(kinds, ours, theirs) {
-    return ours.any(a => theirs.any(b => holds(grid, a, relation, b)))
-  }
-
-  proof kinds_keep_majorities(grid, kinds)
-  their_kinds = kinds_in(kinds, theirs)
-  kinds_in(kinds, ours).any(a => their_kinds.any(b => holds(grid, a, relation, b)))
 }
 
 // For each of our items, the number of theirs that it has that relation to.
-pub fn count_pairs(
+fn count_pairs(
   grid: Grid,
   kinds: [Kind],
   ours: [Row],
@@ -159,6 +175,7 @@ fn mostly_repeats(kinds: [Kind], tier: [Row]) -> Bool {
 
 // The claims are written in terms of these definitions, which are never compiled.
 
+// Items of one kind are alike.
 pub spec fn are_kinds(grid: Grid, kinds: [Kind]) -> Bool {
   every row, kind in kinds { grid.are_alike(row, kind) }
 }
@@ -170,10 +187,9 @@ spec fn is_tally(kinds: [Kind], tier: [Row], sizes: Map<Kind, Int>) -> Bool {
     and every kind, size in sizes { 0 < size == tier.count(row => kind_of(kinds, row) == kind) }
 }
 
-pub spec fn relates(grid: Grid, a: Row, relation: Relation, b: Row) -> Bool {
+spec fn relates(grid: Grid, a: Row, relation: Relation, b: Row) -> Bool {
   match relation {
     :beats => grid.majority_prefers(a, b)
     :loses_to => grid.majority_prefers(b, a)
-    :fails_to_beat => not grid.majority_prefers(a, b)
   }
 }

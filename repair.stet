@@ -8,7 +8,7 @@
 part proofs/repair
 
 import ./grid { Grid, Row, like_rows_are_equal, like_rows_fare_alike }
-import ./kinds { Kind, any_pair, are_kinds, beats, count_pairs, kinds_of }
+import ./kinds { Kind, all_beat, any_beats, are_kinds, count_losses, count_wins, kinds_of }
 import ./repair_steps {
   Run, Stage, are_equal, clashes, half, is_above_midpoint, is_cut, is_repair_of, is_step,
   is_step_at, leads_to, losses, sweeps, wins,
@@ -96,24 +96,6 @@ fn settle(grid: Grid, kinds: [Kind], tiers: List<List<Row>>) -> List<List<Row>> 
 // followed before, and it beats no item of either.
 data Waiting { tier: List<Row>, was_passed: Bool = false }
 
-fn any_beats(grid: Grid, kinds: [Kind], lower: [Row], upper: [Row]) -> Bool {
-  proved require are_kinds(grid, kinds)
-  claim result == any b in lower {
-    any a in upper { grid.majority_prefers(b, a) }
-  }
-
-  any_pair(grid, kinds, lower, :beats, upper)
-}
-
-fn all_beat(grid: Grid, kinds: [Kind], lower: [Row], upper: [Row]) -> Bool {
-  proved require are_kinds(grid, kinds)
-  claim result == every b in lower {
-    every a in upper { grid.majority_prefers(b, a) }
-  }
-
-  not any_pair(grid, kinds, lower, :fails_to_beat, upper)
-}
-
 // Splits one of two tiers, when some but not all of the pairs between them are the wrong way round.
 // The items that are in the most such pairs go next to the other tier.
 fn split_one(
@@ -137,12 +119,12 @@ fn split_one(
     or result.0 == upper and is_split(lower, result.1, result.2)
   claim is_cut(grid, upper, lower, result.0, result.1, result.2)
 
-  won = count_pairs(grid, kinds, lower, :beats, upper)
+  won = count_wins(grid, kinds, lower, upper)
   prove won == repair_steps.wins(grid, lower, upper)
   (rising, staying) = split_by(lower, won)
   if not rising.is_empty() { return (upper, rising, staying) }
 
-  lost = count_pairs(grid, kinds, upper, :loses_to, lower)
+  lost = count_losses(grid, kinds, upper, lower)
   prove lost == repair_steps.losses(grid, lower, upper)
   (sinking, holding) = split_by(upper, lost)
   if not sinking.is_empty() { return (holding, sinking, lower) }
@@ -154,7 +136,9 @@ fn split_one(
   (upper, leading, others)
 }
 
-// Returns the items that are alike with the leader, and then the rest.
+// Returns the items that are alike with the leader, and then the rest. It compares whole rows, and
+// not kinds, since the answer depends on finding every like item. Kinds are only a shortcut for
+// majorities: items of one kind are alike, but it isn't claimed that like items are of one kind.
 fn split_by_likeness(grid: Grid, tier: [Row], leader: Row) -> (List<Row>, List<Row>) {
   claim is_split(tier, result.0, result.1)
   claim result.0 == tier.filter(row => grid.are_alike(row, leader))

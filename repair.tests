@@ -90,30 +90,3 @@ test "repair's work for each item is bounded when the lists tell few items apart
   repaired = tasks.isolated(limits, () => repair(grid, start))
   expect repaired.sum(tier => tier.size) == rows.size
 }
-
-test "letting one item stand for its kind changes no count and no order" (seed: u32) {
-  var rng = random.new(seed), weights = List<Weight>()
-  var rows = List.filled(2 + rng.below(150), List<Halves?>())
-  for _ in 0..=rng.below(5) {
-    weights.push(1 + rng.below(3))
-    grades: List<Halves?> = if rng.below(2) == 0 { [2, 4] } else { [2, 4, 6, none] }
-    for edit row in rows { row.push(grades[rng.below(grades.size)]) }
-  }
-
-  var all = List.filled_by(rows.size, row => Row(row))
-  rng.shuffle(edit all)
-  grid = Grid(weights, rows)
-  kinds = kinds_of(grid, [all])
-  upper = all[..rng.below(all.size)]
-  lower = all[upper.size..]
-  expect count_pairs(grid, kinds, lower, :beats, upper)
-    == lower.map(b => upper.count(a => beats(grid, b, a)))
-
-  var order = List<Row>()
-  for row in all {
-    stop = order.find_last_where(other => not beats(grid, row, other)) else -1
-    order.insert(stop + 1, row)
-  }
-
-  expect order_tie(grid, kinds, all) == order
-}

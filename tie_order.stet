@@ -5,7 +5,7 @@
 part proofs/tie_order
 
 import ./grid { Grid, Row }
-import ./kinds { Kind, are_kinds, beats, kind_of }
+import ./kinds { Kind, are_kinds, kind_of }
 import ./repair { reads_settled }
 import ./repair_steps { written_out }
 
@@ -25,7 +25,7 @@ pub fn order_tie(grid: Grid, kinds: [Kind], tier: [Row]) -> List<Row> {
       and lasts_stand_for_all(kinds, blocks)
 
     var at = blocks.size
-    while at > 0 and beats(grid, row, blocks[at - 1].last) {
+    while at > 0 and grid.beats(row, blocks[at - 1].last) {
       invariant 0 <= at <= blocks.size
 
       at -= 1
