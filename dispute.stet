@@ -35,7 +35,7 @@ pub spec fn is_spread(grid: Grid, row: Row, spread: Fraction) -> Bool {
     is_middle(grid, row, middle)
       and spread.equals(
         total_distance(grid, row, middle.low + middle.high),
-        4 * grid.half() * grid.heard(row),
+        4 * grid.ticks_per_half() * grid.heard(row),
       )
   }
 }

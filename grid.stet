@@ -57,7 +57,7 @@ pub fn Grid.position(self, row: Row, list: Size) -> Position? {
 
 // The position that's counted, once its list is stretched.
 pub fn Grid.value(self, position: Position) -> Fraction {
-  claim if @has_span(position) { result.equals(@ticks(position), 2 * @half()) }
+  claim if @has_span(position) { result.equals(@ticks(position), 2 * @ticks_per_half()) }
 
   proof if @has_span(position) { ticks_are_exact(self, position) }
   Fraction(i128(position.halves) * @field, 2 * position.span)
@@ -153,7 +153,7 @@ pub spec fn Grid.are_alike(self, a: Int, b: Int) -> Bool {
 
 // Claims measure the positions that are counted in ticks, which are so fine that each position is a
 // whole number of them, however its list is stretched. This many make half a position.
-pub spec fn Grid.half(self) -> Int {
+pub spec fn Grid.ticks_per_half(self) -> Int {
   opaque
 
   claim result > 0
@@ -166,7 +166,7 @@ pub spec fn Grid.has_span(self, position: Position) -> Bool { position.span <= @
 pub spec fn Grid.ticks(self, position: Position) -> Int {
   opaque
 
-  position.halves * @field * (@half() / position.span)
+  position.halves * @field * (@ticks_per_half() / position.span)
 }
 
 // The position that a list counts for an item, in ticks.
@@ -175,7 +175,7 @@ pub spec fn Grid.counted(self, row: Int, list: Int) -> Int? {
   @ticks(Position { halves, span: try @spans.get(list) })
 }
 
-pub spec fn Grid.end(self) -> Int { 2 * (@rows.size + 1) * @half() }
+pub spec fn Grid.end(self) -> Int { 2 * (@rows.size + 1) * @ticks_per_half() }
 
 pub spec fn factorial(n: Int) -> Int {
   claim result > 0

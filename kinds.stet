@@ -4,7 +4,7 @@
 
 part proofs/kinds
 
-import ./grid { Grid, Halves, Row, like_rows_fare_alike }
+import ./grid { Grid, Halves, Row, like_rows_fare_the_same }
 
 // A kind goes by its first row.
 pub type Kind = Row

@@ -29,7 +29,7 @@ pub fn middle(grid: Grid, row: Row) -> Middle {
 // Halfway between the two.
 pub fn Middle.value(self, grid: Grid) -> Fraction {
   claim if @fits(grid) {
-    result.equals(grid.ticks(@low) + grid.ticks(@high), 4 * grid.half())
+    result.equals(grid.ticks(@low) + grid.ticks(@high), 4 * grid.ticks_per_half())
   }
 
   both = i128(@low.halves) * @high.span + i128(@high.halves) * @low.span
@@ -61,7 +61,7 @@ fn share(
   claim if middle.fits(grid) and (ticks.low != ticks.high or at_low == at_high) {
     result.equals(
       share_top(grid, row, list, ticks, at_low, at_high),
-      4 * grid.half() * at_low * at_high,
+      4 * grid.ticks_per_half() * at_low * at_high,
     )
   }
 
@@ -173,12 +173,13 @@ pub spec fn are_shares(grid: Grid, row: Row, middle: MiddleTicks, shares: [Fract
   shares.size == grid.weights.size and every list, share in shares {
     share.equals(
       share_top(grid, row, list, middle, at_low, at_high),
-      4 * grid.half() * at_low * at_high,
+      4 * grid.ticks_per_half() * at_low * at_high,
     )
   }
 }
 
-// The list's part of each middle position, over the common denominator 4 × half × at_low × at_high.
+// The list's part of each middle position, over the common denominator
+// 4 × ticks_per_half × at_low × at_high.
 pub spec fn share_top(
   grid: Grid,
   row: Row,

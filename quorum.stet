@@ -52,7 +52,7 @@ pub fn strike_out<T: Owned + Copy, Id: Owned + Copy + Key>(
 ) -> List<Ranking<T>> {
   claim result.size == rankings.size
   claim every list, ranking in rankings {
-    is_without(ranking, identity, id => is_among(id, set_aside.map(item => item.id)), result[list])
+    is_without(ranking, identity, id => is_one_of(id, set_aside.map(item => item.id)), result[list])
   }
 
   struck = Set.of(set_aside.map(item => item.id))
@@ -108,7 +108,9 @@ pub spec fn is_without<T: Owned, Id: Owned>(
     }
 }
 
-pub spec fn is_among<Id: Owned>(id: Id?, ids: [Id]) -> Bool { id is some(known) and ids.has(known) }
+pub spec fn is_one_of<Id: Owned>(id: Id?, ids: [Id]) -> Bool {
+  id is some(known) and ids.has(known)
+}
 
 pub spec fn is_rare<T: Owned, Id: Owned>(
   rankings: [Ranking<T>],
@@ -134,7 +136,7 @@ pub spec fn are_struck_out<T: Owned, Id: Owned>(
 }
 
 // Theirs are the same items, and their copy at each index is ours at `order[index]`.
-pub spec fn are_reordered<T: Owned, Id: Owned>(
+pub spec fn copies_are_reordered<T: Owned, Id: Owned>(
   ours: [SetAside<T, Id>],
   order: [Int],
   theirs: [SetAside<T, Id>],

@@ -167,7 +167,7 @@ spec fn reports_cell<T: Owned, Id: Owned>(
   identical(from.item, mention?.item)
     and from.weight == lined_up.grid.weight(list)
     and if lined_up.grid.counted(row, list) is some(ticks) {
-      from.position is some(position) and position.equals(ticks, 2 * lined_up.grid.half())
+      from.position is some(position) and position.equals(ticks, 2 * lined_up.grid.ticks_per_half())
     } else {
       from.position is none
     }
@@ -181,7 +181,7 @@ spec fn Consensus.shows_majorities(self, poll: Poll<Id>) -> Bool {
     every a in ours {
       every theirs in @tiers {
         every b in theirs {
-          withdrawal.weigh_alike(a.contributions, b.contributions)
+          withdrawal.have_same_weights(a.contributions, b.contributions)
             and withdrawal.outvotes(a.contributions, b.contributions)
               == poll.majority_prefers(a.id, b.id)
         }

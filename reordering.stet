@@ -22,7 +22,7 @@ pub spec fn is_reordered(ours: Grid, order: [Int], theirs: Grid) -> Bool {
     and theirs.weights.size == ours.weights.size
     and theirs.rows.size == ours.rows.size
     and (every list, from in order { theirs.weight(list) == ours.weight(from) })
-    and theirs.half() == ours.half()
+    and theirs.ticks_per_half() == ours.ticks_per_half()
     and every row: Row {
       every list, from in order {
         theirs.cell(row, list) == ours.cell(row, from)
@@ -95,10 +95,13 @@ pub proof fn spread_is_kept(
     every b: MiddleTicks {
       if is_middle(ours, row, a)
           and is_middle(theirs, row, b)
-          and x.equals(total_distance(ours, row, a.low + a.high), 4 * ours.half() * ours.heard(row))
+          and x.equals(
+            total_distance(ours, row, a.low + a.high),
+            4 * ours.ticks_per_half() * ours.heard(row),
+          )
           and y.equals(
             total_distance(theirs, row, b.low + b.high),
-            4 * theirs.half() * theirs.heard(row),
+            4 * theirs.ticks_per_half() * theirs.heard(row),
           ) {
         x.is_same_as(y)
       }
@@ -111,7 +114,7 @@ pub proof fn spread_is_kept(
       list => distance(ours, row, list, center),
       list => distance(theirs, row, list, center),
     )
-    same_over(x, y, total_distance(ours, row, center), 4 * ours.half() * ours.heard(row))
+    same_over(x, y, total_distance(ours, row, center), 4 * ours.ticks_per_half() * ours.heard(row))
   }
 }
 
@@ -279,7 +282,7 @@ proof fn median_share_is_kept(
   spec at_low = weight_on(ours, row, middle.low)
   spec at_high = weight_on(ours, row, middle.high)
   spec top = share_top(ours, row, order[list], middle, at_low, at_high)
-  same_over(xs[order[list]], ys[list], top, 4 * ours.half() * at_low * at_high)
+  same_over(xs[order[list]], ys[list], top, 4 * ours.ticks_per_half() * at_low * at_high)
 }
 
 proof fn share_is_kept(

@@ -7,10 +7,10 @@
 
 part proofs/repair
 
-import ./grid { Grid, Row, like_rows_are_equal, like_rows_fare_alike }
+import ./grid { Grid, Row, like_rows_are_equal, like_rows_fare_the_same }
 import ./kinds { Kind, all_beat, any_beats, are_kinds, count_losses, count_wins, kinds_of }
 import ./repair_steps {
-  Run, Stage, are_equal, clashes, half, is_above_midpoint, is_cut, is_repair_of, is_step,
+  Run, Stage, are_equal, clashes, piece, is_above_midpoint, is_cut, is_repair_of, is_step,
   is_step_at, leads_to, losses, sweeps, wins,
 }
 import ./tie_order { order_tie }
@@ -161,7 +161,7 @@ fn split_by(tier: [Row], counts: [Int]) -> (List<Row>, List<Row>) {
   proved require counts.size == tier.size
   claim is_split(tier, result.0, result.1) and result.1.size > 0
   claim result.0.is_empty() == are_equal(counts)
-  claim result.0 == half(tier, counts, true) and result.1 == half(tier, counts, false)
+  claim result.0 == piece(tier, counts, true) and result.1 == piece(tier, counts, false)
 
   lowest = counts.min() else panic("no tier is empty")
   highest = counts.max() else panic("no tier is empty")

@@ -93,9 +93,9 @@ pub spec fn is_cut(
   won = wins(grid, lower, upper)
   lost = losses(grid, lower, upper)
   if not are_equal(won) {
-    first == upper and second == half(lower, won, true) and third == half(lower, won, false)
+    first == upper and second == piece(lower, won, true) and third == piece(lower, won, false)
   } else if not are_equal(lost) {
-    first == half(upper, lost, false) and second == half(upper, lost, true) and third == lower
+    first == piece(upper, lost, false) and second == piece(upper, lost, true) and third == lower
   } else {
     lower.first() is some(leader)
       and first == upper
@@ -117,9 +117,9 @@ pub spec fn are_equal(counts: [Int]) -> Bool {
 }
 
 // The items whose counts are above the midpoint of the highest and the lowest, or else the others.
-pub spec fn half(tier: [Row], counts: [Int], is_high: Bool) -> [Row] {
+pub spec fn piece(tier: [Row], counts: [Int], is_high: Bool) -> [Row] {
   last = tier.last() else return []
-  half(tier[..tier.size - 1], counts, is_high)
+  piece(tier[..tier.size - 1], counts, is_high)
     + if is_above_midpoint(counts, tier.size - 1) == is_high { [last] } else { [] }
 }
 

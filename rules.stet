@@ -229,7 +229,7 @@ pub proof fn order_is_ignored<T: Owned + Copy, Id: Owned + Copy + Key + Ordered>
 internal spec fn Consensus.matches(self, order: [Int], other: Consensus<T, Id>) -> Bool {
   @tiers_match(order, other)
     and @is_repaired == other.is_repaired
-    and quorum.are_reordered(@set_aside, order, other.set_aside)
+    and quorum.copies_are_reordered(@set_aside, order, other.set_aside)
 }
 
 spec fn Consensus.tiers_match(self, order: [Int], other: Consensus<T, Id>) -> Bool {

@@ -140,7 +140,7 @@ pub spec fn is_score(grid: Grid, row: Row, method: Method, score: Score) -> Bool
   if method is :median {
     (grid.heard(row) == 0 or score.total.is_sum_of(score.shares)) and any middle: MiddleTicks {
       median.is_middle(grid, row, middle)
-        and score.total.equals(middle.low + middle.high, 4 * grid.half())
+        and score.total.equals(middle.low + middle.high, 4 * grid.ticks_per_half())
         and median.are_shares(grid, row, middle, score.shares)
     }
   } else {
@@ -159,7 +159,7 @@ pub spec fn is_share(grid: Grid, row: Row, list: Int, method: Method, share: Fra
 }
 
 pub spec fn earnings(grid: Grid, ticks: Int, method: Method) -> (Int, Int) {
-  whole = 2 * grid.half()
+  whole = 2 * grid.ticks_per_half()
   if method is :reciprocal_rank(offset) {
     if ticks == grid.end() { (0, 1) } else { (whole, offset * whole + ticks) }
   } else {

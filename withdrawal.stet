@@ -36,8 +36,8 @@ pub fn repair_again<T: Owned, Id: Owned>(
 ) -> List<List<read Entry<T, Id>>> {
   proved require every tier in tiers { tier.size > 0 }
   claim has_same_entries(tiers, result)
-  claim if all_weigh_alike(tiers) { is_mended(tiers, result) }
-  claim if all_weigh_alike(tiers) and ties_like_entries(tiers) { ties_like_entries(result) }
+  claim if all_have_same_weights(tiers) { is_mended(tiers, result) }
+  claim if all_have_same_weights(tiers) and ties_like_entries(tiers) { ties_like_entries(result) }
 
   var entries = List<read Entry<T, Id>>(), rows = List<List<Row>>()
   for level, tier in tiers {
@@ -52,7 +52,7 @@ pub fn repair_again<T: Owned, Id: Owned>(
   order = repair.repair(grid, rows)
   repaired = order.map(tier => tier.map(row => entries[row]))
   proof rows_keep_entries(entries, rows, tiers, order, repaired)
-  proof if all_weigh_alike(tiers) {
+  proof if all_have_same_weights(tiers) {
     rows_mend_entries(grid, entries, rows, tiers, order, repaired)
     rows_part_no_like_entries(grid, entries, rows, tiers, order, repaired)
   }
@@ -63,7 +63,7 @@ pub fn repair_again<T: Owned, Id: Owned>(
 // A grid with a row for each entry. It has the same majorities and like items as the one that they
 // came from.
 fn grid_of<T: Owned, Id: Owned>(entries: [read Entry<T, Id>]) -> Grid {
-  claim if entries.all(entry => weigh_alike(entries[0].contributions, entry.contributions)) {
+  claim if entries.all(entry => have_same_weights(entries[0].contributions, entry.contributions)) {
     has_majorities_of(result, entries) and has_likeness_of(result, entries)
   }
 
@@ -71,7 +71,7 @@ fn grid_of<T: Owned, Id: Owned>(entries: [read Entry<T, Id>]) -> Grid {
   weights = first.contributions.map(from => from.weight)
   columns = List.filled_by(weights.size, list => column(entries, list))
   grid = Grid(weights, List.filled_by(entries.size, row => columns.map(cells => cells[row])))
-  proof if entries.all(entry => weigh_alike(entries[0].contributions, entry.contributions)) {
+  proof if entries.all(entry => have_same_weights(entries[0].contributions, entry.contributions)) {
     columns_give_majorities(entries, columns, grid)
     columns_give_likeness(entries, columns, grid)
   }
@@ -170,7 +170,7 @@ pub spec fn match_but_for_places<T: Owned, Id: Owned>(
 }
 
 // Two entries have contributions from lists of the same weights.
-pub spec fn weigh_alike<T: Owned>(a: [Contribution<T>], b: [Contribution<T>]) -> Bool {
+pub spec fn have_same_weights<T: Owned>(a: [Contribution<T>], b: [Contribution<T>]) -> Bool {
   opaque
 
   a.size == b.size and every list, from in a { from.weight == b[list].weight }

@@ -20,7 +20,7 @@ proof fn mean_is_spread(
   claim is_spread(grid, row, mean)
 
   spec center = 2 * grid.ticks(low)
-  spec bottom = 2 * grid.field * grid.half()
+  spec bottom = 2 * grid.field * grid.ticks_per_half()
   spec tops =
     range_list(0, distances.size).map(list => low.span * distance(grid, row, list, center))
   prove every list, term in distances { term.equals(tops[list], bottom) } by {
@@ -44,7 +44,7 @@ proof fn mean_is_spread(
     low.span * sum * grid.field,
     bottom * (2 * heard * low.span),
     sum,
-    4 * grid.half() * heard,
+    4 * grid.ticks_per_half() * heard,
   )
   low_middle_will_do(grid, row, middle.in_ticks(grid))
 }
@@ -60,7 +60,7 @@ proof fn gap_is_distance(grid: Grid, row: Row, list: Int, low: Position, term: F
   require grid.has_span(low), is_gap(grid, row, list, low, term)
 
   spec top = low.span * distance(grid, row, list, 2 * grid.ticks(low))
-  spec bottom = 2 * grid.field * grid.half()
+  spec bottom = 2 * grid.field * grid.ticks_per_half()
 
   claim term.equals(top, bottom)
 
@@ -69,7 +69,7 @@ proof fn gap_is_distance(grid: Grid, row: Row, list: Int, low: Position, term: F
     spec gap = position.gap(low).abs()
     spec ticks = (grid.ticks(position) - grid.ticks(low)).abs()
     gap_follows_ticks(grid, position, low)
-    prove ticks * (position.span * low.span) == gap * (grid.field * grid.half())
+    prove ticks * (position.span * low.span) == gap * (grid.field * grid.ticks_per_half())
     prove distance(grid, row, list, 2 * grid.ticks(low)) == grid.weight(list) * 2 * ticks
   }
 }

@@ -4,7 +4,7 @@ part of grid
 pub proof fn ticks_are_exact(grid: Grid, position: Position) {
   require grid.has_span(position)
 
-  claim grid.ticks(position) * position.span == position.halves * grid.field * grid.half()
+  claim grid.ticks(position) * position.span == position.halves * grid.field * grid.ticks_per_half()
   claim grid.ticks(position) > 0
 
   divides_factorial(position.span, grid.rows.size + 1)
@@ -24,7 +24,7 @@ pub proof fn gap_follows_ticks(grid: Grid, a: Position, b: Position) {
 
   spec ticks = grid.ticks(a) - grid.ticks(b)
 
-  claim ticks * (a.span * b.span) == a.gap(b) * (grid.field * grid.half())
+  claim ticks * (a.span * b.span) == a.gap(b) * (grid.field * grid.ticks_per_half())
   claim (a.gap(b) < 0) == (ticks < 0) and (a.gap(b) == 0) == (ticks == 0)
 
   ticks_are_exact(grid, a)
@@ -54,7 +54,7 @@ pub proof fn like_rows_are_equal(grid: Grid, a: Row, b: Row) {
   }
 }
 
-pub proof fn like_rows_fare_alike(grid: Grid, a: Int, b: Int, rival: Int) {
+pub proof fn like_rows_fare_the_same(grid: Grid, a: Int, b: Int, rival: Int) {
   require grid.are_alike(a, b)
 
   claim grid.majority_prefers(a, rival) == grid.majority_prefers(b, rival)

@@ -8,8 +8,8 @@ pub proof fn kinds_keep_majorities(grid: Grid, kinds: [Kind]) {
       grid.majority_prefers(a, b) == grid.majority_prefers(kind_of(kinds, a), kind_of(kinds, b))
     }
   } by {
-    like_rows_fare_alike(grid, a, kind_of(kinds, a), b)
-    like_rows_fare_alike(grid, b, kind_of(kinds, b), kind_of(kinds, a))
+    like_rows_fare_the_same(grid, a, kind_of(kinds, a), b)
+    like_rows_fare_the_same(grid, b, kind_of(kinds, b), kind_of(kinds, a))
   }
 }
 

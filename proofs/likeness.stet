@@ -1,6 +1,6 @@
 part of repair_steps
 
-import ../grid { like_rows_fare_alike }
+import ../grid { like_rows_fare_the_same }
 import ../tie_order { written_out_is_settled }
 
 pub proof fn repair_parts_no_like_rows(grid: Grid, start: [List<Row>], end: [List<Row>]) {
@@ -103,7 +103,7 @@ proof fn cut_is_clean(
       if grid.are_alike(a, b) { won[i] == won[j] }
     }
   } by {
-    like_rows_count_alike(grid, a, b, upper)
+    like_rows_count_the_same(grid, a, b, upper)
   }
 
   prove every i, a in upper {
@@ -111,14 +111,14 @@ proof fn cut_is_clean(
       if grid.are_alike(a, b) { lost[i] == lost[j] }
     }
   } by {
-    like_rows_count_alike(grid, a, b, lower)
+    like_rows_count_the_same(grid, a, b, lower)
   }
 
-  halves_are_clean(grid, lower, won)
-  halves_are_clean(grid, upper, lost)
+  pieces_are_clean(grid, lower, won)
+  pieces_are_clean(grid, upper, lost)
 }
 
-proof fn like_rows_count_alike(grid: Grid, a: Row, b: Row, rivals: [Row]) {
+proof fn like_rows_count_the_same(grid: Grid, a: Row, b: Row, rivals: [Row]) {
   require grid.are_alike(a, b)
 
   claim rivals.count(rival => grid.majority_prefers(a, rival))
@@ -132,7 +132,7 @@ proof fn like_rows_count_alike(grid: Grid, a: Row, b: Row, rivals: [Row]) {
   }
 }
 
-proof fn halves_are_clean(grid: Grid, tier: [Row], counts: [Int]) {
+proof fn pieces_are_clean(grid: Grid, tier: [Row], counts: [Int]) {
   require counts.size == tier.size
   require every i, a in tier {
     every j, b in tier {
@@ -140,19 +140,19 @@ proof fn halves_are_clean(grid: Grid, tier: [Row], counts: [Int]) {
     }
   }
 
-  claim is_clean_cut(grid, tier, half(tier, counts, true), half(tier, counts, false))
+  claim is_clean_cut(grid, tier, piece(tier, counts, true), piece(tier, counts, false))
 
-  // A count decides which half an item is in, and like items have the same count.
-  half_follows_counts(tier, counts, true)
-  half_follows_counts(tier, counts, false)
+  // A count decides which piece an item is in, and like items have the same count.
+  piece_follows_counts(tier, counts, true)
+  piece_follows_counts(tier, counts, false)
 }
 
-proof fn half_follows_counts(tier: [Row], counts: [Int], is_high: Bool) {
+proof fn piece_follows_counts(tier: [Row], counts: [Int], is_high: Bool) {
   decreases tier.size
 
-  claim every row in half(tier, counts, is_high) {
+  claim every row in piece(tier, counts, is_high) {
     any at in 0..tier.size { tier[at] == row and is_above_midpoint(counts, at) == is_high }
   }
 
-  if tier.size > 0 { half_follows_counts(tier[..tier.size - 1], counts, is_high) }
+  if tier.size > 0 { piece_follows_counts(tier[..tier.size - 1], counts, is_high) }
 }

@@ -80,7 +80,7 @@ proof fn value_is_halfway(grid: Grid, low: Position, high: Position, value: Frac
 
   require grid.has_span(low), grid.has_span(high), value.equals(top, 4 * low.span * high.span)
 
-  claim value.equals(grid.ticks(low) + grid.ticks(high), 4 * grid.half())
+  claim value.equals(grid.ticks(low) + grid.ticks(high), 4 * grid.ticks_per_half())
 
   ticks_are_exact(grid, low)
   ticks_are_exact(grid, high)
@@ -89,7 +89,7 @@ proof fn value_is_halfway(grid: Grid, low: Position, high: Position, value: Frac
     top,
     4 * low.span * high.span,
     grid.ticks(low) + grid.ticks(high),
-    4 * grid.half(),
+    4 * grid.ticks_per_half(),
   )
 }
 
@@ -98,7 +98,7 @@ proof fn part_is_exact(grid: Grid, weight: Int, position: Position, among: Int, 
 
   require grid.has_span(position), among > 0, given.equals(top, among * position.span)
 
-  claim given.equals(weight * grid.ticks(position), among * grid.half())
+  claim given.equals(weight * grid.ticks(position), among * grid.ticks_per_half())
 
   ticks_are_exact(grid, position)
   fraction.also_equals(
@@ -106,7 +106,7 @@ proof fn part_is_exact(grid: Grid, weight: Int, position: Position, among: Int, 
     top,
     among * position.span,
     weight * grid.ticks(position),
-    among * grid.half(),
+    among * grid.ticks_per_half(),
   )
 }
 
@@ -134,7 +134,7 @@ pub proof fn shares_add_up(
 ) {
   require is_middle(grid, row, middle), grid.heard(row) > 0
   require are_shares(grid, row, middle, shares),
-    total.equals(middle.low + middle.high, 4 * grid.half())
+    total.equals(middle.low + middle.high, 4 * grid.ticks_per_half())
 
   claim total.is_sum_of(shares)
 
@@ -144,7 +144,7 @@ pub proof fn shares_add_up(
   spec tops =
     range_list(0, shares.size).map(list => share_top(grid, row, list, middle, at_low, at_high))
   tops_add_up(grid, row, middle, at_low, at_high, shares.size)
-  fraction.sum_over(shares, tops, 4 * grid.half() * at_low * at_high, total)
+  fraction.sum_over(shares, tops, 4 * grid.ticks_per_half() * at_low * at_high, total)
 }
 
 proof fn tops_add_up(

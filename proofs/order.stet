@@ -122,7 +122,7 @@ proof fn set_asides_match<T: Owned, Id: Owned + Ordered>(
   require are_set_aside(rankings, identity, min_lists, ours),
     are_set_aside(shuffled, identity, min_lists, theirs)
 
-  claim quorum.are_reordered(ours, order, theirs)
+  claim quorum.copies_are_reordered(ours, order, theirs)
 
   spec xs = ours.map(item => item.id)
   spec ys = theirs.map(item => item.id)
@@ -214,7 +214,7 @@ proof fn rankings_match<T: Owned, Id: Owned + Ordered>(
   }
 }
 
-spec fn are_reordered<T: Owned, Id: Owned>(
+spec fn lineup_is_reordered<T: Owned, Id: Owned>(
   a: Lineup<T, Id>,
   order: [Int],
   b: Lineup<T, Id>,
@@ -254,7 +254,7 @@ proof fn lineups_match<T: Owned, Id: Owned + Ordered>(
     a.is_of(rankings, identity, left_out),
     b.is_of(shuffled, identity, left_out)
 
-  claim are_reordered(a, order, b)
+  claim lineup_is_reordered(a, order, b)
 
   spec ids = ids_of(a.candidates)
   spec ours = poll_of(rankings, identity, left_out)
@@ -291,7 +291,7 @@ proof fn reports_match<T: Owned, Id: Owned>(
   y: Outcome,
   theirs: Consensus<T, Id>,
 ) {
-  require are_reordered(a, order, b), x.tiers == y.tiers
+  require lineup_is_reordered(a, order, b), x.tiers == y.tiers
   require x.scores.size == a.candidates.size, y.scores.size == x.scores.size
   require every row in 0..x.scores.size { scores_match(x.scores[row], order, y.scores[row]) }
   require ours.reports(a, x),
@@ -320,7 +320,7 @@ proof fn entries_match<T: Owned, Id: Owned>(
   y: Score,
   theirs: Entry<T, Id>,
 ) {
-  require are_reordered(a, order, b), scores_match(x, order, y)
+  require lineup_is_reordered(a, order, b), scores_match(x, order, y)
   require reports_row(a, row, x, ours), reports_row(b, row, y, theirs), ours.place == theirs.place
 
   claim ours.matches(order, theirs)

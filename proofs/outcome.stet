@@ -61,8 +61,8 @@ proof fn better_median(grid: Grid, a: Row, b: Row, of_a: Score, of_b: Score) {
     every y: MiddleTicks {
       if is_middle(grid, a, x)
           and is_middle(grid, b, y)
-          and of_a.total.equals(x.low + x.high, 4 * grid.half())
-          and of_b.total.equals(y.low + y.high, 4 * grid.half()) {
+          and of_a.total.equals(x.low + x.high, 4 * grid.ticks_per_half())
+          and of_b.total.equals(y.low + y.high, 4 * grid.ticks_per_half()) {
         of_a.total.is_below(of_b.total)
       }
     }
@@ -186,8 +186,8 @@ proof fn same_median(grid: Grid, a: Row, b: Row, of_a: Score, of_b: Score) {
     every y: MiddleTicks {
       if is_middle(grid, a, x)
           and is_middle(grid, b, y)
-          and of_a.total.equals(x.low + x.high, 4 * grid.half())
-          and of_b.total.equals(y.low + y.high, 4 * grid.half()) {
+          and of_a.total.equals(x.low + x.high, 4 * grid.ticks_per_half())
+          and of_b.total.equals(y.low + y.high, 4 * grid.ticks_per_half()) {
         of_a.total.is_same_as(of_b.total)
       }
     }

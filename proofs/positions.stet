@@ -86,7 +86,7 @@ proof fn position_is_counted<T: Owned, Id: Owned>(
     fraction.also_equals(
       counted,
       grid.ticks(position),
-      2 * grid.half(),
+      2 * grid.ticks_per_half(),
       halves * grid.field,
       2 * position.span,
     )

@@ -109,7 +109,7 @@ proof fn majorities_carry_over<T: Owned, Id: Owned + Ordered>(
     every x, a in ours {
       every j, theirs in combined.tiers {
         every y, b in theirs {
-          weigh_alike(a.contributions, b.contributions)
+          have_same_weights(a.contributions, b.contributions)
             and outvotes(a.contributions, b.contributions) == poll.majority_prefers(a.id, b.id)
         }
       }
@@ -179,7 +179,7 @@ proof fn cells_show_verdict<T: Owned, Id: Owned>(
   require every list, from in of_a { reports_cell(lined_up, a, list, from) }
   require every list, from in of_b { reports_cell(lined_up, b, list, from) }
 
-  claim weigh_alike(of_a, of_b) and outvotes(of_a, of_b) == grid.majority_prefers(a, b)
+  claim have_same_weights(of_a, of_b) and outvotes(of_a, of_b) == grid.majority_prefers(a, b)
   claim have_same_positions(of_a, of_b) == grid.are_alike(a, b)
 
   prove every list in 0..of_a.size {
@@ -212,12 +212,13 @@ proof fn stretching_keeps_order(
   of_b: Fraction,
 ) {
   require a.span == b.span, grid.has_span(a)
-  require of_a.equals(grid.ticks(a), 2 * grid.half()), of_b.equals(grid.ticks(b), 2 * grid.half())
+  require of_a.equals(grid.ticks(a), 2 * grid.ticks_per_half()),
+    of_b.equals(grid.ticks(b), 2 * grid.ticks_per_half())
 
   claim of_a.is_below(of_b) == (a.halves < b.halves)
     and of_b.is_below(of_a) == (b.halves < a.halves)
 
-  spec whole = 2 * grid.half()
+  spec whole = 2 * grid.ticks_per_half()
   if a.halves < b.halves {
     fraction.compare_as(of_a, grid.ticks(a), whole, of_b, grid.ticks(b), whole)
   } else if b.halves < a.halves {

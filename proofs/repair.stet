@@ -283,7 +283,7 @@ proof fn some_differ_from_first(grid: Grid, upper: [Row], lower: [Row]) {
         grid.majority_prefers(b, a) == grid.majority_prefers(lower[0], a)
       }
     } by {
-      like_rows_fare_alike(grid, b, lower[0], a)
+      like_rows_fare_the_same(grid, b, lower[0], a)
     }
   }
 }

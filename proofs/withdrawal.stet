@@ -37,13 +37,13 @@ pub spec fn has_same_entries<T: Owned, Id: Owned>(
     and every id: Id { times_ranked(after, id) == times_ranked(before, id) }
 }
 
-pub spec fn all_weigh_alike<T: Owned, Id: Owned>(tiers: [List<Entry<T, Id>>]) -> Bool {
+pub spec fn all_have_same_weights<T: Owned, Id: Owned>(tiers: [List<Entry<T, Id>>]) -> Bool {
   opaque
 
   every ours in tiers {
     every a in ours {
       every theirs in tiers {
-        every b in theirs { weigh_alike(a.contributions, b.contributions) }
+        every b in theirs { have_same_weights(a.contributions, b.contributions) }
       }
     }
   }
@@ -273,8 +273,8 @@ proof fn rows_mend_entries<T: Owned, Id: Owned>(
 
   claim is_mended(before, after)
 
-  rows_settle_alike(grid, rows, entries, before)
-  rows_settle_alike(grid, order, entries, after)
+  rows_settle_as_entries_do(grid, rows, entries, before)
+  rows_settle_as_entries_do(grid, order, entries, after)
   if is_settled(before) {
     settled_is_left_alone(grid, rows, order)
     prove every level, tier in after { identical(tier, before[level]) }
@@ -289,7 +289,7 @@ proof fn rows_mend_entries<T: Owned, Id: Owned>(
   }
 }
 
-proof fn rows_settle_alike<T: Owned, Id: Owned>(
+proof fn rows_settle_as_entries_do<T: Owned, Id: Owned>(
   grid: Grid,
   rows: [List<Row>],
   entries: [Entry<T, Id>],
@@ -390,7 +390,10 @@ proof fn columns_give_majorities<T: Owned, Id: Owned>(
   grid: Grid,
 ) {
   require entries.size > 0,
-    every entry in entries { weigh_alike(entries[0].contributions, entry.contributions) }
+    every entry in entries {
+      have_same_weights(entries[0].contributions, entry.contributions)
+    }
+
   require grid.weights.size == entries[0].contributions.size, columns.size == grid.weights.size
   require every list, from in entries[0].contributions { grid.weights[list] == from.weight }
   require every list, cells in columns {

@@ -5,8 +5,8 @@ part of consensus
 
 import ../poll { no_majority_opposes_all }
 import ../withdrawal {
-  all_weigh_alike, are_among, has_same_entries, have_same_positions, is_at_or_above, is_mended,
-  keeps_order, outvotes, ties_like_entries, weigh_alike,
+  all_have_same_weights, are_among, has_same_entries, have_same_positions, is_at_or_above,
+  is_mended, keeps_order, outvotes, ties_like_entries, have_same_weights,
 }
 
 proof fn entries_outlast_withdrawal<T: Owned, Id: Owned>(
@@ -40,8 +40,8 @@ proof fn rules_outlast_withdrawal<T: Owned, Id: Owned>(
   require are_among(closed, original.tiers), keeps_order(original.tiers, closed)
   require are_among(tiers, original.tiers), remaining.is_repaired == original.is_repaired
   require original.is_repaired or identical(tiers, closed)
-  require if original.is_repaired and all_weigh_alike(closed) { is_mended(closed, tiers) }
-  require if all_weigh_alike(closed) and ties_like_entries(original.tiers) {
+  require if original.is_repaired and all_have_same_weights(closed) { is_mended(closed, tiers) }
+  require if all_have_same_weights(closed) and ties_like_entries(original.tiers) {
     ties_like_entries(tiers)
   }
 
@@ -82,7 +82,7 @@ proof fn shown_majorities_decide<T: Owned, Id: Owned>(
     }
   }
 
-  claim all_weigh_alike(tiers)
+  claim all_have_same_weights(tiers)
   claim withdrawal.is_settled(tiers) == satisfy_majorities(tiers, poll)
 }
 
@@ -99,12 +99,12 @@ proof fn order_outlasts_withdrawal<T: Owned, Id: Owned>(
     keeps_order(original.tiers, closed),
     are_among(tiers, original.tiers)
   require if original.is_repaired {
-    not all_weigh_alike(closed) or is_mended(closed, tiers)
+    not all_have_same_weights(closed) or is_mended(closed, tiers)
   } else {
     identical(tiers, closed)
   }
 
-  require if all_weigh_alike(closed) and ties_like_entries(original.tiers) {
+  require if all_have_same_weights(closed) and ties_like_entries(original.tiers) {
     ties_like_entries(tiers)
   }
 
@@ -118,7 +118,7 @@ proof fn order_outlasts_withdrawal<T: Owned, Id: Owned>(
   prove every j in 0..tiers.size {
     every i in 0..=j {
       every a in tiers[i] {
-        every b in tiers[j] { may_lead(poll, method, a, b) }
+        every b in tiers[j] { is_fair_lead(poll, method, a, b) }
       }
     }
   } by {
@@ -145,7 +145,7 @@ proof fn likeness_outlasts_withdrawal<T: Owned, Id: Owned>(
 }
 
 // It's fair for a to be above b, or tied with it.
-spec fn may_lead<T: Owned, Id: Owned>(
+spec fn is_fair_lead<T: Owned, Id: Owned>(
   poll: Poll<Id>,
   method: Method,
   a: Entry<T, Id>,
@@ -166,7 +166,7 @@ proof fn lead_is_fair<T: Owned, Id: Owned>(
   require original.is_fairly_ordered(poll, method), keeps_order(original.tiers, closed)
   require is_at_or_above(closed, a, b) or poll.majority_prefers(a.id, b.id)
 
-  claim may_lead(poll, method, a, b)
+  claim is_fair_lead(poll, method, a, b)
 
   if is_at_or_above(closed, a, b) {
     prove is_at_or_above(original.tiers, a, b)
@@ -186,7 +186,7 @@ proof fn places_leave_order<T: Owned, Id: Owned>(
   require every j in 0..tiers.size {
     every i in 0..=j {
       every a in tiers[i] {
-        every b in tiers[j] { may_lead(poll, method, a, b) }
+        every b in tiers[j] { is_fair_lead(poll, method, a, b) }
       }
     }
   }

@@ -342,9 +342,9 @@ fn plain_settle(start: [List<Text>], wins: Pairs, alike: Pairs) -> List<List<Tex
     mended: List<List<Text>> = if won.sum() == upper.size * lower.size {
       [lower, upper]
     } else if won.min() != won.max() {
-      [upper, half(lower, won, is_high: true), half(lower, won, is_high: false)]
+      [upper, piece(lower, won, is_high: true), piece(lower, won, is_high: false)]
     } else if lost.min() != lost.max() {
-      [half(upper, lost, is_high: false), half(upper, lost, is_high: true), lower]
+      [piece(upper, lost, is_high: false), piece(upper, lost, is_high: true), lower]
     } else {
       ahead = lower.filter(b => alike.has((lower[0], b)))
       [upper, ahead, lower.filter(b => not ahead.has(b))]
@@ -358,7 +358,7 @@ fn plain_settle(start: [List<Text>], wins: Pairs, alike: Pairs) -> List<List<Tex
 }
 
 // The words whose counts are above the midpoint of all the counts, or the others.
-fn half(tier: [Text], counts: [Int], is_high: Bool) -> List<Text> {
+fn piece(tier: [Text], counts: [Int], is_high: Bool) -> List<Text> {
   in_order = counts.sorted()
   twice_midpoint = in_order[0] + in_order[counts.size - 1]
   var words = List<Text>()
