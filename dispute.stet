@@ -16,11 +16,11 @@ pub fn spread(grid: Grid, row: Row) -> Fraction {
   heard = grid.heard_weight(row)
   distances = List.filled_by(grid.weights.size, list => {
     position = grid.position(row, list) else return Fraction(0)
-    Fraction(grid.weights[list] * position.gap(middle.low).abs(), position.span)
+    Fraction(grid.weights[list] * position.gap(middle.low).abs(), position.stretch_from)
   })
 
   total = Fraction.sum(distances)
-  scale = Fraction(grid.field, 2 * heard * middle.low.span)
+  scale = Fraction(grid.stretch_to, 2 * heard * middle.low.stretch_from)
   mean = total.times(scale)
   proof mean_is_spread(grid, row, middle, distances, total, scale, mean)
   mean
@@ -46,6 +46,6 @@ pub spec fn total_distance(grid: Grid, row: Row, center: Int) -> Int {
 }
 
 pub spec fn distance(grid: Grid, row: Row, list: Int, center: Int) -> Int {
-  position = grid.counted(row, list) else return 0
-  grid.weight(list) * (2 * position - center).abs()
+  ticks = grid.counted(row, list) else return 0
+  grid.weight(list) * (2 * ticks - center).abs()
 }

@@ -2,7 +2,7 @@
 
 part proofs/lineup
 
-import ./grid { Grid, Halves, Weight, past_the_end, shared_position }
+import ./grid { Grid, Halves, Weight, past_the_end, shared_halves }
 import ./poll { Poll, Tier, Vote, id_of, leaves_room, poll_of, size_of, times_among, vote_of }
 
 // One list, best first. The items in a tier are tied. A weight of 3 counts as three copies of the
@@ -38,7 +38,7 @@ Problem<Id: Owned + Shown> is Shown {
 }
 
 // An item as one list has it.
-pub data Mention<T: Owned> { item: T, position: Halves }
+pub data Mention<T: Owned> { item: T, halves: Halves }
 
 // An item, with its mention in each list.
 pub data Candidate<T: Owned, Id: Owned> { id: Id, mentions: List<Mention<T>?> }
@@ -77,13 +77,13 @@ pub fn line_up<T: Owned + Copy, Id: Owned + Copy + Key + Ordered>(
     }
 
     proof fallback_fits(ranking, identity, poll, ids, list)
-    fallbacks.push(left_out_position(ranking, candidates.size, left_out))
+    fallbacks.push(left_out_halves(ranking, candidates.size, left_out))
   }
 
   rows = candidates.map(
     candidate => List.filled_by(
       rankings.size,
-      list => candidate.mentions[list]?.position else fallbacks[list],
+      list => candidate.mentions[list]?.halves else fallbacks[list],
     )
   )
   var grid = Grid(rankings.map(ranking => ranking.weight), rows)
@@ -225,7 +225,7 @@ fn add_mentions<T: Owned + Copy, Id: Owned + Copy + Key>(
 
       // The list could mean either position, and the choice would move other items too.
       if mentions[list] is not none { fail Problem<Id>.repeated(list, id) }
-      mentions[list] = Mention { item, position: shared_position(above, tier.size) }
+      mentions[list] = Mention { item, halves: shared_halves(above, tier.size) }
     }
 
     above += tier.size
@@ -238,15 +238,11 @@ fn named_count<T: Owned>(ranking: Ranking<T>) -> Size {
 }
 
 // The position that a list gives to the items that it doesn't name, if it gives them one.
-fn left_out_position<T: Owned>(
-  ranking: Ranking<T>,
-  item_count: Size,
-  left_out: LeftOut,
-) -> Halves? {
+fn left_out_halves<T: Owned>(ranking: Ranking<T>, item_count: Size, left_out: LeftOut) -> Halves? {
   named = named_count(ranking)
   if ranking.weight == 0 or named == item_count { return none }
   match left_out {
-    :tied_last => shared_position(named, item_count - named)
+    :tied_last => shared_halves(named, item_count - named)
     :no_credit => past_the_end(item_count)
     :abstain | :refuse | :stretch => none
   }
@@ -340,7 +336,7 @@ spec fn is_from<T: Owned, Id: Owned>(
   id: Id,
   mention: Mention<T>,
 ) -> Bool {
-  vote_of(ranking, identity).named_halves(id) == mention.position
+  vote_of(ranking, identity).named_halves(id) == mention.halves
     and identical(id_of(mention.item, identity), some(id))
     and any tier in ranking.tiers { tier.has(mention.item) }
 }

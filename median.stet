@@ -32,8 +32,8 @@ pub fn Middle.value(self, grid: Grid) -> Fraction {
     result.equals(grid.ticks(@low) + grid.ticks(@high), 4 * grid.ticks_per_half())
   }
 
-  both = i128(@low.halves) * @high.span + i128(@high.halves) * @low.span
-  value = Fraction(both * grid.field, 4 * i128(@low.span) * @high.span)
+  both = i128(@low.halves) * @high.stretch_from + i128(@high.halves) * @low.stretch_from
+  value = Fraction(both * grid.stretch_to, 4 * i128(@low.stretch_from) * @high.stretch_from)
   proof if @fits(grid) { value_is_halfway(grid, @low, @high, value) }
   value
 }
@@ -75,10 +75,10 @@ fn share(
   is_high = position.gap(middle.high) == 0
   if not is_low and not is_high { return Fraction(0) }
 
-  weighted = i128(grid.weights[list]) * position.halves * grid.field
+  weighted = i128(grid.weights[list]) * position.halves * grid.stretch_to
   at = if is_low { at_low } else { at_high }
   parts = if is_low and is_high { 2 } else { 4 }
-  given = Fraction(weighted, parts * at * position.span)
+  given = Fraction(weighted, parts * at * position.stretch_from)
   proof if middle.fits(grid) {
     part_is_exact(grid, grid.weights[list], position, parts * at, given)
   }
@@ -120,16 +120,16 @@ fn nth_position(says: [Say], n: i128) -> Position {
 }
 
 fn weight_at(grid: Grid, row: Row, wanted: Position) -> i128 {
-  claim if grid.has_span(wanted) { result == weight_on(grid, row, grid.ticks(wanted)) }
+  claim if grid.can_measure(wanted) { result == weight_on(grid, row, grid.ticks(wanted)) }
 
   var total: i128 = 0
   for list, weight in grid.weights {
-    invariant if grid.has_span(wanted) {
+    invariant if grid.can_measure(wanted) {
       total == range_list(0, list).sum(at => weight_given(grid, row, at, grid.ticks(wanted)))
     }
 
     position = grid.position(row, list) else continue
-    proof if grid.has_span(wanted) { gap_follows_ticks(grid, position, wanted) }
+    proof if grid.can_measure(wanted) { gap_follows_ticks(grid, position, wanted) }
     if position.gap(wanted) == 0 { total += weight }
   }
 
@@ -140,7 +140,9 @@ fn weight_at(grid: Grid, row: Row, wanted: Position) -> i128 {
 
 pub spec data MiddleTicks { low: Int, high: Int }
 
-pub spec fn Middle.fits(self, grid: Grid) -> Bool { grid.has_span(@low) and grid.has_span(@high) }
+pub spec fn Middle.fits(self, grid: Grid) -> Bool {
+  grid.can_measure(@low) and grid.can_measure(@high)
+}
 
 pub spec fn Middle.in_ticks(self, grid: Grid) -> MiddleTicks {
   MiddleTicks { low: grid.ticks(@low), high: grid.ticks(@high) }
@@ -152,19 +154,19 @@ pub spec fn is_middle(grid: Grid, row: Row, middle: MiddleTicks) -> Bool {
 }
 
 // If the positions are written out as many times as their weights, in order, this is the nth.
-pub spec fn is_nth(grid: Grid, row: Row, n: Int, position: Int) -> Bool {
+pub spec fn is_nth(grid: Grid, row: Row, n: Int, ticks: Int) -> Bool {
   lists = grid.weights.size
   not (0 < n <= grid.heard(row))
-    or grid.weight_within(lists, row, position - 1) < n <= grid.weight_within(lists, row, position)
+    or grid.weight_within(lists, row, ticks - 1) < n <= grid.weight_within(lists, row, ticks)
 }
 
 // The weight that a list puts on this position for an item, which is all or none of its own.
-pub spec fn weight_given(grid: Grid, row: Row, list: Int, position: Int) -> Int {
-  if grid.counted(row, list) == position { grid.weight(list) } else { 0 }
+pub spec fn weight_given(grid: Grid, row: Row, list: Int, ticks: Int) -> Int {
+  if grid.counted(row, list) == ticks { grid.weight(list) } else { 0 }
 }
 
-pub spec fn weight_on(grid: Grid, row: Row, position: Int) -> Int {
-  range_list(0, grid.weights.size).sum(list => weight_given(grid, row, list, position))
+pub spec fn weight_on(grid: Grid, row: Row, ticks: Int) -> Int {
+  range_list(0, grid.weights.size).sum(list => weight_given(grid, row, list, ticks))
 }
 
 pub spec fn are_shares(grid: Grid, row: Row, middle: MiddleTicks, shares: [Fraction]) -> Bool {

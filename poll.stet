@@ -196,9 +196,9 @@ pub spec fn Poll.has_grid(self, ids: [Id], grid: Grid) -> Bool {
   grid.rows.size == ids.size
     and grid.weights.size == @votes.size
     and (every list, vote in @votes { grid.weights[list] == vote.weight })
-    and grid.field == (if @left_out == :stretch { ids.size + 1 } else { 1 })
+    and grid.stretch_to == (if @left_out == :stretch { ids.size + 1 } else { 1 })
     and (every list, vote in @votes {
-      grid.spans[list] == if @left_out == :stretch { vote.named() + 1 } else { 1 }
+      grid.stretch_from[list] == if @left_out == :stretch { vote.named() + 1 } else { 1 }
     })
     and every row, id in ids {
       every list, vote in @votes { grid.cell(row, list) == vote.halves(id, ids.size, @left_out) }

@@ -167,12 +167,12 @@ proof fn weight_is_kept(ours: Grid, order: [Int], theirs: Grid, row: Row, limit:
 
   sum_is_kept(
     order,
-    list => if ours.counted(row, list) is some(position) and position <= limit {
+    list => if ours.counted(row, list) is some(ticks) and ticks <= limit {
       ours.weight(list)
     } else {
       0
     },
-    list => if theirs.counted(row, list) is some(position) and position <= limit {
+    list => if theirs.counted(row, list) is some(ticks) and ticks <= limit {
       theirs.weight(list)
     } else {
       0
@@ -302,8 +302,8 @@ proof fn share_is_kept(
 
   weight_is_kept(ours, order, theirs, row, ours.end())
   total_is_kept(ours, order, theirs)
-  if theirs.counted(row, list) is some(position) {
-    spec (top, bottom) = scoring.earnings(ours, position, method)
+  if theirs.counted(row, list) is some(ticks) {
+    spec (top, bottom) = scoring.earnings(ours, ticks, method)
     same_over(x, y, theirs.weight(list) * top * ours.weights.sum(), bottom * ours.heard(row))
   }
 }

@@ -65,12 +65,12 @@ fn share(grid: Grid, row: Row, list: Size, method: Method, total: i128, heard: i
 fn earn(grid: Grid, weight: i128, position: Position, method: Method) -> Fraction {
   spec each = earnings(grid, grid.ticks(position), method)
 
-  claim if grid.has_span(position) { result.equals(weight * each.0, each.1) }
+  claim if grid.can_measure(position) { result.equals(weight * each.0, each.1) }
 
   // The position that's counted is `counted / whole`, and n + 1 is `end / whole`.
-  whole = 2 * i128(position.span)
-  counted = i128(position.halves) * grid.field
-  end = i128(past_the_end(grid.rows.size)) * position.span
+  whole = 2 * i128(position.stretch_from)
+  counted = i128(position.halves) * grid.stretch_to
+  end = i128(past_the_end(grid.rows.size)) * position.stretch_from
   (top, bottom) = if counted == end {
     (i128(0), i128(1))
   } else if method is :reciprocal_rank(offset) {
@@ -80,7 +80,7 @@ fn earn(grid: Grid, weight: i128, position: Position, method: Method) -> Fractio
   }
 
   earned = Fraction(weight * top, bottom)
-  proof if grid.has_span(position) { earnings_are_exact(grid, position, method, top, bottom) }
+  proof if grid.can_measure(position) { earnings_are_exact(grid, position, method, top, bottom) }
 
   earned
 }
@@ -153,8 +153,8 @@ pub spec fn is_score(grid: Grid, row: Row, method: Method, score: Score) -> Bool
 // What a position earns, times the list's weight, times all the weight over the weight that's
 // heard.
 pub spec fn is_share(grid: Grid, row: Row, list: Int, method: Method, share: Fraction) -> Bool {
-  position = grid.counted(row, list) else return share.top() == 0
-  (top, bottom) = earnings(grid, position, method)
+  ticks = grid.counted(row, list) else return share.top() == 0
+  (top, bottom) = earnings(grid, ticks, method)
   share.equals(grid.weight(list) * top * grid.weights.sum(), bottom * grid.heard(row))
 }
 

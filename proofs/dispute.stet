@@ -14,15 +14,16 @@ proof fn mean_is_spread(
   require middle.fits(grid), is_middle(grid, row, middle.in_ticks(grid)), grid.heard(row) > 0
   require distances.size == grid.weights.size
   require every list, term in distances { is_gap(grid, row, list, low, term) }
-  require total.is_sum_of(distances), scale.equals(grid.field, 2 * grid.heard(row) * low.span)
+  require total.is_sum_of(distances),
+    scale.equals(grid.stretch_to, 2 * grid.heard(row) * low.stretch_from)
   require mean.equals(total.top() * scale.top(), total.bottom() * scale.bottom())
 
   claim is_spread(grid, row, mean)
 
   spec center = 2 * grid.ticks(low)
-  spec bottom = 2 * grid.field * grid.ticks_per_half()
+  spec bottom = 2 * grid.stretch_to * grid.ticks_per_half()
   spec tops =
-    range_list(0, distances.size).map(list => low.span * distance(grid, row, list, center))
+    range_list(0, distances.size).map(list => low.stretch_from * distance(grid, row, list, center))
   prove every list, term in distances { term.equals(tops[list], bottom) } by {
     gap_is_distance(grid, row, list, low, term)
   }
@@ -34,15 +35,15 @@ proof fn mean_is_spread(
     mean,
     total,
     scale,
-    low.span * sum,
+    low.stretch_from * sum,
     bottom,
-    grid.field,
-    2 * heard * low.span,
+    grid.stretch_to,
+    2 * heard * low.stretch_from,
   )
   fraction.also_equals(
     mean,
-    low.span * sum * grid.field,
-    bottom * (2 * heard * low.span),
+    low.stretch_from * sum * grid.stretch_to,
+    bottom * (2 * heard * low.stretch_from),
     sum,
     4 * grid.ticks_per_half() * heard,
   )
@@ -52,24 +53,25 @@ proof fn mean_is_spread(
 // This is what `spread` works out for one list.
 spec fn is_gap(grid: Grid, row: Row, list: Int, low: Position, term: Fraction) -> Bool {
   halves = grid.cell(row, list) else return term.top() == 0
-  position = Position { halves, span: grid.spans[list] }
-  term.equals(grid.weight(list) * position.gap(low).abs(), position.span)
+  position = Position { halves, stretch_from: grid.stretch_from[list] }
+  term.equals(grid.weight(list) * position.gap(low).abs(), position.stretch_from)
 }
 
 proof fn gap_is_distance(grid: Grid, row: Row, list: Int, low: Position, term: Fraction) {
-  require grid.has_span(low), is_gap(grid, row, list, low, term)
+  require grid.can_measure(low), is_gap(grid, row, list, low, term)
 
-  spec top = low.span * distance(grid, row, list, 2 * grid.ticks(low))
-  spec bottom = 2 * grid.field * grid.ticks_per_half()
+  spec top = low.stretch_from * distance(grid, row, list, 2 * grid.ticks(low))
+  spec bottom = 2 * grid.stretch_to * grid.ticks_per_half()
 
   claim term.equals(top, bottom)
 
   if grid.cell(row, list) is some(halves) {
-    spec position = Position { halves, span: grid.spans[list] }
+    spec position = Position { halves, stretch_from: grid.stretch_from[list] }
     spec gap = position.gap(low).abs()
     spec ticks = (grid.ticks(position) - grid.ticks(low)).abs()
     gap_follows_ticks(grid, position, low)
-    prove ticks * (position.span * low.span) == gap * (grid.field * grid.ticks_per_half())
+    prove ticks * (position.stretch_from * low.stretch_from)
+      == gap * (grid.stretch_to * grid.ticks_per_half())
     prove distance(grid, row, list, 2 * grid.ticks(low)) == grid.weight(list) * 2 * ticks
   }
 }

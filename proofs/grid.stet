@@ -1,13 +1,15 @@
 part of grid
 
-// A position is `halves × field / span` halves, and nothing is rounded off in counting its ticks.
+// A position is `halves × stretch_to / stretch_from` halves, and nothing is rounded off in counting
+// its ticks.
 pub proof fn ticks_are_exact(grid: Grid, position: Position) {
-  require grid.has_span(position)
+  require grid.can_measure(position)
 
-  claim grid.ticks(position) * position.span == position.halves * grid.field * grid.ticks_per_half()
+  claim grid.ticks(position) * position.stretch_from
+    == position.halves * grid.stretch_to * grid.ticks_per_half()
   claim grid.ticks(position) > 0
 
-  divides_factorial(position.span, grid.rows.size + 1)
+  divides_factorial(position.stretch_from, grid.rows.size + 1)
 }
 
 proof fn divides_factorial(factor: Int, n: Int) {
@@ -20,11 +22,12 @@ proof fn divides_factorial(factor: Int, n: Int) {
 }
 
 pub proof fn gap_follows_ticks(grid: Grid, a: Position, b: Position) {
-  require grid.has_span(a), grid.has_span(b)
+  require grid.can_measure(a), grid.can_measure(b)
 
   spec ticks = grid.ticks(a) - grid.ticks(b)
 
-  claim ticks * (a.span * b.span) == a.gap(b) * (grid.field * grid.ticks_per_half())
+  claim ticks * (a.stretch_from * b.stretch_from)
+    == a.gap(b) * (grid.stretch_to * grid.ticks_per_half())
   claim (a.gap(b) < 0) == (ticks < 0) and (a.gap(b) == 0) == (ticks == 0)
 
   ticks_are_exact(grid, a)
@@ -36,9 +39,9 @@ pub proof fn cell_is_in_range(grid: Grid, row: Row, list: Int) {
   claim if grid.counted(row, list) is some(ticks) { 0 < ticks <= grid.end() }
 
   if grid.cell(row, list) is some(halves) {
-    spec position = Position { halves, span: grid.spans[list] }
-    prove halves * grid.field <= 2 * (grid.rows.size + 1) * position.span
-    prove grid.ticks(position) * position.span <= grid.end() * position.span
+    spec position = Position { halves, stretch_from: grid.stretch_from[list] }
+    prove halves * grid.stretch_to <= 2 * (grid.rows.size + 1) * position.stretch_from
+    prove grid.ticks(position) * position.stretch_from <= grid.end() * position.stretch_from
   }
 }
 

@@ -153,7 +153,7 @@ proof fn grid_is_of_poll<T: Owned, Id: Owned + Ordered>(
   require grid.rows.size == candidates.size
   require every row, candidate in candidates {
     every list in 0..rankings.size {
-      grid.cell(row, list) == (candidate.mentions[list]?.position else fallbacks[list])
+      grid.cell(row, list) == (candidate.mentions[list]?.halves else fallbacks[list])
     }
   }
 

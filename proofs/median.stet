@@ -2,12 +2,12 @@ part of median
 
 // What the first `lists` lists say about an item, in their own order.
 spec fn says_of(grid: Grid, row: Row, lists: Int) -> [Say] {
-  claim every say in result { grid.has_span(say.position) }
+  claim every say in result { grid.can_measure(say.position) }
 
   if lists <= 0 { return [] }
   earlier = says_of(grid, row, lists - 1)
   halves = grid.cell(row, lists - 1) else return earlier
-  position = Position { halves, span: grid.spans[lists - 1] }
+  position = Position { halves, stretch_from: grid.stretch_from[lists - 1] }
   earlier + [Say { position, weight: grid.weights[lists - 1] }]
 }
 
@@ -30,7 +30,7 @@ spec fn said_within(grid: Grid, says: [Say], limit: Int) -> Int {
 }
 
 proof fn says_are_ordered(grid: Grid, says: [Say]) {
-  require every say in says { grid.has_span(say.position) }
+  require every say in says { grid.can_measure(say.position) }
 
   claim every a in says {
     every b in says {
@@ -58,7 +58,7 @@ proof fn nth_is_found(grid: Grid, row: Row, says: [Say], n: Int, position: Posit
   require is_permutation(says, says_of(grid, row, lists)), is_in_order(grid, says)
   require is_reached_at(says, n, position)
 
-  claim grid.has_span(position) and is_nth(grid, row, n, grid.ticks(position))
+  claim grid.can_measure(position) and is_nth(grid, row, n, grid.ticks(position))
 
   spec ticks = grid.ticks(position)
   says_have_the_weight(grid, row, lists, ticks - 1)
@@ -76,9 +76,11 @@ proof fn nth_is_found(grid: Grid, row: Row, says: [Say], n: Int, position: Posit
 }
 
 proof fn value_is_halfway(grid: Grid, low: Position, high: Position, value: Fraction) {
-  spec top = (low.halves * high.span + high.halves * low.span) * grid.field
+  spec top = (low.halves * high.stretch_from + high.halves * low.stretch_from) * grid.stretch_to
 
-  require grid.has_span(low), grid.has_span(high), value.equals(top, 4 * low.span * high.span)
+  require grid.can_measure(low),
+    grid.can_measure(high),
+    value.equals(top, 4 * low.stretch_from * high.stretch_from)
 
   claim value.equals(grid.ticks(low) + grid.ticks(high), 4 * grid.ticks_per_half())
 
@@ -87,16 +89,16 @@ proof fn value_is_halfway(grid: Grid, low: Position, high: Position, value: Frac
   fraction.also_equals(
     value,
     top,
-    4 * low.span * high.span,
+    4 * low.stretch_from * high.stretch_from,
     grid.ticks(low) + grid.ticks(high),
     4 * grid.ticks_per_half(),
   )
 }
 
 proof fn part_is_exact(grid: Grid, weight: Int, position: Position, among: Int, given: Fraction) {
-  spec top = weight * position.halves * grid.field
+  spec top = weight * position.halves * grid.stretch_to
 
-  require grid.has_span(position), among > 0, given.equals(top, among * position.span)
+  require grid.can_measure(position), among > 0, given.equals(top, among * position.stretch_from)
 
   claim given.equals(weight * grid.ticks(position), among * grid.ticks_per_half())
 
@@ -104,7 +106,7 @@ proof fn part_is_exact(grid: Grid, weight: Int, position: Position, among: Int, 
   fraction.also_equals(
     given,
     top,
-    among * position.span,
+    among * position.stretch_from,
     weight * grid.ticks(position),
     among * grid.ticks_per_half(),
   )
@@ -118,11 +120,11 @@ pub proof fn middle_has_weight(grid: Grid, row: Row, middle: MiddleTicks) {
   weight_steps(grid, row, middle.low)
 }
 
-proof fn weight_steps(grid: Grid, row: Row, position: Int) {
+proof fn weight_steps(grid: Grid, row: Row, ticks: Int) {
   spec lists = grid.weights.size
 
-  claim weight_on(grid, row, position)
-    == grid.weight_within(lists, row, position) - grid.weight_within(lists, row, position - 1)
+  claim weight_on(grid, row, ticks)
+    == grid.weight_within(lists, row, ticks) - grid.weight_within(lists, row, ticks - 1)
 }
 
 pub proof fn shares_add_up(

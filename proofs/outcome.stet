@@ -219,8 +219,8 @@ proof fn same_earnings(grid: Grid, method: Method, a: Row, b: Row, of_a: Score, 
   prove every list in 0..grid.weights.size { of_a.shares[list].is_same_as(of_b.shares[list]) } by {
     prove grid.counted(a, list) == grid.counted(b, list)
     cell_is_in_range(grid, a, list)
-    if grid.counted(a, list) is some(position) {
-      spec (top, bottom) = earnings(grid, position, method)
+    if grid.counted(a, list) is some(ticks) {
+      spec (top, bottom) = earnings(grid, ticks, method)
       fraction.same_over(
         of_a.shares[list],
         of_b.shares[list],

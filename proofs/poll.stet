@@ -152,7 +152,7 @@ pub proof fn item_is_heard<Id: Owned + Ordered>(poll: Poll<Id>, ids: [Id], grid:
     sum_without(
       range_list(0, grid.weights.size),
       list,
-      at => if grid.counted(row, at) is some(position) and position <= grid.end() {
+      at => if grid.counted(row, at) is some(ticks) and ticks <= grid.end() {
         grid.weight(at)
       } else {
         0

@@ -81,14 +81,14 @@ proof fn position_is_counted<T: Owned, Id: Owned>(
   claim poll.votes[list].counts(ids[row], ids.size, poll.left_out, from.position)
 
   if grid.cell(row, list) is some(halves) and from.position is some(counted) {
-    spec position = Position { halves, span: grid.spans[list] }
+    spec position = Position { halves, stretch_from: grid.stretch_from[list] }
     ticks_are_exact(grid, position)
     fraction.also_equals(
       counted,
       grid.ticks(position),
       2 * grid.ticks_per_half(),
-      halves * grid.field,
-      2 * position.span,
+      halves * grid.stretch_to,
+      2 * position.stretch_from,
     )
   }
 }

@@ -192,9 +192,9 @@ proof fn cells_show_verdict<T: Owned, Id: Owned>(
         and of_b[list].position is some(q) {
       stretching_keeps_order(
         grid,
-        Position { halves: x, span: grid.spans[list] },
+        Position { halves: x, stretch_from: grid.stretch_from[list] },
         p,
-        Position { halves: y, span: grid.spans[list] },
+        Position { halves: y, stretch_from: grid.stretch_from[list] },
         q,
       )
     }
@@ -211,7 +211,7 @@ proof fn stretching_keeps_order(
   b: Position,
   of_b: Fraction,
 ) {
-  require a.span == b.span, grid.has_span(a)
+  require a.stretch_from == b.stretch_from, grid.can_measure(a)
   require of_a.equals(grid.ticks(a), 2 * grid.ticks_per_half()),
     of_b.equals(grid.ticks(b), 2 * grid.ticks_per_half())
 

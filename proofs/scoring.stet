@@ -7,14 +7,14 @@ proof fn scores_are_ordered(a: Fraction, b: Fraction, c: Fraction, method: Metho
   claim if outscores(a, c, method) { outscores(a, b, method) or outscores(b, c, method) }
 }
 
-// A position earns the same whether it's measured in ticks or over its own span.
+// A position earns the same whether it's measured in ticks or in its own list's terms.
 proof fn earnings_are_exact(grid: Grid, position: Position, method: Method, top: Int, bottom: Int) {
-  spec whole = 2 * position.span
-  spec counted = position.halves * grid.field
-  spec end = 2 * (grid.rows.size + 1) * position.span
+  spec whole = 2 * position.stretch_from
+  spec counted = position.halves * grid.stretch_to
+  spec end = 2 * (grid.rows.size + 1) * position.stretch_from
   spec each = earnings(grid, grid.ticks(position), method)
 
-  require grid.has_span(position)
+  require grid.can_measure(position)
   require if counted == end {
     top == 0 and bottom == 1
   } else if method is :reciprocal_rank(offset) {
