@@ -3,6 +3,7 @@
 import consensus { Consensus, LeftOut, Method, Ranking }
 import random
 import tasks
+import ../tests/common { last_to_first, methods, reordered }
 
 fn main() {
   var rng = random.new(1)
@@ -71,7 +72,6 @@ fn piles(least: Size, most: Size, error: Size, edit rng: random.Rng) -> List<Ran
 }
 
 fn conference(shape: Str, rankings: [Ranking<Int>]) {
-  methods: List<Method> = [:points, :reciprocal_rank(60), :median]
   for method in methods {
     for min_lists in [1, 4] {
       started = Clock.monotonic()
@@ -98,7 +98,6 @@ fn conference(shape: Str, rankings: [Ranking<Int>]) {
 }
 
 fn run(shape: Str, rankings: [Ranking<Int>], policies: List<LeftOut> = [:no_credit, :abstain]) {
-  methods: List<Method> = [:points, :reciprocal_rank(60), :median]
   for method in methods {
     for left_out in policies {
       started = Clock.monotonic()
@@ -158,12 +157,10 @@ fn check_reversed(
   left_out: LeftOut,
   result: Consensus<Int, Int>,
 ) {
-  var other = consensus.combine(rankings.reversed(), item => item, method, left_out, repair: true)
-  for edit tier in other.tiers {
-    for edit entry in tier { entry.contributions.reverse() }
+  other = consensus.combine(rankings.reversed(), item => item, method, left_out, repair: true)
+  if reordered(other, last_to_first(rankings.size)) != result {
+    panic("the order of the lists made a difference")
   }
-
-  if other != result { panic("the order of the lists made a difference") }
 }
 
 // This takes minutes if the ties are compared again for each item that passes them.
@@ -214,7 +211,6 @@ fn pass_or_fail_at_random(passed: Size, edit rng: random.Rng) {
     lists.push(Ranking { tiers: [copy items[..passed], copy items[passed..]] })
   }
 
-  methods: List<Method> = [:points, :reciprocal_rank(60), :median]
   for method in methods {
     result = combine_in_time(lists, method)
     check(lists, result)

@@ -3,11 +3,10 @@
 
 import consensus { Consensus, Entry, Fraction, LeftOut, Method, Ranking, SetAside, Weight }
 import random
+import ./common { last_to_first, methods, reordered }
 
 type Words = Consensus<Text, Text>
 type Pairs = Set<(Text, Text)>
-
-const methods: List<Method> = [:points, :reciprocal_rank(60), :median]
 
 // Small weights make ties, and those that are close together make narrow majorities.
 const weight_sets: List<List<Weight>> = [
@@ -77,13 +76,7 @@ test "the order of many lists changes only the order of the contributions" (seed
   rng.shuffle(edit order)
   method = methods[rng.below(3)]
   for repair in [false, true] {
-    var expected = combine(lists, method, left_out, repair)
-    for edit tier in expected.tiers {
-      for edit entry in tier {
-        entry.contributions = order.map(list => entry.contributions[list])
-      }
-    }
-
+    expected = reordered(combine(lists, method, left_out, repair), order)
     expect combine(order.map(list => lists[list]), method, left_out, repair) == expected
   }
 }
@@ -185,14 +178,8 @@ test "min_lists ranks the lists as they'd be with the rare items struck out" (
   expect result.set_aside == rare
   expect result.tiers == combine(struck, method, left_out, repair).tiers
 
-  var reversed =
-    consensus.combine(lists.reversed(), word => word, method, left_out, repair, min_lists)
-  for edit item in reversed.set_aside { item.copies.reverse() }
-  for edit tier in reversed.tiers {
-    for edit entry in tier { entry.contributions.reverse() }
-  }
-
-  expect reversed == result
+  reversed = consensus.combine(lists.reversed(), word => word, method, left_out, repair, min_lists)
+  expect reversed == reordered(result, last_to_first(lists.size))
 }
 
 test "a withdrawal closes up, repairs again if need be, and changes nothing else" (

@@ -2,6 +2,7 @@
 
 import consensus { Fraction, LeftOut, Method }
 import random
+import ./common { reordered }
 import ./letters { Letters, combined, repaired }
 import ./model { Ballot, MinLists, Poll, as_rankings }
 
@@ -82,16 +83,6 @@ test "the order of the lists changes only the order of the contributions" (poll:
         == reordered(repaired(lists, method, left_out), order)
     }
   }
-}
-
-fn reordered(take result: Letters, order: [Int]) -> Letters {
-  for edit tier in result.tiers {
-    for edit entry in tier {
-      entry.contributions = order.map(list => entry.contributions[list])
-    }
-  }
-
-  result
 }
 
 test "repair satisfies each majority between neighbors, and reverses no other pair" (poll: Poll) {
