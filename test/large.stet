@@ -1,9 +1,17 @@
-// Combines large rankings of several shapes, checks the results, and prints how long each took.
+// Combines large rankings of several shapes, checks the results, and prints how long each
+// call took. Some shapes also have a limit on that.
 
-import consensus { Consensus, LeftOut, Method, Ranking }
+import consensus { Consensus, LeftOut, Method, MinLists, Ranking }
 import random
 import tasks
 import ../tests/common { last_to_first, methods, reordered }
+
+type Numbers = Consensus<Int, Int>
+
+// These limit the CPU time of each call. README.md promises the first two.
+const conference_limit = 2s
+const pass_or_fail_limit = 5s
+const two_ties_limit = 10s  // Repair needs less than a tenth of this.
 
 fn main() {
   var rng = random.new(1)
@@ -74,24 +82,16 @@ fn piles(least: Size, most: Size, error: Size, edit rng: random.Rng) -> List<Ran
 fn conference(shape: Str, rankings: [Ranking<Int>]) {
   for method in methods {
     for min_lists in [1, 4] {
-      started = Clock.monotonic()
-      result = tasks.isolated(tasks.Limits { cpu: :total(2s) }, () => {
-        consensus.combine(
-          rankings,
-          item => item,
-          method,
-          :stretch,
-          repair: true,
-          min_lists: min_lists,
-        )
-      })
-
-      elapsed = Clock.monotonic() - started
+      result = timed_combine(
+        "a conference with {shape}",
+        rankings,
+        method,
+        :stretch,
+        conference_limit,
+        min_lists,
+      )
       check(rankings, result)
       if min_lists == 1 { check_reversed(rankings, method, :stretch, result) }
-      Console.print(
-        "a conference with {shape}, {method}: {elapsed.ms()} ms, {result.set_aside.size} set aside"
-      )
       if method == :points { withdraw_a_tenth(rankings, result) }
     }
   }
@@ -100,28 +100,79 @@ fn conference(shape: Str, rankings: [Ranking<Int>]) {
 fn run(shape: Str, rankings: [Ranking<Int>], policies: List<LeftOut> = [:no_credit, :abstain]) {
   for method in methods {
     for left_out in policies {
-      started = Clock.monotonic()
-      result = consensus.combine(rankings, item => item, method, left_out, repair: true)
-      elapsed = Clock.monotonic() - started
+      result = timed_combine(shape, rankings, method, left_out)
       check(rankings, result)
       if left_out != :no_credit { check_reversed(rankings, method, left_out, result) }
-      Console.print("{shape}, {method}, {left_out}: {elapsed.ms()} ms, {result.tiers.size} tiers")
       if method == :points { withdraw_a_tenth(rankings, result) }
     }
   }
 }
 
-fn withdraw_a_tenth(rankings: [Ranking<Int>], original: Consensus<Int, Int>) {
+fn withdraw_a_tenth(rankings: [Ranking<Int>], original: Numbers) {
   ids = original.ids().flat_map(tier => copy tier) + original.set_aside.map(item => item.id)
   withdrawn = ids.filter(id => id % 10 == 0)
-  started = Clock.monotonic()
-  result = original.without(withdrawn)
-  elapsed = Clock.monotonic() - started
-  check(rankings, result, withdrawn)
-  Console.print("  without {withdrawn.size} of them: {elapsed.ms()} ms")
+  check(rankings, timed_without(original, withdrawn), withdrawn)
 }
 
-fn check(rankings: [Ranking<Int>], result: Consensus<Int, Int>, withdrawn: List<Int> = []) {
+// This takes minutes if the ties are compared again for each item that passes them.
+fn items_pass_two_ties() {
+  ties = [numbers(0, 3_000), numbers(3_000, 6_000)]
+  singles = Ranking.of(numbers(6_000, 15_000)).tiers
+  lists = [
+    Ranking { tiers: singles + ties, weight: 6 },
+    Ranking { tiers: ties + singles, weight: 5 },
+  ]
+
+  result = timed_combine("9,000 items that pass two ties", lists, :points, :refuse, two_ties_limit)
+  if result.ids() != singles + ties { panic("the majority's order is lost") }
+}
+
+// Each list passes the numbers that have one of the five lowest bits.
+fn bits_pass_or_fail() {
+  items = numbers(0, 100_000)
+  lists = List.filled_by(5, bit => Ranking<Int> {
+    tiers: [1, 0].map(wanted => items.filter(item => ((item >> bit) & 1) == wanted)),
+  })
+
+  by_passes = [5, 4, 3, 2, 1, 0].map(count => items.filter(item => passes(item) == count))
+
+  // A median makes two ties. A majority prefers the item with more passes, which orders each.
+  by_median = by_passes.chunks(3).map(tiers => tiers.flat_map(tier => copy tier))
+  for method in methods {
+    result = timed_combine("5 bits of 100,000", lists, method, :refuse, pass_or_fail_limit)
+    expected = if method == :median { by_median } else { by_passes }
+    if result.ids() != expected { panic("the order doesn't follow the passes") }
+    if method == :points {
+      others = by_passes.map(tier => tier.filter(item => item != 31))
+      if timed_without(result, [31], pass_or_fail_limit).ids() != others {
+        panic("a withdrawal moved another item")
+      }
+    }
+  }
+}
+
+// Each of five lists passes that many of 100,000 items.
+fn pass_or_fail_at_random(passed: Size, edit rng: random.Rng) {
+  var lists = List<Ranking<Int>>(), items = numbers(0, 100_000)
+  for _ in 0..5 {
+    rng.shuffle(edit items)
+    lists.push(Ranking { tiers: [copy items[..passed], copy items[passed..]] })
+  }
+
+  for method in methods {
+    result = timed_combine(
+      "5 lists that pass {passed} of 100,000",
+      lists,
+      method,
+      :refuse,
+      pass_or_fail_limit,
+    )
+    check(lists, result)
+    check(lists, timed_without(result, [31], pass_or_fail_limit), [31])
+  }
+}
+
+fn check(rankings: [Ranking<Int>], result: Numbers, withdrawn: List<Int> = []) {
   named = Set.of(rankings.flat_map(ranking => ranking.tiers.flat_map(tier => copy tier)))
   entries = result.entries()
   ids = entries.map(entry => entry.id) + result.set_aside.map(item => item.id) + withdrawn
@@ -151,83 +202,48 @@ fn check(rankings: [Ranking<Int>], result: Consensus<Int, Int>, withdrawn: List<
   }
 }
 
-fn check_reversed(
-  rankings: [Ranking<Int>],
-  method: Method,
-  left_out: LeftOut,
-  result: Consensus<Int, Int>,
-) {
+fn check_reversed(rankings: [Ranking<Int>], method: Method, left_out: LeftOut, result: Numbers) {
   other = consensus.combine(rankings.reversed(), item => item, method, left_out, repair: true)
   if reordered(other, last_to_first(rankings.size)) != result {
     panic("the order of the lists made a difference")
   }
 }
 
-// This takes minutes if the ties are compared again for each item that passes them.
-fn items_pass_two_ties() {
-  ties = [numbers(0, 3_000), numbers(3_000, 6_000)]
-  singles = Ranking.of(numbers(6_000, 15_000)).tiers
-  lists = [
-    Ranking { tiers: singles + ties, weight: 6 },
-    Ranking { tiers: ties + singles, weight: 5 },
-  ]
-
-  // Repair needs less than a tenth of this.
-  limits = tasks.Limits { cpu: :total(10s) }
-  repaired = tasks.isolated(limits, () => {
-    consensus.combine(lists, number => number, :points, :refuse, repair: true).ids()
-  })
-
-  if repaired != singles + ties { panic("the majority's order is lost") }
-}
-
-// Each list passes the numbers that have one of the five lowest bits.
-fn bits_pass_or_fail() {
-  items = numbers(0, 100_000)
-  lists = List.filled_by(5, bit => Ranking<Int> {
-    tiers: [1, 0].map(wanted => items.filter(item => ((item >> bit) & 1) == wanted)),
-  })
-
-  by_passes = [5, 4, 3, 2, 1, 0].map(count => items.filter(item => passes(item) == count))
-  by_points = combine_in_time(lists, :points)
-  if by_points.ids() != by_passes { panic("points don't follow the passes") }
-  if combine_in_time(lists, :reciprocal_rank(60)).ids() != by_passes {
-    panic("reciprocal ranks don't follow the passes")
-  }
-
-  // A majority prefers the item with more passes, which orders each of the two ties.
-  halves = by_passes.chunks(3).map(tiers => tiers.flat_map(tier => copy tier))
-  if combine_in_time(lists, :median).ids() != halves { panic("medians don't follow the passes") }
-
-  others = by_passes.map(tier => tier.filter(item => item != 31))
-  if withdraw_in_time(by_points, 31).ids() != others { panic("a withdrawal moved another item") }
-}
-
-// Each of five lists passes that many of 100,000 items.
-fn pass_or_fail_at_random(passed: Size, edit rng: random.Rng) {
-  var lists = List<Ranking<Int>>(), items = numbers(0, 100_000)
-  for _ in 0..5 {
-    rng.shuffle(edit items)
-    lists.push(Ranking { tiers: [copy items[..passed], copy items[passed..]] })
-  }
-
-  for method in methods {
-    result = combine_in_time(lists, method)
-    check(lists, result)
-    check(lists, withdraw_in_time(result, 31), [31])
-  }
-}
-
-const pass_or_fail_limits = tasks.Limits { cpu: :total(5s) }
-
-fn combine_in_time(lists: [Ranking<Int>], method: Method) -> Consensus<Int, Int> {
-  tasks.isolated(pass_or_fail_limits, () => {
-    consensus.combine(lists, item => item, method, :refuse, repair: true)
+fn timed_combine(
+  shape: Str,
+  rankings: [Ranking<Int>],
+  method: Method,
+  left_out: LeftOut,
+  limit: Duration? = none,
+  min_lists: MinLists = 1,
+) -> Numbers {
+  timed("{shape}, {method}, {left_out}", limit, () => {
+    consensus.combine(rankings, item => item, method, left_out, repair: true, min_lists: min_lists)
   })
 }
 
-fn withdraw_in_time(original: Consensus<Int, Int>, id: Int) -> Consensus<Int, Int> {
-  tasks.isolated(pass_or_fail_limits, () => original.without([id]))
+fn timed_without(original: Numbers, ids: [Int], limit: Duration? = none) -> Numbers {
+  timed("  without {ids.size} of them", limit, () => original.without(ids))
+}
+
+// Makes a call and prints how long it took, or fails if it uses more CPU time than the limit.
+fn timed<E: Copy>(
+  label: Str,
+  limit: Duration?,
+  call: concurrent fn() -> Numbers fails E,
+) -> Numbers {
+  started = Clock.monotonic()
+  result = if limit is some(cpu) {
+    tasks.isolated(tasks.Limits { cpu: :total(cpu) }, call)
+  } else {
+    call()
+  }
+
+  elapsed = Clock.monotonic() - started
+  Console.print(
+    "{label}: {elapsed.ms()} ms, {result.tiers.size} tiers, {result.set_aside.size} set aside"
+  )
+  result
 }
 
 fn passes(item: Int) -> Int { [0, 1, 2, 3, 4].sum(bit => (item >> bit) & 1) }
