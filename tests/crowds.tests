@@ -1,72 +1,14 @@
 // The rules on more than model.tests can hold: up to 40 items and 12 lists, with weights of any
-// size. What's expected is worked out here from the lists, with no help from the package.
+// size. What's expected is worked out from the lists, here or in plain_repair.tests, with no help
+// from the package.
 
-import consensus { Consensus, Entry, Fraction, LeftOut, Method, Ranking, SetAside, Weight }
+import consensus { Consensus, Entry, Fraction, LeftOut, Method, Ranking, SetAside }
 import random
 import ./common { last_to_first, methods, reordered }
+import ./generators { crowd, rings, some_words }
+import ./plain_repair { Pairs, level, like_pairs, majorities, plain_repair, words_in }
 
 type Words = Consensus<Text, Text>
-type Pairs = Set<(Text, Text)>
-
-// Small weights make ties, and those that are close together make narrow majorities.
-const weight_sets: List<List<Weight>> = [
-  [1],
-  [0, 1, 2],
-  [9, 10, 11, 12, 21],
-  [1, 1 << 32, (1 << 32) + 1],
-  [1, 1 << 62, Int.max_value() - 1, Int.max_value()],
-]
-
-// Under `:refuse` the lists are complete, so that there's a result to look at.
-fn crowd(left_out: LeftOut, edit rng: random.Rng) -> List<Ranking<Text>> {
-  words = List.filled_by(1 + rng.below(40), number => "w{number}")
-  weights = weight_sets[rng.below(weight_sets.size)]
-  levels = if rng.below(2) == 0 { 2 + rng.below(3) } else { 100 }
-  var lists = List<Ranking<Text>>()
-  for _ in 0..=rng.below(12) {
-    var named = copy words, tiers = List.filled(levels, List<Text>())
-    rng.shuffle(edit named)
-    if left_out != :refuse { named.truncate(rng.below(2 * words.size)) }
-    for word in named { tiers[rng.below(levels)].push(word) }
-    lists.push(Ranking { tiers, weight: weights[rng.below(weights.size)] })
-  }
-
-  lists
-}
-
-// Words come in bunches that every list grades alike, and bunches in rings. Each list is repeated
-// with its grades moved round each ring, so a ring ties, and no count tells its bunches apart.
-// Repair then often has to cut a tie by identity, which a crowd seldom makes it do.
-fn rings(left_out: LeftOut, edit rng: random.Rng) -> List<Ranking<Text>> {
-  bunch_size = 1 + rng.below(3)
-  ring_size = 2 + rng.below(2)
-  var words = List.filled_by(bunch_size * ring_size * (2 + rng.below(4)), number => "w{number}")
-  rng.shuffle(edit words)
-  var lists: List<Ranking<Text>> = [Ranking.of(words, weight: 0)]
-  for _ in 0..=rng.below(2) {
-    // A word of grade 4 is left out.
-    var grades = List<Int>()
-    for _ in 0..words.size / bunch_size {
-      grades.push(rng.below(if left_out == :refuse { 4 } else { 5 }))
-    }
-
-    for turn in 0..ring_size {
-      var tiers = List.filled(5, List<Text>())
-      for at, word in words {
-        bunch = at / bunch_size
-        tiers[grades[bunch - bunch % ring_size + (bunch + turn) % ring_size]].push(word)
-      }
-
-      lists.push(Ranking { tiers: tiers[..4] })
-    }
-  }
-
-  lists
-}
-
-fn combine(lists: [Ranking<Text>], method: Method, left_out: LeftOut, repair: Bool) -> Words {
-  consensus.combine(lists, word => word, method, left_out, repair)
-}
 
 test "the order of many lists changes only the order of the contributions" (seed: u32) {
   var rng = random.new(seed)
@@ -141,17 +83,6 @@ test "repair gives the order that NOTES.md describes, by every method and policy
   left_out = LeftOut.all[rng.below(LeftOut.all.size)]
   expect_plain_repair(crowd(left_out, edit rng), left_out)
   expect_plain_repair(rings(left_out, edit rng), left_out)
-}
-
-fn expect_plain_repair(lists: [Ranking<Text>], left_out: LeftOut) {
-  wins = majorities(lists, left_out)
-  alike = like_pairs(lists)
-  for method in methods {
-    by_score = combine(lists, method, left_out, repair: false).ids()
-    expect by_score.all(tier => tier.is_sorted())
-    expect combine(lists, method, left_out, repair: true).ids()
-      == plain_repair(by_score, wins, alike)
-  }
 }
 
 test "min_lists ranks the lists as they'd be with the rare items struck out" (
@@ -232,18 +163,19 @@ test "like items share a place, whatever is asked for and whatever is withdrawn"
   }
 }
 
-// Those of the pairs whose words are both ranked, but in different places.
-fn parted(result: Words, pairs: Pairs) -> List<(Text, Text)> {
-  places = Map.of(result.entries(), entry => (entry.id, entry.place))
-  pairs.keys()
-    .filter(((a, b)) => places.has(a) and places.has(b) and places.get(a) != places.get(b))
+fn combine(lists: [Ranking<Text>], method: Method, left_out: LeftOut, repair: Bool) -> Words {
+  consensus.combine(lists, word => word, method, left_out, repair)
 }
 
-// They may repeat, or be in no list.
-fn some_words(edit rng: random.Rng) -> List<Text> {
-  var words = List<Text>()
-  for _ in 0..rng.below(16) { words.push("w{rng.below(42)}") }
-  words
+fn expect_plain_repair(lists: [Ranking<Text>], left_out: LeftOut) {
+  wins = majorities(lists, left_out)
+  alike = like_pairs(lists)
+  for method in methods {
+    by_score = combine(lists, method, left_out, repair: false).ids()
+    expect by_score.all(tier => tier.is_sorted())
+    expect combine(lists, method, left_out, repair: true).ids()
+      == plain_repair(by_score, wins, alike)
+  }
 }
 
 fn expect_only_places_changed(before: Words, after: Words) {
@@ -257,101 +189,13 @@ fn expect_only_places_changed(before: Words, after: Words) {
   }
 }
 
+// Those of the pairs whose words are both ranked, but in different places.
+fn parted(result: Words, pairs: Pairs) -> List<(Text, Text)> {
+  places = Map.of(result.entries(), entry => (entry.id, entry.place))
+  pairs.keys()
+    .filter(((a, b)) => places.has(a) and places.has(b) and places.get(a) != places.get(b))
+}
+
 fn copy_in(list: Ranking<Text>, word: Text) -> Text? {
   if list.weight > 0 and level(list, word) is not none { word } else { none }
-}
-
-fn level(list: Ranking<Text>, word: Text) -> Int? { list.tiers.find_where(tier => tier.has(word)) }
-
-fn words_in(lists: [Ranking<Text>]) -> List<Text> {
-  Set.of(lists.flat_map(list => list.tiers.flat_map(tier => copy tier))).keys()
-}
-
-// Each pair of words that every list that's switched on either ties or leaves out.
-fn like_pairs(lists: [Ranking<Text>]) -> Pairs {
-  counted = lists.filter(list => list.weight > 0)
-  var alike = Pairs()
-  for _, same in words_in(lists).group_by(word => counted.map(list => level(list, word))) {
-    for a in same { alike.extend(same.map(b => (copy a, copy b))) }
-  }
-
-  alike
-}
-
-// Each pair of words in which a weighted majority prefers the first.
-fn majorities(lists: [Ranking<Text>], left_out: LeftOut) -> Pairs {
-  words = words_in(lists)
-  levels = words.map(word => lists.map(list => level(list, word)))
-  var wins = Pairs()
-  for a in 0..words.size {
-    for b in 0..words.size {
-      var margin: i128 = 0
-      for at, list in lists {
-        if is_above(levels[a][at], levels[b][at], left_out) { margin += list.weight }
-        if is_above(levels[b][at], levels[a][at], left_out) { margin -= list.weight }
-      }
-
-      if margin > 0 { wins.add((words[a], words[b])) }
-    }
-  }
-
-  wins
-}
-
-fn is_above(a: Int?, b: Int?, left_out: LeftOut) -> Bool {
-  upper = a else return false
-  lower = b else return left_out is not :abstain | :stretch
-  upper < lower
-}
-
-fn plain_repair(by_score: [List<Text>], wins: Pairs, alike: Pairs) -> List<List<Text>> {
-  settled = plain_settle(by_score, wins, alike)
-
-  // A tie is written out as if its items were tiers of their own.
-  settled.map(
-    tie => plain_settle(tie.map(word => List.filled(1, word)), wins, alike).map(one => one[0])
-  )
-}
-
-// Mends the first pair of neighboring tiers that breaks the rule, until none does.
-fn plain_settle(start: [List<Text>], wins: Pairs, alike: Pairs) -> List<List<Text>> {
-  var tiers = copy start, at = 1
-  while at < tiers.size {
-    upper = tiers[at - 1]
-    lower = tiers[at]
-    won = lower.map(b => upper.count(a => wins.has((b, a))))
-    lost = upper.map(a => lower.count(b => wins.has((b, a))))
-    if won.sum() == 0 {
-      at += 1
-      continue
-    }
-
-    mended: List<List<Text>> = if won.sum() == upper.size * lower.size {
-      [lower, upper]
-    } else if won.min() != won.max() {
-      [upper, piece(lower, won, is_high: true), piece(lower, won, is_high: false)]
-    } else if lost.min() != lost.max() {
-      [piece(upper, lost, is_high: false), piece(upper, lost, is_high: true), lower]
-    } else {
-      ahead = lower.filter(b => alike.has((lower[0], b)))
-      [upper, ahead, lower.filter(b => not ahead.has(b))]
-    }
-
-    tiers = tiers[..at - 1] + mended + tiers[at + 1..]
-    at = 1
-  }
-
-  tiers
-}
-
-// The words whose counts are above the midpoint of all the counts, or the others.
-fn piece(tier: [Text], counts: [Int], is_high: Bool) -> List<Text> {
-  in_order = counts.sorted()
-  twice_midpoint = in_order[0] + in_order[counts.size - 1]
-  var words = List<Text>()
-  for at, word in tier {
-    if (2 * counts[at] > twice_midpoint) == is_high { words.push(word) }
-  }
-
-  words
 }
