@@ -20,6 +20,7 @@ pub fn kinds_of(grid: Grid, tiers: [List<Row>]) -> List<Kind> {
 
     var found = Map<[Halves?], Kind>()
     for row in tier {
+      // A row only takes the kind of one with the same cells.
       invariant are_kinds(grid, kinds)
       invariant every cells, kind in found { kind < grid.rows.size and grid.rows[kind] == cells }
 

@@ -64,6 +64,8 @@ pub fn line_up<T: Owned + Copy, Id: Owned + Copy + Key + Ordered>(
   for list, ranking in rankings {
     invariant fallbacks.size == list
     invariant every at in 0..list { is_fallback(poll.votes[at], ids, left_out, fallbacks[at]) }
+
+    // No earlier list was refused, so a failure names the first.
     invariant if left_out == :refuse {
       every at in 0..list { poll.is_complete(poll.votes[at]) }
     }
@@ -108,6 +110,8 @@ pub fn find_candidates<T: Owned + Copy, Id: Owned + Copy + Key + Ordered>(
   for list, ranking in rankings {
     // The lists before this one have been read, and the rest have no mentions yet.
     invariant is_tidy(found, rankings.size)
+
+    // The identity function returned for each of their items.
     invariant every at in 0..list { vote_of(rankings[at], identity).is_known() }
     invariant every id: Id {
       every at in 0..list {
@@ -192,6 +196,8 @@ fn add_mentions<T: Owned + Copy, Id: Owned + Copy + Key>(
   var above = 0
   for level, tier in ranking.tiers {
     invariant above == size_of(vote.tiers[..level])
+
+    // The identity function has returned for each item so far.
     invariant every done in vote.tiers[..level] {
       every id in done.ids { id is not none }
     }

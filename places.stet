@@ -6,10 +6,7 @@ pub fn places_of<Item>(tiers: [List<Item>]) -> List<Size> {
   claim every at, place in result { place == 1 + tiers[..at].sum(above => above.size) }
 
   var places = List<Size>(), place: Size = 1
-  for level, tier in tiers {
-    invariant places.size == level and place == 1 + tiers[..level].sum(above => above.size)
-    invariant every at, done in places { done == 1 + tiers[..at].sum(above => above.size) }
-
+  for tier in tiers {
     places.push(place)
     place += tier.size
   }

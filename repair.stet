@@ -10,8 +10,8 @@ part proofs/repair
 import ./grid { Grid, Row, like_rows_are_equal, like_rows_fare_the_same }
 import ./kinds { Kind, all_beat, any_beats, are_kinds, count_losses, count_wins, kinds_of }
 import ./repair_steps {
-  Run, Stage, are_equal, clashes, piece, is_above_midpoint, is_cut, is_repair_of, is_step,
-  is_step_at, leads_to, losses, sweeps, wins,
+  Run, Stage, are_equal, clashes, is_above_midpoint, is_cut, is_repair_of, is_step, is_step_at,
+  leads_to, losses, piece, sweeps, wins,
 }
 import ./tie_order { order_tie }
 
@@ -120,12 +120,10 @@ fn split_one(
   claim is_cut(grid, upper, lower, result.0, result.1, result.2)
 
   won = count_wins(grid, kinds, lower, upper)
-  prove won == repair_steps.wins(grid, lower, upper)
   (rising, staying) = split_by(lower, won)
   if not rising.is_empty() { return (upper, rising, staying) }
 
   lost = count_losses(grid, kinds, upper, lower)
-  prove lost == repair_steps.losses(grid, lower, upper)
   (sinking, holding) = split_by(upper, lost)
   if not sinking.is_empty() { return (holding, sinking, lower) }
 
@@ -145,9 +143,7 @@ fn split_by_likeness(grid: Grid, tier: [Row], leader: Row) -> (List<Row>, List<R
   claim result.1 == tier.filter(row => not grid.are_alike(row, leader))
 
   var alike = List<Row>(), others = List<Row>()
-  for at, row in tier {
-    invariant is_split(tier[..at], alike, others)
-
+  for row in tier {
     proof like_rows_are_equal(grid, row, leader)
     if grid.rows[row] == grid.rows[leader] { alike.push(row) } else { others.push(row) }
   }

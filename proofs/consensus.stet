@@ -14,8 +14,6 @@ proof fn rules_outlast_striking<T: Owned, Id: Owned>(
 
   prove every tier in ranked.tiers {
     every entry in tier { poll.ranks(entry.id) }
-  } by {
-    prove tier.count(other => identical(other.id, entry.id)) > 0
   }
 }
 

@@ -133,8 +133,6 @@ proof fn mentions_are_times<T: Owned, Id: Owned + Ordered>(
   claim if every candidate in candidates { candidate.mentions[list] is not none } {
     poll.is_complete(poll.votes[list])
   }
-
-  candidates_are_items(rankings, identity, :refuse, candidates)
 }
 
 proof fn grid_is_of_poll<T: Owned, Id: Owned + Ordered>(
@@ -159,8 +157,6 @@ proof fn grid_is_of_poll<T: Owned, Id: Owned + Ordered>(
 
   claim every row, id in ids {
     every list, vote in poll.votes { grid.cell(row, list) == vote.halves(id, ids.size, left_out) }
-  } by {
-    prove is_mention(rankings[list], identity, id, candidates[row].mentions[list])
   }
 
   claim every list, ranking in rankings {

@@ -91,7 +91,6 @@ proof fn positions_follow_tiers<Id: Owned>(
   prove (vote.level(a) is none) == (vote.times(a) == 0)
   prove (vote.level(b) is none) == (vote.times(b) == 0)
 
-  if vote.level(a) is some(at) { tier_is_placed(vote.tiers, at) }
   if vote.level(b) is some(at) { tier_is_placed(vote.tiers, at) }
 }
 

@@ -25,9 +25,6 @@ proof fn positions_carry_over<T: Owned, Id: Owned + Ordered>(
 
   spec entries = combined.tiers.flat_map(tier => tier)
   entries_are_flat(combined.tiers)
-  prove every id: Id {
-    entries.map(entry => entry.id).count_of(id) == ids.count_of(id)
-  }
 
   prove is_permutation(entries.map(entry => entry.id), ids)
   prove every level, tier in combined.tiers {

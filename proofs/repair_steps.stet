@@ -58,6 +58,7 @@ proof fn end_is_fixed(
       step_is_needed(ours, x.stages[last].tiers, x.stages[last + 1].tiers)
     }
 
+    // Nor can the other run go on once the tiers are settled.
     if last + 1 < y.stages.size {
       step_is_needed(theirs, y.stages[last].tiers, y.stages[last + 1].tiers)
     }

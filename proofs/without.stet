@@ -5,8 +5,8 @@ part of consensus
 
 import ../poll { no_majority_opposes_all }
 import ../withdrawal {
-  all_have_same_weights, are_among, has_same_entries, have_same_positions, is_at_or_above,
-  is_mended, keeps_order, outvotes, ties_like_entries, have_same_weights,
+  all_have_same_weights, are_among, has_same_entries, have_same_positions, have_same_weights,
+  is_at_or_above, is_mended, keeps_order, outvotes, ties_like_entries,
 }
 
 proof fn entries_outlast_withdrawal<T: Owned, Id: Owned>(
@@ -22,11 +22,6 @@ proof fn entries_outlast_withdrawal<T: Owned, Id: Owned>(
   claim every tier in remaining.tiers { tier.size > 0 }
   claim every id: Id {
     times_ranked(remaining.tiers, id) == times_ranked(closed, id)
-  } by {
-    prove every level, tier in remaining.tiers {
-      tier.count(entry => identical(entry.id, id))
-        == tiers[level].count(entry => identical(entry.id, id))
-    }
   }
 }
 
